@@ -1,0 +1,30 @@
+// The harbor is a grid of cells, numbered row by row from the top left. The sea wall is along the
+// top, and the last rows, which are never shown, are the open sea.
+
+pub const width = 160
+pub const height = 116
+pub const wall_rows = 4
+pub const shown_rows = 96
+pub const cell_count = width * height
+
+pub type Cell = Int where 0 <= it < cell_count
+
+// One value for each cell.
+pub type Layer<T> = List<T> where it.size == cell_count
+
+// Water is part of the harbor if it's joined to this cell.
+pub const open_sea: Cell = (height - 2) * width + width / 2
+
+pub fn cell_at(column: Int, row: Int) -> Cell {
+  require 0 <= column < width, 0 <= row < height
+
+  row * width + column
+}
+
+pub fn column_of(cell: Cell) -> Int { cell % width }
+pub fn row_of(cell: Cell) -> Int { cell / width }
+
+// Water moves only between cells that share a side, so stones that touch at a corner hold it back.
+pub spec fn share_a_side(a: Cell, b: Cell) -> Bool {
+  (a / width == b / width and (a == b + 1 or b == a + 1)) or a == b + width or b == a + width
+}
