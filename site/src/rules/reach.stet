@@ -31,6 +31,22 @@ pub spec fn is_reach(solid: Layer<Bool>, reached: Layer<Bool>) -> Bool {
     and stays_out_of_pools(solid, reached)
 }
 
+// A channel is a chain of cells of water, side by side, from the open sea to `end`.
+pub spec fn is_channel(solid: Layer<Bool>, channel: [Cell], end: Cell) -> Bool {
+  channel.size > 0
+    and channel[0] == open_sea
+    and channel[channel.size - 1] == end
+    and (every cell in channel { not solid[cell] })
+    and every at in 1..channel.size { share_a_side(channel[at - 1], channel[at]) }
+}
+
+pub proof fn follows_channels(solid: Layer<Bool>, reached: Layer<Bool>, channel: [Cell], end: Cell) {
+  require is_reach(solid, reached), is_channel(solid, channel, end)
+  claim reached[end]
+
+  prove every at in 0..channel.size { reached[channel[at]] }
+}
+
 pub fn flood(solid: Layer<Bool>) -> Layer<Bool> {
   claim is_reach(solid, result)
 

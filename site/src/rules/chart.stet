@@ -1,0 +1,74 @@
+// A chart says which cells are stone, how deep the rest are, and which of them the sea can reach.
+import ./grid { Cell, Layer, cell_count, column_of, row_of }
+import ./pieces { Piece }
+import ./pipes { Pipe }
+import ./reach
+
+// Depths are a share of the harbor's full depth.
+const sandbank_depth = 0.4
+
+pub type Chart {
+  pub readonly solid: Layer<Bool>,
+  pub readonly reached: Layer<Bool>,
+  pub readonly depth: Layer<F64>,
+}
+  claim reach.is_reach(@solid, @reached)
+
+pub fn Chart.new(pieces: [Piece]) -> Chart {
+  var solid: Layer<Bool> = List.filled_by(cell_count, cell => is_shore(cell))
+  var depth: Layer<F64> = List.filled(cell_count, 1.0)
+  for piece in pieces {
+    piece.each_cell((cell, inside) => {
+      // A piece may hang over the wall or the open sea, and changes neither.
+      if not (grid.wall_rows <= row_of(cell) < grid.shown_rows) { return }
+      if piece.kind.is_solid() {
+        solid[cell] = true
+      } else {
+        depth[cell] = min(depth[cell], depth_over_sand(inside / piece.kind.radius))
+      }
+    })
+  }
+
+  reached = reach.flood(solid)
+  Chart { solid, reached, depth }
+}
+
+// A sandbank is a dome. Waves are slowest over its middle, so it gathers them as a lens would.
+fn depth_over_sand(share_inside: F64) -> F64 {
+  from_middle = 1.0 - share_inside
+  sandbank_depth + (1.0 - sandbank_depth) * from_middle * from_middle
+}
+
+// The sea wall, less its inlets, and a rim of stone around the rest.
+fn is_shore(cell: Cell) -> Bool {
+  (column, row) = (column_of(cell), row_of(cell))
+  if row < grid.wall_rows { return row < pipes.inlet_top or not is_inlet(column) }
+  column == 0 or column == grid.width - 1 or row == grid.height - 1
+}
+
+fn is_inlet(column: Int) -> Bool {
+  half = pipes.inlet_width / 2
+  Pipe.all.any(pipe => pipe.middle() - half <= column < pipe.middle() + half)
+}
+
+pub fn Chart.can_reach(self, pipe: Pipe) -> Bool {
+  // A pipe that's walled off is reported, whatever the shape of the wall.
+  claim every pool: Layer<Bool> {
+    if reach.is_basin(@solid, pool) and pool[pipe.mouth()] and not pool[grid.open_sea] {
+      not result
+    }
+  }
+
+  // No other pipe is, so if there's a channel to it, however narrow or winding, it's reachable.
+  claim every channel: List<Cell> {
+    if reach.is_channel(@solid, channel, pipe.mouth()) { result }
+  }
+
+  prove every channel: List<Cell> {
+    if reach.is_channel(@solid, channel, pipe.mouth()) { @reached[pipe.mouth()] }
+  } by {
+    reach.follows_channels(@solid, @reached, channel, pipe.mouth())
+  }
+
+  @reached[pipe.mouth()]
+}
