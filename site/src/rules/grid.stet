@@ -13,6 +13,8 @@ pub type Cell = Int where 0 <= it < cell_count
 // One value for each cell.
 pub type Layer<T> = List<T> where it.size == cell_count
 
+pub fn zeros() -> Layer<F64> { List.filled(cell_count, 0.0) }
+
 // Water is part of the harbor if it's joined to this cell.
 pub const open_sea: Cell = (height - 2) * width + width / 2
 

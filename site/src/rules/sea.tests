@@ -1,0 +1,81 @@
+import ./grid { cell_at }
+import ./pieces { Piece }
+
+// A straight crest across the whole harbor at row 80, on its way to the sea wall.
+fn crest_among(pieces: [Piece]) -> Sea {
+  var sea = Sea.calm(Chart(pieces))
+  for cell in 0..cell_count {
+    away = F64(grid.row_of(cell) - 80) / 4.0
+    sea.stir(cell, (-away * away).exp(), Point.toward(0.0), 1.0)
+  }
+
+  sea
+}
+
+fn run(edit sea: Sea, ticks: Int) {
+  for _ in 0..ticks { sea.tick() }
+}
+
+fn crest_row(sea: Sea, column: Int) -> Int {
+  rows = List.filled_by(grid.height, row => Int(row))
+  rows.max_by(row => sea.level[cell_at(column, row)]) else panic("the grid has rows")
+}
+
+fn highest_at(edit sea: Sea, cell: Cell, ticks: Int) -> F64 {
+  var highest = 0.0
+  for _ in 0..ticks {
+    sea.tick()
+    highest = max(highest, sea.level[cell])
+  }
+
+  highest
+}
+
+test "a crest travels the way that it's pushed, at the speed of waves" {
+  var sea = crest_among([])
+  run(edit sea, 100)
+
+  // That's 42 cells, less the one that so narrow a crest loses on a grid.
+  expect crest_row(sea, 80) == 39
+  expect sea.level[cell_at(80, 90)].abs() < 0.03
+}
+
+test "a crest comes back off the sea wall, and the open sea swallows it" {
+  var sea = crest_among([])
+  run(edit sea, 300)
+
+  // That's 126 cells there and back, less what's lost to the grid and in the inlets.
+  expect crest_row(sea, 80) == 51
+  run(edit sea, 400)
+  expect sea.level.all(level => level.abs() < 0.05)
+}
+
+test "a slanted reef sends a crest off to the side" {
+  beside = cell_at(50, 50)
+  var toward = crest_among([Piece { kind: :reef, x: 80, y: 50, turn: 45 }])
+  var away = crest_among([Piece { kind: :reef, x: 80, y: 50, turn: 135 }])
+  run(edit toward, 110)
+  run(edit away, 110)
+  expect highest_at(edit toward, beside, 60) > 0.35
+  expect highest_at(edit away, beside, 60) < 0.2
+}
+
+test "a sandbank holds a crest back, and bends it to a focus" {
+  var over_sand = crest_among([Piece { kind: :sandbank, x: 80, y: 55 }])
+  var plain = crest_among([])
+  run(edit over_sand, 80)
+  run(edit plain, 80)
+  expect crest_row(over_sand, 80) >= crest_row(plain, 80) + 7
+  focus = cell_at(80, 22)
+  expect highest_at(edit over_sand, focus, 110) > 1.3 * highest_at(edit plain, focus, 110)
+}
+
+test "nothing gets past a wall, until a gap is opened in it" {
+  wall = [30, 80, 130].map(x => Piece { kind: :breakwater, x, y: 50 })
+  var sea = crest_among(wall)
+  run(edit sea, 90)
+  expect sea.level[..cell_at(0, 52)].all(level => level == 0.0)
+  sea.rechart(Chart(wall[1..]))
+  sea.pour(cell_at(20, 55), 50.0)
+  expect highest_at(edit sea, cell_at(20, 40), 60) > 0.1
+}
