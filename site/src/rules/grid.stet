@@ -33,7 +33,10 @@ pub fn center_of(cell: Cell) -> Point {
 
 // The cell that a point is in, or the nearest one if the point is off the grid.
 pub fn cell_under(point: Point) -> Cell {
-  cell_at(point.x.floor().to_int_clamped(0, width - 1), point.y.floor().to_int_clamped(0, height - 1))
+  cell_at(
+    point.x.floor().to_int_clamped(0, width - 1),
+    point.y.floor().to_int_clamped(0, height - 1),
+  )
 }
 
 // Visits each cell of a square that reaches this far from its middle on every side.

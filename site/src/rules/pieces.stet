@@ -4,12 +4,12 @@ import ./point { Point }
 
 // A piece covers all that's within `radius` of its spine, which is `length` from end to end, and
 // whose ends bend forward by `bow`.
-pub table Kind | label: Str | length: F64 | bow: F64 | radius: F64 {
-  reef | "Reef" | 28.0 | 0.0 | 2.2
-  crescent | "Crescent" | 36.0 | 10.0 | 2.2
-  boulder | "Boulder" | 0.0 | 0.0 | 5.0
-  sandbank | "Sandbank" | 14.0 | 0.0 | 17.0
-  breakwater | "Breakwater" | 60.0 | 0.0 | 2.5
+pub table Kind | label: Str   | length: F64 | bow: F64 | radius: F64 {
+  reef         | "Reef"       | 28.0        | 0.0      | 2.2
+  crescent     | "Crescent"   | 36.0        | 10.0     | 2.2
+  boulder      | "Boulder"    | 0.0         | 0.0      | 5.0
+  sandbank     | "Sandbank"   | 14.0        | 0.0      | 17.0
+  breakwater   | "Breakwater" | 60.0        | 0.0      | 2.5
 }
 
 pub fn Kind.is_solid(self) -> Bool { self != :sandbank }

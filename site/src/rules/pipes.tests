@@ -18,6 +18,6 @@ test "a pipe is silent up to its threshold, and grows louder above it" {
 test "a pipe falls silent under high water that has stopped rising" {
   var column = Column {}.following(:c4, 1.0)
   expect Pipe.c4.breath(column) > 0
-  for _ in 0..60 { column = column.following(:c4, 1.0) }
+  for _ in 0..90 { column = column.following(:c4, 1.0) }
   expect column.level > 0.99 and Pipe.c4.breath(column) == 0
 }

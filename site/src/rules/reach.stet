@@ -40,7 +40,12 @@ pub spec fn is_channel(solid: Layer<Bool>, channel: [Cell], end: Cell) -> Bool {
     and every at in 1..channel.size { share_a_side(channel[at - 1], channel[at]) }
 }
 
-pub proof fn follows_channels(solid: Layer<Bool>, reached: Layer<Bool>, channel: [Cell], end: Cell) {
+pub proof fn follows_channels(
+  solid: Layer<Bool>,
+  reached: Layer<Bool>,
+  channel: [Cell],
+  end: Cell,
+) {
   require is_reach(solid, reached), is_channel(solid, channel, end)
   claim reached[end]
 

@@ -8,13 +8,13 @@ import ./point { Point }
 pub const ticks_a_second = 60
 
 // In cells a tick, over the full depth. Waves are slower over shallows, which is what bends them.
-pub const wave_speed = 0.42
+pub const wave_speed = 0.32
 
 // The share of a wave that each row keeps over a tick. The open sea swallows what leaves the
 // harbor.
 const kept_by_row: List<F64> = List.filled_by(grid.height, row => {
   offshore = F64(max(row - grid.shown_rows, 0)) / F64(grid.height - grid.shown_rows)
-  0.998 - 0.14 * offshore * offshore
+  0.9985 - 0.11 * offshore * offshore
 })
 
 // `east` and `south` are the flows out of each cell by those sides.

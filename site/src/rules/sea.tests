@@ -33,7 +33,7 @@ fn highest_at(edit sea: Sea, cell: Cell, ticks: Int) -> F64 {
 
 test "a crest travels the way that it's pushed, at the speed of waves" {
   var sea = crest_among([])
-  run(edit sea, 100)
+  run(edit sea, 131)
 
   // That's 42 cells, less the one that so narrow a crest loses on a grid.
   expect crest_row(sea, 80) == 39
@@ -42,11 +42,11 @@ test "a crest travels the way that it's pushed, at the speed of waves" {
 
 test "a crest comes back off the sea wall, and the open sea swallows it" {
   var sea = crest_among([])
-  run(edit sea, 300)
+  run(edit sea, 394)
 
   // That's 126 cells there and back, less what's lost to the grid and in the inlets.
   expect crest_row(sea, 80) == 51
-  run(edit sea, 400)
+  run(edit sea, 630)
   expect sea.level.all(level => level.abs() < 0.05)
 }
 
@@ -54,28 +54,28 @@ test "a slanted reef sends a crest off to the side" {
   beside = cell_at(50, 50)
   var toward = crest_among([Piece { kind: :reef, x: 80, y: 50, turn: 45 }])
   var away = crest_among([Piece { kind: :reef, x: 80, y: 50, turn: 135 }])
-  run(edit toward, 110)
-  run(edit away, 110)
-  expect highest_at(edit toward, beside, 60) > 0.35
-  expect highest_at(edit away, beside, 60) < 0.2
+  run(edit toward, 144)
+  run(edit away, 144)
+  expect highest_at(edit toward, beside, 79) > 0.35
+  expect highest_at(edit away, beside, 79) < 0.2
 }
 
 test "a sandbank holds a crest back, and bends it to a focus" {
   var over_sand = crest_among([Piece { kind: :sandbank, x: 80, y: 55 }])
   var plain = crest_among([])
-  run(edit over_sand, 80)
-  run(edit plain, 80)
+  run(edit over_sand, 105)
+  run(edit plain, 105)
   expect crest_row(over_sand, 80) >= crest_row(plain, 80) + 7
   focus = cell_at(80, 22)
-  expect highest_at(edit over_sand, focus, 110) > 1.3 * highest_at(edit plain, focus, 110)
+  expect highest_at(edit over_sand, focus, 144) > 1.3 * highest_at(edit plain, focus, 144)
 }
 
 test "nothing gets past a wall, until a gap is opened in it" {
   wall = [30, 80, 130].map(x => Piece { kind: :breakwater, x, y: 50 })
   var sea = crest_among(wall)
-  run(edit sea, 90)
+  run(edit sea, 118)
   expect sea.level[..cell_at(0, 52)].all(level => level == 0.0)
   sea.rechart(Chart(wall[1..]))
   sea.pour(cell_at(20, 55), 50.0)
-  expect highest_at(edit sea, cell_at(20, 40), 60) > 0.1
+  expect highest_at(edit sea, cell_at(20, 40), 79) > 0.1
 }

@@ -1,0 +1,60 @@
+// The organ joins the sea to the water in its pipes.
+import ./chart { Chart }
+import ./grid { Cell }
+import ./pipes { Breath, Column, Pipe, pipe_count }
+import ./point { Point }
+import ./sea { Sea }
+
+pub type Organ { pub readonly sea: Sea, columns: [Column; pipe_count] }
+  // The water in a pipe that's walled off is at rest.
+  claim every pipe: Pipe {
+    @sea.chart.reached[pipe.mouth()] or identical(@columns[Int(pipe)], Column {})
+  }
+
+pub fn Organ.calm(take chart: Chart) -> Organ {
+  Organ { sea: Sea.calm(chart), columns: [Column {}; pipe_count] }
+}
+
+pub fn Organ.column(self, pipe: Pipe) -> Column { @columns[Int(pipe)] }
+
+pub fn Organ.breath(self, pipe: Pipe) -> Breath {
+  claim (result > 0) == (@column(pipe).level - @column(pipe).last_level > pipe.threshold)
+
+  // A pipe that's reported as unreachable is never heard.
+  claim if not @sea.chart.can_reach(pipe) { result == 0 }
+
+  pipe.breath(@column(pipe))
+}
+
+// The pipes that are sounding, from the lowest up.
+pub fn Organ.sounding(self) -> List<Pipe> {
+  claim every pipe: Pipe { result.has(pipe) == (@breath(pipe) > 0) }
+
+  Pipe.all.filter(pipe => @breath(pipe) > 0)
+}
+
+pub fn Organ.tick(edit self) {
+  // A pipe's rise is always measured over the latest tick.
+  claim every pipe: Pipe { identical(@column(pipe).last_level, old @column(pipe).level) }
+
+  @sea.tick()
+  for pipe in Pipe.all {
+    if not @sea.chart.reached[pipe.mouth()] { continue }
+    @columns[Int(pipe)] = @columns[Int(pipe)].following(pipe, @sea.level[pipe.mouth()])
+  }
+}
+
+pub fn Organ.rechart(edit self, take chart: Chart) {
+  claim identical(@sea.chart, chart)
+
+  // If a pipe were shut in during a trough, its water would rise to rest, and sound.
+  for pipe in Pipe.all {
+    if not chart.reached[pipe.mouth()] { @columns[Int(pipe)] = Column {} }
+  }
+
+  @sea.rechart(chart)
+}
+
+pub fn Organ.stir(edit self, cell: Cell, height: F64, heading: Point, share: F64) {
+  @sea.stir(cell, height, heading, share)
+}

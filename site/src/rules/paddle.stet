@@ -1,0 +1,132 @@
+// The paddle, which turns the movement of a hand into waves.
+import math { tau }
+import ./chart { Chart }
+import ./grid
+import ./organ { Organ }
+import ./point { Point }
+import ./sea { wave_speed }
+
+// The two ways to push. `speed` is that of a typical stroke, in cells a tick.
+pub table Manner | label: Str | wavelength: F64 | height: F64 | speed: F64 {
+  swell          | "Swell"    | 48.0            | 1.0         | 0.4
+  chop           | "Chop"     | 11.0            | 0.5         | 4.5
+}
+
+// A stroke is all swell below the first of these speeds, and all chop above the second.
+const gentle_speed = 1.2
+const flick_speed = 2.4
+
+// Below this speed, the waves are lower.
+const full_height_speed = 0.3
+
+// Each tick, the paddle closes this much of the gap to the hand.
+const following = 0.4
+
+// How far the blade's pull reaches to each side.
+const half_span = 16.0
+
+pub const stroke_length = 18.0
+
+// The part of the harbor that the paddle is kept in.
+pub data Mooring { left: F64, top: F64, right: F64, bottom: F64 }
+  where left < right and top < bottom
+
+pub fn Mooring.nearest(self, point: Point) -> Point {
+  Point { x: point.x.clamp(@left, @right), y: point.y.clamp(@top, @bottom) }
+}
+
+pub fn Mooring.has(self, point: Point) -> Bool { @nearest(point) == point }
+pub fn Mooring.middle(self) -> Point { Point { x: @left + @right, y: @top + @bottom } / 2.0 }
+
+pub type Paddle {
+  pub readonly mooring: Mooring,
+  pub readonly position: Point,
+  pub readonly heading: Point = Point { y: -1.0 },
+  // From 0 for a swell to 1 for chop.
+  pub readonly choppiness: F64 = 0.0,
+  // Where the hand will be at each coming tick, with the next one last.
+  route: List<Point> = [],
+  // Where the blade is in the wave that it's making, in radians from a crest.
+  phase: F64 = 0.0,
+}
+
+pub fn Paddle.new(mooring: Mooring) -> Paddle { Paddle { mooring, position: mooring.middle() } }
+
+pub fn Paddle.is_moving(self) -> Bool { not @route.is_empty() }
+
+// Moves the paddle above the water, which ends any stroke and makes no wave.
+pub fn Paddle.carry_to(edit self, place: Point) {
+  self = Paddle { mooring: @mooring, position: @mooring.nearest(place), heading: @heading }
+}
+
+pub fn Paddle.aim(edit self, degrees: F64) { @heading = Point.toward(degrees) }
+
+// Starts the paddle through the water toward a hand.
+pub fn Paddle.drag_to(edit self, hand: Point) { @route = [@mooring.nearest(hand)] }
+
+// Starts a straight stroke that ends at `end`, as a steady hand would make it.
+pub fn Paddle.stroke(edit self, end: Point, degrees: F64, manner: Manner) {
+  @aim(degrees)
+  @carry_to(end - @heading * stroke_length)
+  ticks = (stroke_length / manner.speed).to_int_clamped(1, 100)
+  step = @heading * manner.speed
+  @route = List.filled_by(ticks, before => @mooring.nearest(end - step * F64(before)))
+}
+
+pub fn Paddle.tick(edit self, edit organ: Organ) {
+  hand = @route.pop() else return
+  gap = hand - @position
+  if @route.is_empty() and gap.length() > 0.1 { @route.push(hand) }
+  if gap.length() < 0.001 { return }
+
+  speed = gap.length() * following
+  @heading = gap / gap.length()
+
+  // Choppiness is slow to wear off, or the end of every flick would raise a swell.
+  @choppiness =
+    max((speed - gentle_speed) / (flick_speed - gentle_speed), @choppiness - 0.03).clamp(0.0, 1.0)
+
+  // A fast blade is moved in short hops, so that it skips no water.
+  hops = (speed / 1.5).ceil().to_int_clamped(1, 60)
+  for _ in 0..hops {
+    distance = speed / F64(hops)
+    @position += @heading * distance
+
+    // The wave runs on at its own speed, and the blade keeps in step with it.
+    @phase += tau * (distance - wave_speed / F64(hops)) / @wavelength()
+    @push(edit organ, distance, min(speed / full_height_speed, 1.0))
+  }
+}
+
+fn Paddle.wavelength(self) -> F64 { @blend(Manner.swell.wavelength, Manner.chop.wavelength) }
+fn Paddle.blend(self, swell: F64, chop: F64) -> F64 { swell + (chop - swell) * @choppiness }
+
+// Draws the water around the blade toward a wave. However wildly the paddle is moved, it adds
+// nothing to water that's already that high.
+fn Paddle.push(self, edit organ: Organ, distance: F64, effort: F64) {
+  wavelength = @wavelength()
+  height = effort * @blend(Manner.swell.height, Manner.chop.height)
+  half_depth = wavelength * 0.3 + 1.5
+  grid.each_cell_near(@position, half_span, cell => {
+    offset = grid.center_of(cell) - @position
+    ahead = offset.dot(@heading)
+    aside = offset.x * @heading.y - offset.y * @heading.x
+    nearness = 1.0 - (ahead / half_depth).powi(2) - (aside / half_span).powi(2)
+    if nearness <= 0.0 or not is_clear(organ.sea.chart, @position, offset) { return }
+    share = min(distance * 4.0 / half_depth, 1.0) * nearness * nearness
+    organ.stir(cell, height * (@phase + tau * ahead / wavelength).cos(), @heading, share)
+  })
+}
+
+// Whether there's only open water along a line. Without this test, a blade that's beside a reef
+// would stir the water behind it.
+pub fn is_clear(chart: Chart, start: Point, offset: Point) -> Bool {
+  steps = offset.length().ceil().to_int_clamped(1, 1000)
+  for step in 0..=steps {
+    if not chart.reached[grid.cell_under(start + offset * (F64(step) / F64(steps)))] {
+      return false
+    }
+  }
+
+  true
+}

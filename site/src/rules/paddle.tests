@@ -1,0 +1,101 @@
+import ./helpers { anywhere, notes, play_stroke }
+import ./pieces { Piece }
+import ./pipes { Pipe }
+
+// Each group of pipes that sounds together for a tenth of a second or more.
+fn phrase(end: Point, degrees: F64, manner: Manner) -> List<Text> {
+  var heard = List<Text>(), now = "", ticks = 0
+  play_stroke([], end, degrees, manner, 190, organ => {
+    sounding = notes(organ.sounding())
+    ticks = if sounding == now { ticks + 1 } else { 1 }
+    now = sounding
+    if ticks == 6 and now != "" { heard.push(now) }
+  })
+
+  heard
+}
+
+test "a swell sounds the pipe that it's aimed at, and then a chord around it" {
+  expect phrase(Point { x: 71.0, y: 40.0 }, 0.0, :swell)[..2] == ["C4", "A3 C4 E4"]
+  expect phrase(Point { x: 125.0, y: 40.0 }, 0.0, :swell)[..2] == ["B4", "G4 B4 D5"]
+}
+
+test "chop flutters in one pipe" {
+  expect phrase(Point { x: 71.0, y: 30.0 }, 0.0, :chop) == ["C4", "C4"]
+}
+
+test "a push along the wall misses the pipe that's straight ahead" {
+  expect not phrase(Point { x: 71.0, y: 50.0 }, 90.0, :swell).has("C4")
+}
+
+// Drags straight at the wall at this speed, and counts the crests in front of the paddle's path.
+fn crests_after_drag(speed: F64) -> Int {
+  var organ = Organ.calm(Chart([]))
+  var paddle = Paddle(anywhere)
+  var hand = Point { x: 80.0, y: 85.0 }
+  paddle.carry_to(hand)
+  while hand.y > 45.0 or paddle.is_moving() {
+    if hand.y > 45.0 {
+      hand.y -= speed
+      paddle.drag_to(hand)
+    }
+
+    paddle.tick(edit organ)
+    organ.tick()
+  }
+
+  levels = List.filled_by(90, row => organ.sea.level[grid.cell_at(80, row)])
+  var crests = 0
+  for row in 1..89 {
+    if levels[row] > max(0.15, max(levels[row - 1], levels[row + 1])) { crests += 1 }
+  }
+
+  crests
+}
+
+test "over the same distance, a gentle drag makes one long swell and a flick makes chop" {
+  expect crests_after_drag(0.4) == 1
+  expect crests_after_drag(5.0) == 4
+}
+
+test "carrying the paddle makes no wave, and it stays in its mooring" {
+  var organ = Organ.calm(Chart([]))
+  var paddle = Paddle(anywhere)
+  paddle.drag_to(Point { x: 20.0, y: 20.0 })
+  paddle.carry_to(Point { x: 500.0, y: -9.0 })
+  paddle.tick(edit organ)
+  expect paddle.position == Point { x: 158.0, y: 6.0 }
+  expect organ.sea.level.all(level => level == 0.0)
+}
+
+test "a stroke right beside a reef doesn't stir the water behind it" {
+  wall = [Piece { kind: :breakwater, x: 80, y: 50 }]
+
+  // In this time, no wave can get around the ends.
+  play_stroke(wall, Point { x: 80.0, y: 53.0 }, 0.0, each(Manner.all), 60, organ => {
+    expect organ.sea.level[grid.cell_at(80, 46)].abs() < 1e-6
+  })
+}
+
+test "a paddle in water that's walled off moves nothing" {
+  wall = [30, 80, 130].map(x => Piece { kind: :breakwater, x, y: 70 })
+  play_stroke(wall, Point { x: 80.0, y: 40.0 }, 0.0, :swell, 60, organ => {
+    expect organ.sea.level.all(level => level == 0.0)
+  })
+}
+
+type Scribble = List<(u8, u8)> where it.size <= 12
+
+test "no scribble makes the water run away" (scribble: Scribble, reef: Piece) {
+  var organ = Organ.calm(Chart([reef]))
+  var paddle = Paddle(anywhere)
+  for (x, y) in scribble {
+    paddle.drag_to(Point { x: F64(x), y: F64(y) / 2.0 })
+    for _ in 0..4 {
+      paddle.tick(edit organ)
+      organ.tick()
+    }
+  }
+
+  expect organ.sea.level.all(level => level.abs() < 3.0)
+}
