@@ -61,16 +61,20 @@ pub fn Paddle.carry_to(edit self, place: Point) {
 
 pub fn Paddle.aim(edit self, degrees: F64) { @heading = Point.toward(degrees) }
 
-// Starts the paddle through the water toward a hand.
-pub fn Paddle.drag_to(edit self, hand: Point) { @route = [@mooring.nearest(hand)] }
+// Starts the paddle through the water, after a hand that took this many ticks to get to `place`.
+pub fn Paddle.drag_to(edit self, place: Point, ticks: Int) {
+  require ticks >= 1
+
+  end = @mooring.nearest(place)
+  step = (end - (@route.first() else @position)) / F64(ticks)
+  @route = List.filled_by(ticks, before => end - step * F64(before))
+}
 
 // Starts a straight stroke that ends at `end`, as a steady hand would make it.
 pub fn Paddle.stroke(edit self, end: Point, degrees: F64, manner: Manner) {
   @aim(degrees)
   @carry_to(end - @heading * stroke_length)
-  ticks = (stroke_length / manner.speed).to_int_clamped(1, 100)
-  step = @heading * manner.speed
-  @route = List.filled_by(ticks, before => @mooring.nearest(end - step * F64(before)))
+  @drag_to(end, ((end - @position).length() / manner.speed).round().to_int_clamped(1, 100))
 }
 
 pub fn Paddle.tick(edit self, edit organ: Organ) {

@@ -1,6 +1,5 @@
 import ./helpers { anywhere, notes, play_stroke }
 import ./pieces { Piece }
-import ./pipes { Pipe }
 
 // Each group of pipes that sounds together for a tenth of a second or more.
 fn phrase(end: Point, degrees: F64, manner: Manner) -> List<Text> {
@@ -37,7 +36,7 @@ fn crests_after_drag(speed: F64) -> Int {
   while hand.y > 45.0 or paddle.is_moving() {
     if hand.y > 45.0 {
       hand.y -= speed
-      paddle.drag_to(hand)
+      paddle.drag_to(hand, 1)
     }
 
     paddle.tick(edit organ)
@@ -61,7 +60,7 @@ test "over the same distance, a gentle drag makes one long swell and a flick mak
 test "carrying the paddle makes no wave, and it stays in its mooring" {
   var organ = Organ.calm(Chart([]))
   var paddle = Paddle(anywhere)
-  paddle.drag_to(Point { x: 20.0, y: 20.0 })
+  paddle.drag_to(Point { x: 20.0, y: 20.0 }, 1)
   paddle.carry_to(Point { x: 500.0, y: -9.0 })
   paddle.tick(edit organ)
   expect paddle.position == Point { x: 158.0, y: 6.0 }
@@ -90,7 +89,7 @@ test "no scribble makes the water run away" (scribble: Scribble, reef: Piece) {
   var organ = Organ.calm(Chart([reef]))
   var paddle = Paddle(anywhere)
   for (x, y) in scribble {
-    paddle.drag_to(Point { x: F64(x), y: F64(y) / 2.0 })
+    paddle.drag_to(Point { x: F64(x), y: F64(y) / 2.0 }, 1)
     for _ in 0..4 {
       paddle.tick(edit organ)
       organ.tick()

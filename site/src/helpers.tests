@@ -1,0 +1,21 @@
+import test_tabs { BrowserTab, css, open_tab, wait }
+
+// Ten frames a second is the fewest at which the water keeps time, and the quickest to test.
+pub fn open_harbor() -> BrowserTab {
+  tab = open_tab("/")
+  tab.set_frame_rate(10)
+  tab
+}
+
+// Drags across the harbor in a straight line, a frame at a time. Places are in cells.
+pub fn drag(tab: BrowserTab, from: (F64, F64), to: (F64, F64), frames: Int) {
+  tab.point_at(css("#harbor"), from.0, from.1)
+  tab.pointer_down()
+  for frame in 1..=frames {
+    share = F64(frame) / F64(frames)
+    tab.point_at(css("#harbor"), from.0 + (to.0 - from.0) * share, from.1 + (to.1 - from.1) * share)
+    wait(100ms)
+  }
+
+  tab.pointer_up()
+}

@@ -1,0 +1,47 @@
+// The moving parts of the harbor, and the clock that moves them.
+import ../rules/chart { Chart }
+import ../rules/organ { Organ }
+import ../rules/paddle { Mooring, Paddle }
+import ../rules/point { Point }
+import ../rules/sea { ticks_a_second }
+
+// A hidden tab gets no frames, and a slow one mustn't fall ever further behind.
+const most_ticks_a_frame = 6
+
+pub var organ = Organ.calm(Chart([]))
+pub var paddle = Paddle(Mooring { left: 3.0, top: 30.0, right: 157.0, bottom: 93.0 })
+pub var ticks = 0
+
+var last_drag_tick = 0
+
+pub fn carry_paddle(place: Point) {
+  @paddle.carry_to(place)
+  @last_drag_tick = @ticks
+}
+
+// A slow screen reports a gentle drag as a few long jumps, which mustn't be taken for flicks.
+pub fn drag_paddle(hand: Point) {
+  @paddle.drag_to(hand, (@ticks - @last_drag_tick).clamp(1, most_ticks_a_frame))
+  @last_drag_tick = @ticks
+}
+
+// The water always moves in ticks of one length, so it behaves alike on every screen.
+task keep_time {
+  var last_frame = await Window.next_frame()
+  var ticks_owed = 0.0
+  loop {
+    now = await Window.next_frame()
+    ticks_owed += min((now - last_frame) * F64(ticks_a_second) / 1000.0, F64(most_ticks_a_frame))
+    last_frame = now
+    while ticks_owed > 0.5 {
+      tick()
+      ticks_owed -= 1.0
+    }
+  }
+}
+
+fn tick() {
+  @paddle.tick(edit @organ)
+  @organ.tick()
+  @ticks += 1
+}
