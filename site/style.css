@@ -19,3 +19,27 @@
 body { background: var(--night); color: var(--foam) }
 
 h1, h2 { font-family: var(--font-heading); font-weight: 500 }
+
+/* The scene is 160 cells by 127, and is as large as the window allows beside the panel. */
+main {
+  --panel-width: 20rem;
+  --scene-width: max(30rem, (100dvh - 8.25rem) * 160 / 127);
+  display: grid;
+  grid-template-columns: minmax(0, var(--scene-width)) var(--panel-width);
+  align-content: start;
+  justify-content: center;
+  gap: 0 1.25rem;
+  min-height: 100dvh;
+  padding: 0 1rem 0.5rem;
+  background: var(--night);
+}
+
+main > header { grid-column: 1 / -1; display: flex; align-items: center; gap: 0.5rem; height: 3.75rem }
+h1 { font-size: 1.65rem; color: #f6e7c8 }
+
+.scene { container-type: inline-size; border-radius: 0.6rem; overflow: hidden }
+
+@media (width < 56rem) {
+  main { grid-template-columns: minmax(0, 1fr); padding-inline: 0.5rem }
+  h1 { font-size: 1.25rem }
+}

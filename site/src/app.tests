@@ -1,4 +1,4 @@
-import test_tabs { BrowserTab, css, open_tab, wait }
+import test_tabs { BrowserTab, becomes_true, css, open_tab, wait }
 import ./helpers { drag, open_harbor }
 
 with test_tabs
@@ -19,4 +19,25 @@ test "a drag raises a crest in front of the paddle, and hovering doesn't" {
   drag(tab, (60.0, 68.0), (60.0, 50.0), 8)
   expect brightness(tab, 60.0, 50.0) > 120
   expect 60 < brightness(tab, 140.0, 50.0) < 72
+}
+
+test "a swell lights the three pipes that it's aimed at, names their chord, and dies away" {
+  tab = open_harbor()
+  expect tab.texts(css(".pipe .note")) == ["D3", "F3", "A3", "C4", "E4", "G4", "B4", "D5"]
+  drag(tab, (89.0, 62.0), (89.0, 42.0), 8)
+  expect tab.count(css(".pipe.sounding")) == 0
+  expect becomes_true(3s, () => tab.texts(css(".pipe.sounding .note")) == ["C4", "E4", "G4"])
+
+  // A gauge is past its notch, at 4, just when its pipe sounds.
+  past_notch = List.filled_by(8, at => gauge(tab, at + 1) > 4.0)
+  expect past_notch == [false, false, false, true, true, true, false, false]
+  wait(300ms)
+  expect tab.texts(css(".heard")) == ["C major C4 E4 G4"]
+  wait(6s)
+  expect tab.count(css(".pipe.sounding")) == 0
+}
+
+fn gauge(tab: BrowserTab, pipe_number: Int) -> F64 {
+  width = tab.attribute(css(".pipe:nth-child({pipe_number}) .rise"), "width")
+  width?.to_float() else panic("a gauge has a width")
 }

@@ -2,12 +2,9 @@ import ./chart { Chart }
 import ./organ { Organ }
 import ./paddle { Manner, Mooring, Paddle }
 import ./pieces { Piece }
-import ./pipes { Pipe }
 import ./point { Point }
 
 pub const anywhere = Mooring { left: 2.0, top: 6.0, right: 158.0, bottom: 94.0 }
-
-pub fn notes(pipes: [Pipe]) -> Text { pipes.map(pipe => pipe.note()).join(" ") }
 
 // Makes one stroke on calm water, and lets `listen` see the organ after each tick.
 pub fn play_stroke(

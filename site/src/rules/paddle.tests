@@ -1,11 +1,12 @@
-import ./helpers { anywhere, notes, play_stroke }
+import ./chords { notes_of }
+import ./helpers { anywhere, play_stroke }
 import ./pieces { Piece }
 
 // Each group of pipes that sounds together for a tenth of a second or more.
 fn phrase(end: Point, degrees: F64, manner: Manner) -> List<Text> {
   var heard = List<Text>(), now = "", ticks = 0
   play_stroke([], end, degrees, manner, 190, organ => {
-    sounding = notes(organ.sounding())
+    sounding = notes_of(organ.sounding())
     ticks = if sounding == now { ticks + 1 } else { 1 }
     now = sounding
     if ticks == 6 and now != "" { heard.push(now) }

@@ -1,5 +1,7 @@
 // The moving parts of the harbor, and the clock that moves them.
 import ../rules/chart { Chart }
+import ../rules/chords { Chord, Ear }
+import ../rules/pipes { Pipe }
 import ../rules/organ { Organ }
 import ../rules/paddle { Mooring, Paddle }
 import ../rules/point { Point }
@@ -8,9 +10,16 @@ import ../rules/sea { ticks_a_second }
 // A hidden tab gets no frames, and a slow one mustn't fall ever further behind.
 const most_ticks_a_frame = 6
 
+const ticks_to_read = 3 * ticks_a_second
+
 pub var organ = Organ.calm(Chart([]))
 pub var paddle = Paddle(Mooring { left: 3.0, top: 30.0, right: 157.0, bottom: 93.0 })
 pub var ticks = 0
+
+// The latest pipes to have sounded together.
+pub var last_heard: List<Pipe> = []
+var last_chord_tick = -ticks_to_read
+var ear = Ear()
 
 var last_drag_tick = 0
 
@@ -44,4 +53,13 @@ fn tick() {
   @paddle.tick(edit @organ)
   @organ.tick()
   @ticks += 1
+  sounding = @organ.sounding()
+  if @ear.hear(sounding) { show_heard(sounding) }
+}
+
+// A chord's name stays up for long enough to read, through the stray notes that follow it.
+fn show_heard(pipes: [Pipe]) {
+  is_chord = Chord.made_by(pipes) is not none
+  if is_chord { @last_chord_tick = @ticks }
+  if is_chord or @ticks > @last_chord_tick + ticks_to_read { @last_heard = pipes }
 }

@@ -2,6 +2,7 @@
 import ../rules/grid
 import ../rules/point { Point }
 import ../state/harbor
+import ./wall { Shore }
 import ./water { Water }
 
 // The pointer that's holding the paddle. Any others are ignored.
@@ -42,6 +43,7 @@ pub view Stage() {
       on.pointerup={release(event)}
       on.pointercancel={release(event)}
     >
+      <Shore/>
       <Paddle is_dipped={@holder is not none or harbor.paddle.is_moving()}/>
     </svg>
   </div>

@@ -1,0 +1,46 @@
+test Chord.made_by {
+  [:d3, :f3, :a3]      => :d_minor
+  [:f3, :a3, :d5]      => :d_minor
+  [:d3, :f3, :a3, :d5] => :d_minor
+  [:c4, :e4, :g4]      => :c_major
+  [:f3, :g4, :b4, :d5] => :g_7
+  [:c4, :g4]           => none
+  [:d3, :c4, :e4, :g4] => none
+  []                   => none
+}
+
+test "each chord has the intervals that its name says" {
+  chord = each(Chord.all)
+  keys = chord.letters.bytes
+    .filter_map(letter => Pipe.all.first_where(pipe => pipe.letter.has(letter)))
+    .map(pipe => pipe.key())
+  expect chord.symbol[0] == chord.letters[0] and chord.label[0] == chord.letters[0]
+  expect (chord.symbol[1..], chord.label[2..])
+    == match keys.map(key => (key - keys[0]).floor_mod(12))[..] {
+      [0, 4, 7] => ("", "major")
+      [0, 3, 7] => ("m", "minor")
+      [0, 4, 7, 11] => ("maj7", "major seventh")
+      [0, 3, 7, 10] => ("m7", "minor seventh")
+      [0, 4, 7, 10] => ("7", "seventh")
+      else => panic("that's no chord")
+    }
+}
+
+fn times_heard(edit ear: Ear, sounding: [Pipe], ticks: Int) -> Int {
+  var times = 0
+  for _ in 0..ticks {
+    if ear.hear(sounding) { times += 1 }
+  }
+
+  times
+}
+
+test "a chord is heard once, and only if it's held without a break" {
+  var ear = Ear()
+  expect times_heard(edit ear, [], 30) == 0
+  expect times_heard(edit ear, [:c4, :e4], 7) == 0
+  expect times_heard(edit ear, [:c4, :e4, :g4], 7) == 0
+  expect times_heard(edit ear, [:c4, :e4], 7) == 0
+  expect times_heard(edit ear, [:c4, :e4], 1) == 1
+  expect times_heard(edit ear, [:c4, :e4], 30) == 0
+}

@@ -1,0 +1,34 @@
+/* The lowest quarter is the plinth that the pipes stand on, and the rest is the evening sky. */
+.wall {
+  position: relative;
+  background:
+    linear-gradient(transparent 74.2%, #e6d5b4 74.2%, #e6d5b4 76%, #c9b38d 76%, #d3bf9b),
+    radial-gradient(22% 70% at 72% 76%, #ffe2a6, #ffbd7800),
+    linear-gradient(#1b2a4a, #4d4468 35%, #b8706c 60%, #f0a56e 74%);
+}
+
+/* The first pipe's slot starts 8 cells into a harbor of 160. */
+.pipes { display: grid; grid-template-columns: repeat(8, 1fr); margin-inline: 5% }
+.pipe svg { display: block; width: 100%; overflow: visible }
+
+.body { fill: var(--stone) }
+.shade { fill: var(--stone-shade); opacity: 0.7 }
+.cap { fill: #ecdcbd }
+.lip, .bore, .opening { fill: #1d2429 }
+.column { fill: #2b89a3 }
+.note { font: 600 3.4px var(--font-heading); fill: #2f261d; text-anchor: middle }
+.note tspan { font-size: 2.3px }
+.track { fill: #0003 }
+.rise { fill: #2b7891 }
+.notch { stroke: #2f261d; stroke-width: 0.25 }
+
+.air { opacity: 0 }
+.air path { fill: none; stroke: #fff3d6; stroke-width: 0.4; stroke-linecap: round }
+.halo { fill: var(--lamp); opacity: 0.6; filter: blur(1.8px) }
+.sounding .air { opacity: calc(0.45 + var(--breath) / 180) }
+.sounding .body { fill: #f8e4ba }
+.sounding .column { fill: #7fe0e6 }
+.sounding .lip, .opening.sounding { fill: #ffa726 }
+.sounding .rise { fill: #c85a00 }
+
+.shore { fill: #bda67f; stroke: var(--stone-dark); stroke-width: 0.3; filter: drop-shadow(0 0.6px 0.5px #0009) }
