@@ -34,12 +34,8 @@ main {
   background: var(--night);
 }
 
-main > header { grid-column: 1 / -1; display: flex; align-items: center; gap: 0.5rem; height: 3.75rem }
-h1 { font-size: 1.65rem; color: #f6e7c8 }
-
 .scene { container-type: inline-size; border-radius: 0.6rem; overflow: hidden }
 
 @media (width < 56rem) {
   main { grid-template-columns: minmax(0, 1fr); padding-inline: 0.5rem }
-  h1 { font-size: 1.25rem }
 }

@@ -1,12 +1,15 @@
+import ./state/speaker
 import ./views/heard { Heard }
+import ./views/masthead { Masthead }
 import ./views/stage { Stage }
 import ./views/wall { Wall }
 
 view Page() {
   <main class="dark">
-    <header><h1>"The Sea Wall Organ"</h1></header>
+    <Masthead/>
     <div class="instrument">
-      <div class="scene">
+      // A mouse may start sound as it presses, and a finger only as it lifts.
+      <div class="scene" on.pointerdown={speaker.wake()} on.pointerup={speaker.wake()}>
         <Wall><Heard/></Wall>
         <Stage/>
       </div>

@@ -41,3 +41,14 @@ fn gauge(tab: BrowserTab, pipe_number: Int) -> F64 {
   width = tab.attribute(css(".pipe:nth-child({pipe_number}) .rise"), "width")
   width?.to_float() else panic("a gauge has a width")
 }
+
+// test/sound.mjs listens to the sound itself.
+test "the first push turns the sound on, but no push undoes Mute" {
+  tab = open_harbor()
+  expect tab.is_visible("Sound on")
+  drag(tab, (89.0, 62.0), (89.0, 42.0), 1)
+  tab.click("Mute")
+  drag(tab, (89.0, 62.0), (89.0, 42.0), 1)
+  tab.click("Sound on")
+  expect tab.is_visible("Mute")
+}
