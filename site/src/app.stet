@@ -1,7 +1,9 @@
+import widgets/tooltips
 import ./state/speaker
 import ./views/heard { Heard }
 import ./views/masthead { Masthead }
 import ./views/stage { Stage }
+import ./views/toolbar { Toolbar }
 import ./views/wall { Wall }
 
 view Page() {
@@ -9,10 +11,16 @@ view Page() {
     <Masthead/>
     <div class="instrument">
       // A mouse may start sound as it presses, and a finger only as it lifts.
-      <div class="scene" on.pointerdown={speaker.wake()} on.pointerup={speaker.wake()}>
+      <div
+        class="scene"
+        on.pointerdown={if not event.touch { speaker.wake() }}
+        on.pointerup={speaker.wake()}
+      >
         <Wall><Heard/></Wall>
         <Stage/>
       </div>
+      <Toolbar/>
     </div>
+    <tooltips.Tooltips/>
   </main>
 }

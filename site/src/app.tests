@@ -18,7 +18,7 @@ test "a drag raises a crest in front of the paddle, and hovering doesn't" {
   expect 60 < brightness(tab, 60.0, 50.0) < 72
   drag(tab, (60.0, 68.0), (60.0, 50.0), 8)
   expect brightness(tab, 60.0, 50.0) > 120
-  expect 60 < brightness(tab, 140.0, 50.0) < 72
+  expect 60 < brightness(tab, 140.0, 85.0) < 72
 }
 
 test "a swell lights the three pipes that it's aimed at, names their chord, and dies away" {

@@ -18,10 +18,13 @@ pub fn Kind.is_movable(self) -> Bool { self != :breakwater }
 // The spine of a piece that's at the origin and hasn't been turned.
 pub fn Kind.spine(self) -> List<Point> {
   segments = if @bow == 0.0 { 1 } else { 8 }
-  List.filled_by(segments + 1, joint => {
-    along = 2.0 * F64(joint) / F64(segments) - 1.0
-    Point { x: along * @length / 2.0, y: -along * along * @bow }
-  })
+  List.filled_by(segments + 1, joint => @spine_at(F64(joint) / F64(segments)))
+}
+
+// The point that's this share of the way from one end of the spine to the other.
+pub fn Kind.spine_at(self, share: F64) -> Point {
+  along = 2.0 * share - 1.0
+  Point { x: along * @length / 2.0, y: -along * along * @bow }
 }
 
 // How far from its middle any part of a piece can be.
@@ -46,10 +49,14 @@ pub fn Piece.turned_to(self, degrees: Int) -> Piece {
   Piece { ..self, turn: degrees.floor_mod(360) }
 }
 
+fn Piece.spine(self) -> List<Point> {
+  @kind.spine().map(joint => @position() + joint.turned(F64(@turn)))
+}
+
 // Visits each cell that the piece covers, with how far inside its edge that is. The picture draws
 // the same spine and radius, so what looks like stone is stone.
 pub fn Piece.each_cell(self, visit: fn(grid.Cell, F64)) {
-  spine = @kind.spine().map(joint => @position() + joint.turned(F64(@turn)))
+  spine = @spine()
   grid.each_cell_near(@position(), @kind.extent(), cell => {
     inside = @kind.radius - distance_to_line(grid.center_of(cell), spine)
     if inside >= 0.0 { visit(cell, inside) }
@@ -63,4 +70,44 @@ fn distance_to_line(point: Point, joints: [Point]) -> F64 {
   }
 
   nearest
+}
+
+// A sandbank is picked up by the buoy in its middle, which leaves the rest of it to the paddle.
+pub const buoy_radius = 3.0
+
+// The movable piece that's drawn on top at this place, or within `slack` of it.
+pub fn topmost_at(pieces: [Piece], place: Point, slack: F64) -> Size? {
+  pieces.find_last_where(piece => {
+    distance = if piece.kind.is_solid() {
+      distance_to_line(place, piece.spine()) - piece.kind.radius
+    } else {
+      (place - piece.position()).length() - buoy_radius
+    }
+
+    piece.kind.is_movable() and distance <= slack
+  })
+}
+
+// A piece is turned by a knob, which stands out this far from its middle.
+pub const knob_distance = 11.0
+
+pub fn Kind.has_knob(self) -> Bool { @length > 0.0 }
+
+pub fn Piece.has_knob_at(self, place: Point, slack: F64) -> Bool {
+  knob = @position() + Point.toward(F64(@turn)) * knob_distance
+  @kind.has_knob() and (place - knob).length() <= 2.0 + slack
+}
+
+// The turn snaps to five degrees, so that it's easy to make a piece level.
+pub fn Piece.with_knob_toward(self, place: Point) -> Piece {
+  @turned_to(5 * ((place - @position()).degrees() / 5.0).round().to_int_clamped(-36, 36))
+}
+
+// A new piece, as far as it can be from the others among a few places in the middle of the harbor.
+pub fn in_clear_water(kind: Kind, others: [Piece]) -> Piece {
+  choices =
+    [45, 60, 75, 30, 88].flat_map(y => [80, 55, 105, 30, 130].map(x => Piece { kind, x, y }))
+  choices.min_by(choice => {
+    others.sum(other => max(30 - (other.x - choice.x).abs() - (other.y - choice.y).abs(), 0))
+  }) else panic("there are 25 choices")
 }

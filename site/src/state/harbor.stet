@@ -6,13 +6,14 @@ import ../rules/organ { Organ }
 import ../rules/paddle { Mooring, Paddle }
 import ../rules/point { Point }
 import ../rules/sea { ticks_a_second }
+import ./layout
 
 // A hidden tab gets no frames, and a slow one mustn't fall ever further behind.
 const most_ticks_a_frame = 6
 
 const ticks_to_read = 3 * ticks_a_second
 
-pub var organ = Organ.calm(Chart([]))
+pub var organ = Organ.calm(Chart(layout.pieces))
 pub var paddle = Paddle(Mooring { left: 3.0, top: 30.0, right: 157.0, bottom: 93.0 })
 pub var ticks = 0
 
@@ -32,6 +33,12 @@ pub fn carry_paddle(place: Point) {
 pub fn drag_paddle(hand: Point) {
   @paddle.drag_to(hand, (@ticks - @last_drag_tick).clamp(1, most_ticks_a_frame))
   @last_drag_tick = @ticks
+}
+
+task follow_layout {
+  restart on layout.pieces
+
+  @organ.rechart(Chart(layout.pieces))
 }
 
 // The water always moves in ticks of one length, so it behaves alike on every screen.

@@ -6,3 +6,6 @@ svg { position: relative; display: block; width: 100%; touch-action: none; user-
 .paddle.dipped { opacity: 1; filter: none }
 .shaft { stroke: #c98f52; stroke-width: 0.8; stroke-linecap: round }
 .blade { fill: #f0c489; stroke: #6b4420; stroke-width: 0.2; stroke-linejoin: round }
+
+.mooring { fill: none; stroke: #f3ead2; stroke-width: 0.6; stroke-dasharray: 0 2.5; stroke-linecap: round; opacity: 0.55 }
+svg:has(:global(.movable:hover), :global(.knob:hover)) .paddle:not(.dipped) { opacity: 0 }

@@ -2,32 +2,52 @@
 import ../rules/grid
 import ../rules/point { Point }
 import ../state/harbor
+import ../state/layout
+import ./rocks { Pieces }
 import ./wall { Shore }
 import ./water { Water }
 
-// The pointer that's holding the paddle. Any others are ignored.
-var holder: Int? = none
+// The pointer that's down, and what it holds. Any others are ignored until it's lifted.
+data Grip { pointer: Int, has_paddle: Bool }
+
+var grip: Grip? = none
+
+live holds_paddle = @grip?.has_paddle else false
+
+fn cells_a_pixel(event: PointerEvent) -> F64 { F64(grid.width) / event.width }
 
 fn place_of(event: PointerEvent) -> Point {
-  Point { x: event.x, y: event.y } * (F64(grid.width) / event.width)
+  Point { x: event.x, y: event.y } * cells_a_pixel(event)
 }
 
 fn press(event: PointerEvent) {
-  if event.button != 0 or @holder is not none { return }
-  @holder = event.id
-  harbor.carry_paddle(place_of(event))
+  if event.button != 0 or @grip is not none { return }
+  slack = cells_a_pixel(event) * if event.touch { 10.0 } else { 3.0 }
+  has_piece = layout.grab(place_of(event), slack)
+  @grip = Grip { pointer: event.id, has_paddle: not has_piece }
+  if not has_piece { harbor.carry_paddle(place_of(event)) }
 }
 
 fn move(event: PointerEvent) {
-  if @holder == event.id {
-    harbor.drag_paddle(place_of(event))
-  } else if @holder is none and not harbor.paddle.is_moving() {
-    harbor.carry_paddle(place_of(event))
+  match @grip {
+    none => if not harbor.paddle.is_moving() { harbor.carry_paddle(place_of(event)) }
+    some(held) if held.pointer != event.id => {}
+    some(held) if held.has_paddle => harbor.drag_paddle(place_of(event))
+    some(_) => layout.drag_to(place_of(event))
   }
 }
 
 fn release(event: PointerEvent) {
-  if @holder == event.id { @holder = none }
+  if @grip?.pointer != event.id { return }
+  @grip = none
+  layout.drop()
+}
+
+// The browser has taken the pointer away, so a piece goes back to where it was.
+fn interrupt(event: PointerEvent) {
+  if @grip?.pointer != event.id { return }
+  @grip = none
+  layout.cancel_drag()
 }
 
 pub view Stage() {
@@ -41,12 +61,28 @@ pub view Stage() {
       on.pointerdown={press(event)}
       on.pointermove={move(event)}
       on.pointerup={release(event)}
-      on.pointercancel={release(event)}
+      on.pointercancel={interrupt(event)}
     >
+      <Buoys/>
+      <Pieces/>
       <Shore/>
-      <Paddle is_dipped={@holder is not none or harbor.paddle.is_moving()}/>
+      <Paddle is_dipped={@holds_paddle or harbor.paddle.is_moving()}/>
     </svg>
   </div>
+}
+
+// A rope of floats marks the water that the paddle is kept in.
+view Buoys() {
+  mooring = harbor.paddle.mooring
+
+  <rect
+    class="mooring"
+    x={mooring.left}
+    y={mooring.top}
+    width={mooring.right - mooring.left}
+    height={mooring.bottom - mooring.top}
+    rx="1.5"
+  />
 }
 
 view Paddle(is_dipped: Bool) {

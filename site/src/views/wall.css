@@ -32,3 +32,7 @@
 .sounding .rise { fill: #c85a00 }
 
 .shore { fill: #bda67f; stroke: var(--stone-dark); stroke-width: 0.3; filter: drop-shadow(0 0.6px 0.5px #0009) }
+
+.unreachable .body, .unreachable .cap { fill: #8b8582 }
+.unreachable .column { fill: #3a474c }
+.warning { font-size: 2.3px; font-weight: 600; fill: #8a1c0a; text-anchor: middle }

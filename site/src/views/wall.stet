@@ -19,10 +19,17 @@ pub view Wall(children: view()) {
 view PipeTower(pipe: Pipe) {
   live breath = harbor.organ.breath(pipe)
 
+  live is_reachable = harbor.organ.sea.chart.can_reach(pipe)
+
   // A lower note has a longer pipe.
   live top = 5.0 + 1.25 * F64(Int(pipe))
 
-  <div class="pipe" class.sounding={@breath > 0} style.--breath="{@breath}">
+  <div
+    class="pipe"
+    class.sounding={@breath > 0}
+    class.unreachable={not @is_reachable}
+    style.--breath="{@breath}"
+  >
     <svg viewBox="-9 0 {pipes.spacing} {sky_height}" aria-hidden="true">
       <g class="air" transform="translate(0 {@top})">
         <ellipse class="halo" cy="-0.5" rx="7" ry="5"/>
@@ -34,7 +41,11 @@ view PipeTower(pipe: Pipe) {
       <path class="lip" d="M -2.2 {@top + 3.2} a 2.2 1.9 0 0 1 4.4 0 z"/>
       <WaterColumn pipe={pipe} top={@top + 4.2}/>
       <text class="note" y="27.3">{pipe.letter}<tspan>"{pipe.octave}"</tspan></text>
-      <Gauge pipe={pipe}/>
+      if @is_reachable {
+        <Gauge pipe={pipe}/>
+      } else {
+        <text class="warning" y="30">"unreachable"</text>
+      }
     </svg>
   </div>
 }

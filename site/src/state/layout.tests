@@ -1,0 +1,63 @@
+import test_tabs { BrowserTab, becomes_true, css, wait }
+import ../helpers { drag, open_harbor }
+
+with test_tabs
+
+const harbor = css("#harbor")
+
+fn reef(tab: BrowserTab) -> Text? { tab.attribute(css(".piece.reef"), "transform") }
+
+test "a reef is slid by the part that's held, turned by its knob, and put back by Undo" {
+  tab = open_harbor()
+  drag(tab, (31.0, 58.0), (63.0, 48.0), 2)
+  expect reef(tab) == "translate(60 44) rotate(55)"
+  drag(tab, (69.0, 38.0), (60.0, 70.0), 2)
+  expect reef(tab) == "translate(60 44) rotate(180)"
+  tab.click("Turn left")
+  expect reef(tab) == "translate(60 44) rotate(165)"
+  for _ in 0..3 { tab.click("Undo") }
+  expect reef(tab) == "translate(28 54) rotate(55)" and tab.is_disabled("Undo")
+  tab.click("Redo")
+  expect reef(tab) == "translate(60 44) rotate(55)"
+}
+
+test "a reef that's dragged out of the harbor stays in sight" {
+  tab = open_harbor()
+  drag(tab, (28.0, 54.0), (-5.0, -15.0), 1)
+  expect reef(tab) == "translate(2 6) rotate(55)"
+}
+
+test "a pipe is reported as unreachable for just as long as it's walled off" {
+  tab = open_harbor()
+  tab.click("Add a boulder")
+  drag(tab, (80.0, 45.0), (89.0, 6.0), 1)
+  expect tab.texts(css(".unreachable text")) == ["E4", "unreachable"]
+  drag(tab, (89.0, 62.0), (89.0, 42.0), 8)
+  expect becomes_true(3s, () => tab.count(css(".pipe.sounding")) > 0)
+  wait(200ms)
+  expect tab.texts(css(".pipe.sounding .note")) == ["C4", "G4"]
+  tab.click(css(".boulder"))
+  tab.click("Remove")
+  expect tab.count(css(".unreachable")) == 0
+}
+
+test "a second finger is ignored, and an interrupted drag is put back" {
+  tab = open_harbor()
+  tab.finger_down(harbor, 28.0, 54.0)
+  tab.finger_move(harbor, 50.0, 50.0)
+  tab.finger_down(harbor, 90.0, 80.0, finger: 2)
+  tab.finger_move(harbor, 90.0, 60.0, finger: 2)
+  tab.finger_up(finger: 2)
+  tab.finger_move(harbor, 60.0, 50.0)
+  expect reef(tab) == "translate(60 50) rotate(55)"
+  tab.cancel_touch()
+  expect reef(tab) == "translate(28 54) rotate(55)" and tab.is_disabled("Undo")
+}
+
+test "the harbor holds sixteen pieces, and no two are dropped on one spot" {
+  tab = open_harbor()
+  for _ in 0..14 { tab.click("Add a boulder") }
+  expect tab.count(css(".piece")) == 16 and tab.is_disabled("Add a reef")
+  boulders = tab.bounding_boxes(css(".boulder .bedrock"))
+  expect Set.of(boulders.map(box => "{box.x} {box.y}")).size == 14
+}

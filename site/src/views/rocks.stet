@@ -1,0 +1,93 @@
+// The reefs and sandbanks, as they look from above.
+import ../rules/pieces { Kind, Piece, buoy_radius, knob_distance }
+import ../rules/point { Point }
+import ../state/layout
+
+pub view Pieces() {
+  for at, piece in layout.pieces key at {
+    if piece.kind.is_movable() {
+      <g
+        class="piece movable {piece.kind.name}"
+        class.selected={layout.selected == at}
+        transform={placement(piece)}
+        role="button"
+        tabindex="0"
+        aria-label={piece.kind.label}
+        aria-pressed={layout.selected == at}
+        on.focus={layout.select(at)}
+      >
+        if piece.kind.is_solid() { <Stones kind={piece.kind}/> } else { <Buoy kind={piece.kind}/> }
+      </g>
+    } else {
+      <g class="piece breakwater" transform={placement(piece)}><Masonry kind={piece.kind}/></g>
+    }
+  }
+
+  if layout.selected_piece is some(piece) and piece.kind.has_knob() {
+    <g class="knob" transform={placement(piece)}>
+      <path d="M 0 -3 V -{knob_distance}"/>
+      <circle cy={-knob_distance} r="1.9"/>
+      <path
+        class="glyph"
+        d="M 0.9 -{knob_distance} a 0.9 0.9 0 1 1 -0.3 -0.67 m 0.2 -0.5 v 0.65 h -0.65"
+      />
+    </g>
+  }
+}
+
+fn placement(piece: Piece) -> Text { "translate({piece.x} {piece.y}) rotate({piece.turn})" }
+
+fn path_through(points: [Point]) -> Text {
+  "M " + points.map(point => "{point.x.to_fixed(2)} {point.y.to_fixed(2)}").join(" L ")
+}
+
+view Stones(kind: Kind) {
+  spine = path_through(kind.spine())
+
+  <path class="surf" d={spine} stroke-width={2.0 * kind.radius + 1.2}/>
+  <path class="bedrock" d={spine} stroke-width={2.0 * kind.radius}/>
+  for at, middle in stone_places(kind) key at {
+    <path class="stone tone-{at % 3}" d={stone_outline(middle, kind.radius, at)}/>
+    <path
+      class="stone top"
+      d={stone_outline(middle - Point { x: 0.2, y: 0.4 }, kind.radius * 0.5, at + 3)}
+    />
+  }
+}
+
+fn stone_places(kind: Kind) -> List<Point> {
+  gaps = (kind.length / 2.8).to_int_clamped(0, 30)
+  List.filled_by(gaps + 1, at => kind.spine_at(F64(at) / F64(max(gaps, 1))))
+}
+
+// A rough heptagon, which is different for each seed.
+fn stone_outline(middle: Point, radius: F64, seed: Int) -> Text {
+  corners = List.filled_by(7, corner => {
+    roughness = F64((seed * 7 + corner * corner * 3) % 5) * 0.05
+    middle + Point.toward(F64(corner * 51 + seed * 37)) * radius * (1.04 - roughness)
+  })
+
+  path_through(corners) + " Z"
+}
+
+// The sand itself is painted with the water.
+view Buoy(kind: Kind) {
+  <rect
+    class="sand-edge"
+    x={-kind.extent()}
+    y={-kind.radius}
+    width={2.0 * kind.extent()}
+    height={2.0 * kind.radius}
+    rx={kind.radius}
+  />
+  <circle class="buoy" r={buoy_radius - 0.6}/>
+  <path class="glyph" d="M -1.3 0 H 1.3 M 0 -1.3 V 1.3"/>
+}
+
+view Masonry(kind: Kind) {
+  spine = path_through(kind.spine())
+
+  <path class="footing" d={spine} stroke-width={2.0 * kind.radius}/>
+  <path class="paving" d={spine} stroke-width={2.0 * kind.radius - 0.7}/>
+  <path class="joints" d={spine} stroke-width={2.0 * kind.radius - 0.7}/>
+}
