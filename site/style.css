@@ -18,7 +18,7 @@
 
 body { background: var(--night); color: var(--foam) }
 
-h1, h2 { font-family: var(--font-heading); font-weight: 500 }
+h1, h2 { margin: 0; font-family: var(--font-heading); font-weight: 500 }
 
 /* The scene is 160 cells by 127, and is as large as the window allows beside the panel. */
 main {
@@ -39,3 +39,9 @@ main {
 @media (width < 56rem) {
   main { grid-template-columns: minmax(0, 1fr); padding-inline: 0.5rem }
 }
+
+aside { display: grid; gap: 0.75rem; align-content: start }
+aside section { display: grid; gap: 0.6rem; align-content: start; padding: 0.85rem 1rem; border-radius: 0.6rem; background: var(--slate) }
+aside header { display: flex; align-items: center; justify-content: space-between; min-height: 2rem }
+aside h2 { font-size: 1.25rem; color: #f6e7c8 }
+aside p { margin: 0; color: var(--mist); line-height: 1.45 }

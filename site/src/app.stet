@@ -1,10 +1,15 @@
+import site
 import widgets/tooltips
 import ./state/speaker
 import ./views/heard { Heard }
 import ./views/masthead { Masthead }
 import ./views/stage { Stage }
 import ./views/toolbar { Toolbar }
+import ./views/trace_panel { TracePanel }
 import ./views/wall { Wall }
+
+// Trying out a trace's strokes is several times as fast in Wasm.
+const config = site.Config { wasm: ["site/src/rules/spots"] }
 
 view Page() {
   <main class="dark">
@@ -21,6 +26,7 @@ view Page() {
       </div>
       <Toolbar/>
     </div>
+    <aside><TracePanel/></aside>
     <tooltips.Tooltips/>
   </main>
 }

@@ -1,13 +1,7 @@
 import test_tabs { BrowserTab, becomes_true, css, open_tab, wait }
-import ./helpers { drag, open_harbor }
+import ./helpers { color_at, drag, open_harbor }
 
 with test_tabs
-
-// How light the water is at a place, in cells.
-fn brightness(tab: BrowserTab, x: F64, y: F64) -> Int {
-  scale = tab.bounding_box(css("canvas")).width / 160.0
-  tab.color_at(css("canvas"), x * scale, y * scale).g
-}
 
 test "a drag raises a crest in front of the paddle, and hovering doesn't" {
   tab = open_harbor()
@@ -15,10 +9,10 @@ test "a drag raises a crest in front of the paddle, and hovering doesn't" {
   wait(100ms)
   tab.point_at(css("#harbor"), 60.0, 50.0)
   wait(500ms)
-  expect 60 < brightness(tab, 60.0, 50.0) < 72
+  expect 60 < color_at(tab, 60.0, 50.0).g < 72
   drag(tab, (60.0, 68.0), (60.0, 50.0), 8)
-  expect brightness(tab, 60.0, 50.0) > 120
-  expect 60 < brightness(tab, 140.0, 85.0) < 72
+  expect color_at(tab, 60.0, 50.0).g > 120
+  expect 60 < color_at(tab, 140.0, 85.0).g < 72
 }
 
 test "a swell lights the three pipes that it's aimed at, names their chord, and dies away" {

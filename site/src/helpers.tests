@@ -1,4 +1,4 @@
-import test_tabs { BrowserTab, css, open_tab, wait }
+import test_tabs { BrowserTab, TestColor, css, open_tab, wait }
 
 // Ten frames a second is the fewest at which the water keeps time, and the quickest to test.
 pub fn open_harbor() -> BrowserTab {
@@ -18,4 +18,17 @@ pub fn drag(tab: BrowserTab, from: (F64, F64), to: (F64, F64), frames: Int) {
   }
 
   tab.pointer_up()
+}
+
+// The color of the water at a place, in cells.
+pub fn color_at(tab: BrowserTab, x: F64, y: F64) -> TestColor {
+  scale = tab.bounding_box(css("canvas")).width / 160.0
+  tab.color_at(css("canvas"), x * scale, y * scale)
+}
+
+// Where the middle of something is drawn in the harbor, in cells.
+pub fn middle_of(tab: BrowserTab, target: Str) -> (F64, F64) {
+  (box, harbor) = (tab.bounding_box(target), tab.bounding_box(css("#harbor")))
+  scale = 160.0 / harbor.width
+  ((box.x + box.width / 2.0 - harbor.x) * scale, (box.y + box.height / 2.0 - harbor.y) * scale)
 }

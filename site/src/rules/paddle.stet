@@ -96,19 +96,20 @@ pub fn Paddle.tick(edit self, edit organ: Organ) {
     distance = speed / F64(hops)
     @position += @heading * distance
 
-    // The wave runs on at its own speed, and the blade keeps in step with it.
-    @phase += tau * (distance - wave_speed / F64(hops)) / @wavelength()
-    @push(edit organ, distance, min(speed / full_height_speed, 1.0))
+    // The wave runs on at its own speed, and the blade keeps in step with it. Over shallows, both
+    // the speed and the wavelength are less.
+    local_speed = organ.sea.speed_at(grid.cell_under(@position))
+    wavelength = @blend(Manner.swell.wavelength, Manner.chop.wavelength) * local_speed / wave_speed
+    @phase += tau * (distance - local_speed / F64(hops)) / wavelength
+    @push(edit organ, wavelength, distance, min(speed / full_height_speed, 1.0))
   }
 }
 
-fn Paddle.wavelength(self) -> F64 { @blend(Manner.swell.wavelength, Manner.chop.wavelength) }
 fn Paddle.blend(self, swell: F64, chop: F64) -> F64 { swell + (chop - swell) * @choppiness }
 
 // Draws the water around the blade toward a wave. However wildly the paddle is moved, it adds
 // nothing to water that's already that high.
-fn Paddle.push(self, edit organ: Organ, distance: F64, effort: F64) {
-  wavelength = @wavelength()
+fn Paddle.push(self, edit organ: Organ, wavelength: F64, distance: F64, effort: F64) {
   height = effort * @blend(Manner.swell.height, Manner.chop.height)
   half_depth = wavelength * 0.3 + 1.5
   grid.each_cell_near(@position, half_span, cell => {

@@ -22,3 +22,8 @@ pub fn Point.distance_to_segment(self, start: Point, end: Point) -> F64 {
   share = ((self - start).dot(span) / max(span.dot(span), 1e-9)).clamp(0.0, 1.0)
   (self - start - span * share).length()
 }
+
+// A line through the points, as SVG writes one.
+pub fn path_through(points: [Point]) -> Text {
+  "M " + points.map(point => "{point.x.to_fixed(2)} {point.y.to_fixed(2)}").join(" L ")
+}

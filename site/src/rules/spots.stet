@@ -1,14 +1,16 @@
-// Picks the best few strokes out of a finished trace. The trace proposes them, and then each is
+// Picks the best few strokes out of a trace's light. The light proposes them, and then each is
 // tried on calm water, so what's reported is what a push really does.
 import ./chart { Chart }
 import ./grid
+import ./light { Light }
 import ./organ { Organ }
 import ./paddle { Manner, Mooring, Paddle, is_clear, stroke_length }
+import ./pieces { Piece }
 import ./pipes { Pipe }
 import ./point { Point }
-import ./trace { Trace, ticks_to_trace }
+import ./trace { ticks_to_trace }
 
-const most_trials = 6
+const most_trials = 5
 const most_spots = 3
 
 // Strokes that are closer than this many cells are really the same one.
@@ -23,9 +25,16 @@ pub fn Stroke.end(self) -> Point { @middle + Point.toward(@degrees) * (stroke_le
 pub data Spot { stroke: Stroke, percent: Int }
 
 // The best comes first.
-pub fn best(trace: Trace, mooring: Mooring) -> List<Spot> {
-  var spots = shortlist(trace, mooring).map(stroke => {
-    Spot { stroke, percent: try_out(trace.sea.chart, mooring, stroke, trace.manner, trace.pipe) }
+export fn best(
+  pieces: [Piece],
+  light: Light,
+  mooring: Mooring,
+  pipe: Pipe,
+  manner: Manner,
+) -> List<Spot> {
+  chart = Chart(pieces)
+  var spots = shortlist(chart, light, mooring).map(stroke => {
+    Spot { stroke, percent: try_out(chart, mooring, stroke, manner, pipe) }
   })
 
   spots.sort_by(spot => -spot.percent)
@@ -46,51 +55,21 @@ fn try_out(chart: Chart, mooring: Mooring, stroke: Stroke, manner: Manner, pipe:
   (100.0 * fastest / pipe.threshold).ceil().to_int_clamped(0, 10_000)
 }
 
-fn shortlist(trace: Trace, mooring: Mooring) -> List<Stroke> {
+// The most brightly lit strokes that are well apart, and that the paddle has room to make.
+fn shortlist(chart: Chart, light: Light, mooring: Mooring) -> List<Stroke> {
+  lit = List.filled_by(grid.cell_count, cell => cell).filter(cell => light.brightness[cell] > 0.0)
   var chosen = List<Stroke>()
-  for (stroke, _) in candidates(trace, mooring)
-      .sorted_by(((_, promised)) => (-promised).ordered_bits()) {
+  for cell in lit.sorted_by(cell => (-light.brightness[cell]).ordered_bits()) {
     if chosen.size == most_trials { break }
-    if chosen.all(other => (other.middle - stroke.middle).length() >= least_gap) {
-      chosen.push(stroke)
-    }
+    stroke = Stroke { middle: grid.center_of(cell), degrees: light.bearing[cell] }
+    is_apart = chosen.all(other => (other.middle - stroke.middle).length() >= least_gap)
+    if is_apart and has_room(chart, mooring, stroke) { chosen.push(stroke) }
   }
 
   chosen
 }
 
-// The strokes that the paddle has room to make, through every other cell, each with its promise.
-fn candidates(trace: Trace, mooring: Mooring) -> List<(Stroke, F64)> {
-  var found = List<(Stroke, F64)>()
-  for row in 1..grid.shown_rows by 2 {
-    for column in 1..grid.width by 2 {
-      cell = grid.cell_at(column, row)
-      if trace.strength[cell] <= 0.0 { continue }
-      stroke = Stroke { middle: grid.center_of(cell), degrees: trace.bearing(cell) }
-      if has_room(trace, mooring, stroke) { found.push((stroke, promise(trace, stroke))) }
-    }
-  }
-
-  found
-}
-
-fn has_room(trace: Trace, mooring: Mooring, stroke: Stroke) -> Bool {
-  mooring.has(stroke.start())
-    and mooring.has(stroke.end())
-    and is_clear(trace.sea.chart, stroke.start(), stroke.end() - stroke.start())
-}
-
-// A stroke sweeps a patch of water, and only gains from the parts that agree with its direction.
-fn promise(trace: Trace, stroke: Stroke) -> F64 {
-  var total = 0.0
-  for ahead in [-6.0, 0.0, 6.0] {
-    for aside in [-6.0, 0.0, 6.0] {
-      offset = Point { x: aside, y: -ahead }.turned(stroke.degrees)
-      if not is_clear(trace.sea.chart, stroke.middle, offset) { continue }
-      cell = grid.cell_under(stroke.middle + offset)
-      total += trace.strength[cell] * (trace.bearing(cell) - stroke.degrees).to_radians().cos()
-    }
-  }
-
-  total
+fn has_room(chart: Chart, mooring: Mooring, stroke: Stroke) -> Bool {
+  (start, end) = (stroke.start(), stroke.end())
+  mooring.has(start) and mooring.has(end) and is_clear(chart, start, end - start)
 }

@@ -4,10 +4,9 @@
 // strongly, a push back the way that it came arrives strongly at the pipe.
 import math { pi, tau }
 import ./chart { Chart }
-import ./grid { Cell, Layer, cell_count, width }
+import ./grid { Layer, width }
 import ./paddle { Manner }
 import ./pipes { Pipe }
-import ./point { Point }
 import ./sea { Sea, wave_speed }
 
 // This is time enough for a wave to cross the harbor from corner to corner, with some to spare.
@@ -17,23 +16,23 @@ pub type Trace {
   pub readonly pipe: Pipe,
   pub readonly manner: Manner,
   pub readonly sea: Sea,
-  // The strongest that the wave has been at each cell, and the way that it was going then.
-  pub readonly strength: Layer<F64>,
-  going_east: Layer<F64>,
-  going_south: Layer<F64>,
+  // For each cell, an arrow that's as long as the wave has ever been strong there, and that points
+  // back the way that it came.
+  pub readonly back_east: Layer<F64>,
+  pub readonly back_south: Layer<F64>,
+  strongest: Layer<F64>,
   ticks: Int = 0,
 }
-  // Stone is never lit, and nor is water that's walled off.
-  claim every cell in 0..cell_count { @sea.chart.reached[cell] or @strength[cell] == 0.0 }
 
 pub fn Trace.new(take chart: Chart, pipe: Pipe, manner: Manner) -> Trace {
+  zeros = grid.zeros()
   Trace {
     pipe,
     manner,
     sea: Sea.calm(chart),
-    strength: grid.zeros(),
-    going_east: grid.zeros(),
-    going_south: grid.zeros(),
+    back_east: zeros,
+    back_south: zeros,
+    strongest: zeros,
   }
 }
 
@@ -53,11 +52,12 @@ pub fn Trace.advance(edit self, ticks: Int) {
   }
 }
 
-// A short burst, with the wavelength of the push that's being traced.
+// A short burst, like the push that's being traced. A pipe answers to the steep front of a swell,
+// which is shorter than the whole of it.
 fn pulse(manner: Manner, tick: Int) -> F64 {
-  (cycles, size) = if manner == :swell { (1.0, 6.0) } else { (2.5, 4.5) }
-  share = F64(tick) * wave_speed / manner.wavelength / cycles
-  if share >= 1.0 { 0.0 } else { size * (pi * share).sin() * (tau * cycles * share).sin() }
+  (cycles, length) = if manner == :swell { (1.0, 0.6) } else { (2.5, 2.5) }
+  share = F64(tick) * wave_speed / (manner.wavelength * length)
+  if share >= 1.0 { 0.0 } else { 5.0 * (pi * share).sin() * (tau * cycles * share).sin() }
 }
 
 fn Trace.note_peaks(edit self) {
@@ -67,17 +67,12 @@ fn Trace.note_peaks(edit self) {
     east = (@sea.east[cell - 1] + @sea.east[cell]) / 2.0
     south = (@sea.south[cell - width] + @sea.south[cell]) / 2.0
 
-    // A traveling wave is half level and half flow, and the flow of a crest is the way that it
-    // goes.
-    strength = (level.abs() + (east * east + south * south).sqrt() / @sea.speed_at(cell)) / 2.0
-    if strength <= @strength[cell] { continue }
-    @strength[cell] = strength
-    @going_east[cell] = east * level
-    @going_south[cell] = south * level
+    // A traveling wave is half level and half flow. A crest flows forward, and a trough backward.
+    flow = (east * east + south * south).sqrt()
+    strength = (level.abs() * @sea.speed_at(cell) + flow) / (2.0 * wave_speed)
+    if strength <= @strongest[cell] or flow == 0.0 { continue }
+    @strongest[cell] = strength
+    @back_east[cell] = -level.sign() * strength * east / flow
+    @back_south[cell] = -level.sign() * strength * south / flow
   }
-}
-
-// The way to push at this cell, in degrees.
-pub fn Trace.bearing(self, cell: Cell) -> F64 {
-  Point { x: -@going_east[cell], y: -@going_south[cell] }.degrees()
 }

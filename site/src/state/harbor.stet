@@ -3,7 +3,7 @@ import ../rules/chart { Chart }
 import ../rules/chords { Chord, Ear }
 import ../rules/pipes { Pipe }
 import ../rules/organ { Organ }
-import ../rules/paddle { Mooring, Paddle }
+import ../rules/paddle { Manner, Mooring, Paddle }
 import ../rules/point { Point }
 import ../rules/sea { ticks_a_second }
 import ./layout
@@ -34,6 +34,8 @@ pub fn drag_paddle(hand: Point) {
   @paddle.drag_to(hand, (@ticks - @last_drag_tick).clamp(1, most_ticks_a_frame))
   @last_drag_tick = @ticks
 }
+
+pub fn stroke(end: Point, degrees: F64, manner: Manner) { @paddle.stroke(end, degrees, manner) }
 
 task follow_layout {
   restart on layout.pieces

@@ -1,6 +1,6 @@
 // The reefs and sandbanks, as they look from above.
 import ../rules/pieces { Kind, Piece, buoy_radius, knob_distance }
-import ../rules/point { Point }
+import ../rules/point { Point, path_through }
 import ../state/layout
 
 pub view Pieces() {
@@ -36,10 +36,6 @@ pub view Pieces() {
 }
 
 fn placement(piece: Piece) -> Text { "translate({piece.x} {piece.y}) rotate({piece.turn})" }
-
-fn path_through(points: [Point]) -> Text {
-  "M " + points.map(point => "{point.x.to_fixed(2)} {point.y.to_fixed(2)}").join(" L ")
-}
 
 view Stones(kind: Kind) {
   spine = path_through(kind.spine())

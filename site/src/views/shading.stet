@@ -75,6 +75,16 @@ pub fn palette(sea: Sea) -> Palette {
   numbers
 }
 
+// Lights each cell in proportion to its value in the layer.
+pub fn add_gold(edit palette: Palette, layer: Layer<F64>, gain: F64) {
+  for cell in 0..palette.size / 4 {
+    share = soften(max(layer[cell], 0.0) * gain)
+    palette[4 * cell] += 290.0 * share
+    palette[4 * cell + 1] += 150.0 * share
+    palette[4 * cell + 2] += 10.0 * share
+  }
+}
+
 // Fills in four bytes for each pixel, blending between the middles of the cells.
 pub fn paint(edit pixels: [u8], palette: Palette, drift: u16) {
   var line = List.filled(4 * width, 0.0)

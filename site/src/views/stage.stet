@@ -4,6 +4,7 @@ import ../rules/point { Point }
 import ../state/harbor
 import ../state/layout
 import ./rocks { Pieces }
+import ./trace_panel { TraceMarks }
 import ./wall { Shore }
 import ./water { Water }
 
@@ -66,6 +67,7 @@ pub view Stage() {
       <Buoys/>
       <Pieces/>
       <Shore/>
+      <TraceMarks/>
       <Paddle is_dipped={@holds_paddle or harbor.paddle.is_moving()}/>
     </svg>
   </div>

@@ -9,7 +9,10 @@
 
 /* The first pipe's slot starts 8 cells into a harbor of 160. */
 .pipes { display: grid; grid-template-columns: repeat(8, 1fr); margin-inline: 5% }
-.pipe svg { display: block; width: 100%; overflow: visible }
+.pipe { position: relative; display: block; padding: 0; border-radius: 0; outline-offset: -2px; cursor: pointer }
+.pipe:hover { background: linear-gradient(#fff0, #fff3) }
+.pipe[aria-pressed="true"] { background: linear-gradient(#ffc56b00, #ffc56b55 74%, #ffc56b 74%) }
+.pipe svg { display: block; width: 100%; height: auto; overflow: visible }
 
 .body { fill: var(--stone) }
 .shade { fill: var(--stone-shade); opacity: 0.7 }

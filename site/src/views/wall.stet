@@ -2,6 +2,7 @@
 import ../rules/grid
 import ../rules/pipes { Pipe }
 import ../state/harbor
+import ../state/tracing
 
 // The drawing is in the same units as the harbor below it.
 const sky_height = 31.0
@@ -24,11 +25,14 @@ view PipeTower(pipe: Pipe) {
   // A lower note has a longer pipe.
   live top = 5.0 + 1.25 * F64(Int(pipe))
 
-  <div
-    class="pipe"
+  <button
+    class="pipe plain"
     class.sounding={@breath > 0}
     class.unreachable={not @is_reachable}
     style.--breath="{@breath}"
+    aria-label="Trace {pipe.note()}{if @is_reachable { "" } else { ", unreachable" }}"
+    aria-pressed={tracing.pipe == pipe}
+    on.click={tracing.choose(pipe)}
   >
     <svg viewBox="-9 0 {pipes.spacing} {sky_height}" aria-hidden="true">
       <g class="air" transform="translate(0 {@top})">
@@ -47,7 +51,7 @@ view PipeTower(pipe: Pipe) {
         <text class="warning" y="30">"unreachable"</text>
       }
     </svg>
-  </div>
+  </button>
 }
 
 // A window in the pipe, which shows the water inside.

@@ -1,0 +1,13 @@
+/* There's always room for the findings, so that what's below doesn't jump about. */
+.trace { min-height: 11.25rem }
+.spots { display: grid; grid-template-columns: repeat(3, 1fr); gap: 0.35rem }
+.spots button { flex-direction: column; gap: 0; height: auto; padding: 0.3rem 0; font-size: 0.8rem }
+small { color: var(--lamp); font-size: 0.9rem; font-weight: 600 }
+.weak small { color: var(--mist) }
+
+.spot { pointer-events: none }
+.spot path { fill: none; stroke: #fff8e8; stroke-width: 0.5; stroke-linecap: round; stroke-linejoin: round }
+.spot .outline { stroke: #3a2508; stroke-width: 1 }
+.spot circle { fill: #fff8e8; stroke: #3a2508; stroke-width: 0.25 }
+.spot text { font-size: 3px; font-weight: 700; fill: #3a2508; text-anchor: middle }
+.chevrons { fill: none; stroke: #ffdf9e; stroke-width: 0.28; stroke-linecap: round; stroke-linejoin: round; pointer-events: none }
