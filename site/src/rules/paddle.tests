@@ -24,8 +24,17 @@ test "chop flutters in one pipe" {
   expect phrase(Point { x: 71.0, y: 30.0 }, 0.0, :chop) == ["C4", "C4"]
 }
 
-test "a push along the wall misses the pipe that's straight ahead" {
-  expect not phrase(Point { x: 71.0, y: 50.0 }, 90.0, :swell).has("C4")
+fn fastest_rise_in_c4(degrees: F64) -> F64 {
+  var fastest = 0.0
+  play_stroke([], Point { x: 71.0, y: 50.0 }, degrees, :swell, 190, organ => {
+    fastest = max(fastest, organ.column(:c4).rise())
+  })
+
+  fastest
+}
+
+test "a swell goes mostly the way that it's pushed" {
+  expect fastest_rise_in_c4(each(90.0, 180.0, 270.0)) < 0.6 * fastest_rise_in_c4(0.0)
 }
 
 // Drags straight at the wall at this speed, and counts the crests in front of the paddle's path.

@@ -6,14 +6,14 @@ import ./grid { Cell }
 // `response` is how much of the gap to the water outside a pipe closes in a tick, and `threshold`
 // is in levels a tick. The low pipes are sluggish, and want a swell. The high ones follow chop too.
 pub table Pipe | letter: Str | octave: Int | response: F64 | threshold: F64 {
-  d3           | "D"         | 3           | 0.040         | 0.0107
-  f3           | "F"         | 3           | 0.047         | 0.0115
-  a3           | "A"         | 3           | 0.055         | 0.0124
-  c4           | "C"         | 4           | 0.064         | 0.0131
-  e4           | "E"         | 4           | 0.075         | 0.0137
-  g4           | "G"         | 4           | 0.088         | 0.0140
-  b4           | "B"         | 4           | 0.103         | 0.0146
-  d5           | "D"         | 5           | 0.120         | 0.0149
+  d3           | "D"         | 3           | 0.040         | 0.0096
+  f3           | "F"         | 3           | 0.047         | 0.0103
+  a3           | "A"         | 3           | 0.055         | 0.0112
+  c4           | "C"         | 4           | 0.064         | 0.0118
+  e4           | "E"         | 4           | 0.075         | 0.0123
+  g4           | "G"         | 4           | 0.088         | 0.0126
+  b4           | "B"         | 4           | 0.103         | 0.0131
+  d5           | "D"         | 5           | 0.120         | 0.0134
 }
 
 pub const pipe_count = 8

@@ -14,7 +14,7 @@ pub const wave_speed = 0.32
 // harbor.
 const kept_by_row: List<F64> = List.filled_by(grid.height, row => {
   offshore = F64(max(row - grid.shown_rows, 0)) / F64(grid.height - grid.shown_rows)
-  0.9985 - 0.11 * offshore * offshore
+  0.9991 - 0.11 * offshore * offshore
 })
 
 // `east` and `south` are the flows out of each cell by those sides.

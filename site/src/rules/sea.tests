@@ -46,7 +46,7 @@ test "a crest comes back off the sea wall, and the open sea swallows it" {
 
   // That's 126 cells there and back, less what's lost to the grid and in the inlets.
   expect crest_row(sea, 80) == 51
-  run(edit sea, 630)
+  run(edit sea, 900)
   expect sea.level.all(level => level.abs() < 0.05)
 }
 

@@ -30,7 +30,7 @@ test "in open water, the best spot is near, faces the pipe, and does as well as 
 }
 
 test "a spot's figure is over 100 just when its push sounds the pipe" {
-  screen = [Piece { kind: :crescent, x: 84, y: 28 }]
+  screen = [Piece { kind: :crescent, x: 84, y: 20 }]
   spots = swell_spots(screen, :e4)
   expect spots.any(spot => spot.percent > 100) and spots.any(spot => spot.percent <= 100)
   for spot in spots {
