@@ -27,6 +27,12 @@ const half_span = 16.0
 
 pub const stroke_length = 18.0
 
+// A straight stroke of that length.
+pub data Stroke { middle: Point, degrees: F64 }
+
+pub fn Stroke.start(self) -> Point { @middle - Point.toward(@degrees) * (stroke_length / 2.0) }
+pub fn Stroke.end(self) -> Point { @middle + Point.toward(@degrees) * (stroke_length / 2.0) }
+
 // The part of the harbor that the paddle is kept in.
 pub data Mooring { left: F64, top: F64, right: F64, bottom: F64 }
   where left < right and top < bottom

@@ -4,7 +4,7 @@ import ./chart { Chart }
 import ./grid
 import ./light { Light }
 import ./organ { Organ }
-import ./paddle { Manner, Mooring, Paddle, is_clear, stroke_length }
+import ./paddle { Manner, Mooring, Paddle, Stroke, is_clear }
 import ./pieces { Piece }
 import ./pipes { Pipe }
 import ./point { Point }
@@ -15,11 +15,6 @@ const most_spots = 3
 
 // Strokes that are closer than this many cells are really the same one.
 const least_gap = 15.0
-
-pub data Stroke { middle: Point, degrees: F64 }
-
-pub fn Stroke.start(self) -> Point { @middle - Point.toward(@degrees) * (stroke_length / 2.0) }
-pub fn Stroke.end(self) -> Point { @middle + Point.toward(@degrees) * (stroke_length / 2.0) }
 
 // `percent` is the fastest rise that the stroke makes in the pipe, where 100 is its threshold.
 pub data Spot { stroke: Stroke, percent: Int }
