@@ -3,6 +3,7 @@ import widgets/tooltips
 import ./state/speaker
 import ./views/heard { Heard }
 import ./views/masthead { Masthead }
+import ./views/place_panel { PlacePanel }
 import ./views/stage { Stage }
 import ./views/toolbar { Toolbar }
 import ./views/trace_panel { TracePanel }
@@ -26,7 +27,10 @@ view Page() {
       </div>
       <Toolbar/>
     </div>
-    <aside><TracePanel/></aside>
+    <aside>
+      <PlacePanel/>
+      <TracePanel/>
+    </aside>
     <tooltips.Tooltips/>
   </main>
 }

@@ -66,7 +66,7 @@ pub fn Place.setting(self) -> Setting {
     :burning_glass => Setting {
       brief: "Too little gets through the gap. Waves bend over shallows, so use the sandbank as a lens.",
       goal: [:a3, :c4],
-      mooring: Mooring { left: 55.0, top: 70.0, right: 100.0, bottom: 94.0 },
+      mooring: Mooring { left: 62.0, top: 70.0, right: 100.0, bottom: 94.0 },
       pieces: [28, 102, 150].map(x => piece(:breakwater, x, 22, 0))
         + [piece(:sandbank, 132, 62, 0)],
       hint: Hint { pieces: [piece(:sandbank, 66, 42, 90)], stroke: stroke(70, 82, 0) },

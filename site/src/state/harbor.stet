@@ -3,10 +3,11 @@ import ../rules/chart { Chart }
 import ../rules/chords { Chord, Ear }
 import ../rules/pipes { Pipe }
 import ../rules/organ { Organ }
-import ../rules/paddle { Manner, Mooring, Paddle }
+import ../rules/paddle { Manner, Paddle }
 import ../rules/point { Point }
 import ../rules/sea { ticks_a_second }
 import ./layout
+import ./progress
 
 // A hidden tab gets no frames, and a slow one mustn't fall ever further behind.
 const most_ticks_a_frame = 6
@@ -14,7 +15,7 @@ const most_ticks_a_frame = 6
 const ticks_to_read = 3 * ticks_a_second
 
 pub var organ = Organ.calm(Chart(layout.pieces))
-pub var paddle = Paddle(Mooring { left: 3.0, top: 30.0, right: 157.0, bottom: 93.0 })
+pub var paddle = Paddle(progress.setting.mooring)
 pub var ticks = 0
 
 // The latest pipes to have sounded together.
@@ -23,6 +24,13 @@ var last_chord_tick = -ticks_to_read
 var ear = Ear()
 
 var last_drag_tick = 0
+
+// Call this on coming to another place, so that no wave is carried over to it.
+pub fn start_afresh() {
+  @organ = Organ.calm(Chart(layout.pieces))
+  @paddle = Paddle(progress.setting.mooring)
+  (@ear, @last_heard, @last_chord_tick) = (Ear(), [], -ticks_to_read)
+}
 
 pub fn carry_paddle(place: Point) {
   @paddle.carry_to(place)
@@ -63,7 +71,10 @@ fn tick() {
   @organ.tick()
   @ticks += 1
   sounding = @organ.sounding()
-  if @ear.hear(sounding) { show_heard(sounding) }
+  if @ear.hear(sounding) {
+    show_heard(sounding)
+    progress.note_heard(sounding)
+  }
 }
 
 // A chord's name stays up for long enough to read, through the stray notes that follow it.

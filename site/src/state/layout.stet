@@ -2,15 +2,11 @@
 import extra/undo
 import ../rules/pieces { Kind, Piece }
 import ../rules/point { Point }
+import ./progress
 
-pub const most_pieces = 16
+const most_pieces = 16
 
-const first_pieces: List<Piece> = [
-  Piece { kind: :reef, x: 28, y: 54, turn: 55 },
-  Piece { kind: :sandbank, x: 124, y: 54 },
-]
-
-pub var pieces = first_pieces
+pub var pieces = progress.setting.pieces
 pub var selected: Size? = none
 pub var history = undo.History<List<Piece>>.new(max_steps: 100)
 
@@ -23,6 +19,18 @@ data Drag { hold: Hold, before: List<Piece> }
 var drag: Drag? = none
 
 pub live selected_piece = @selected.map(at => @pieces[at])
+
+// A study is played with the pieces that it gives.
+pub live is_free = progress.place == :open_harbor
+pub live can_add = @is_free and @pieces.size < most_pieces
+pub live can_remove = @is_free and @selected is not none
+
+// Call this on coming to another place.
+pub fn start_afresh() {
+  select(none)
+  @pieces = progress.setting.pieces
+  @history.clear()
+}
 
 pub fn select(at: Size?) {
   if at == @selected { return }
@@ -69,13 +77,14 @@ fn change(make_change: fn(edit List<Piece>)) {
 }
 
 pub fn add(kind: Kind) {
-  if @pieces.size >= most_pieces { return }
+  if not @can_add { return }
   change((edit all) => all.push(pieces.in_clear_water(kind, all)))
   @selected = @pieces.size - 1
 }
 
 pub fn remove_selected() {
   at = @selected else return
+  if not @can_remove { return }
   select(none)
   change((edit all) => all.remove(at))
 }
@@ -83,6 +92,12 @@ pub fn remove_selected() {
 pub fn turn_selected(degrees: Int) {
   at = @selected else return
   change((edit all) => all[at] = all[at].turned_to(all[at].turn + degrees))
+}
+
+pub fn start_over() {
+  select(none)
+  given = progress.setting.pieces
+  change((edit all) => all = given)
 }
 
 pub fn undo_change() {

@@ -9,6 +9,7 @@ import ../rules/spots { Spot }
 import ../rules/trace { Trace }
 import ./harbor
 import ./layout
+import ./progress
 import ./speaker
 
 // The traced wave runs this many times as fast as real ones.
@@ -24,7 +25,7 @@ pub var light: Light? = none
 // This is none until the trace has finished.
 pub var best_spots: List<Spot>? = none
 
-live mooring = harbor.paddle.mooring
+live mooring = progress.setting.mooring
 
 // Choosing the pipe that's already selected lets go of it.
 pub fn choose(chosen: Pipe?) {

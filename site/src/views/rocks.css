@@ -20,3 +20,5 @@ path { fill: none; stroke-linecap: round; stroke-linejoin: round }
 .footing { stroke: var(--stone-dark) }
 .paving { stroke: #bda67f }
 .joints { stroke: #8d7855; stroke-linecap: butt; stroke-dasharray: 0.2 3.8 }
+
+.ghost-piece { stroke: #fff8e8; opacity: 0.3; pointer-events: none }

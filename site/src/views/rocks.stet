@@ -35,6 +35,13 @@ pub view Pieces() {
   }
 }
 
+// Where a hint says that a piece should go.
+pub view Ghost(piece: Piece) {
+  <g class="ghost-piece" transform={placement(piece)}>
+    <path d={path_through(piece.kind.spine())} stroke-width={2.0 * piece.kind.radius}/>
+  </g>
+}
+
 fn placement(piece: Piece) -> Text { "translate({piece.x} {piece.y}) rotate({piece.turn})" }
 
 view Stones(kind: Kind) {

@@ -3,7 +3,9 @@ import ../rules/grid
 import ../rules/point { Point }
 import ../state/harbor
 import ../state/layout
-import ./rocks { Pieces }
+import ../state/progress
+import ./arrow { Arrow }
+import ./rocks { Ghost, Pieces }
 import ./trace_panel { TraceMarks }
 import ./wall { Shore }
 import ./water { Water }
@@ -68,6 +70,10 @@ pub view Stage() {
       <Pieces/>
       <Shore/>
       <TraceMarks/>
+      if progress.shows_hint and progress.setting.hint is some(hint) {
+        for at, piece in hint.pieces key at { <Ghost piece={piece}/> }
+        <Arrow class="hint" stroke={hint.stroke} label="?"/>
+      }
       <Paddle is_dipped={@holds_paddle or harbor.paddle.is_moving()}/>
     </svg>
   </div>
@@ -75,7 +81,7 @@ pub view Stage() {
 
 // A rope of floats marks the water that the paddle is kept in.
 view Buoys() {
-  mooring = harbor.paddle.mooring
+  mooring = progress.setting.mooring
 
   <rect
     class="mooring"

@@ -2,16 +2,17 @@
 import icons { Icon }
 import ../rules/pieces { Kind }
 import ../state/layout
+import ../state/progress
 
 pub view Toolbar() {
   live can_turn = layout.selected_piece?.kind.has_knob() else false
 
   <div class="toolbar">
     <div role="group" aria-label="Add a piece">
-      for kind in Kind.all if kind.is_movable() {
+      for kind in Kind.all if kind.is_movable() and layout.is_free {
         <button
           aria-label="Add a {kind.name}"
-          disabled={layout.pieces.size >= layout.most_pieces}
+          disabled={not layout.can_add}
           on.click={layout.add(kind)}
         >
           <Icon name={icons.plus}/>
@@ -35,7 +36,7 @@ pub view Toolbar() {
       <Tool
         label="Remove"
         icon={icons.trash_2}
-        is_on={layout.selected is not none}
+        is_on={layout.can_remove}
         on.use={layout.remove_selected()}
       />
       <Tool
@@ -49,6 +50,12 @@ pub view Toolbar() {
         icon={icons.redo_2}
         is_on={layout.history.can_redo()}
         on.use={layout.redo_change()}
+      />
+      <Tool
+        label="Start over"
+        icon={icons.eraser}
+        is_on={layout.pieces != progress.setting.pieces}
+        on.use={layout.start_over()}
       />
     </div>
   </div>

@@ -5,9 +5,4 @@
 small { color: var(--lamp); font-size: 0.9rem; font-weight: 600 }
 .weak small { color: var(--mist) }
 
-.spot { pointer-events: none }
-.spot path { fill: none; stroke: #fff8e8; stroke-width: 0.5; stroke-linecap: round; stroke-linejoin: round }
-.spot .outline { stroke: #3a2508; stroke-width: 1 }
-.spot circle { fill: #fff8e8; stroke: #3a2508; stroke-width: 0.25 }
-.spot text { font-size: 3px; font-weight: 700; fill: #3a2508; text-anchor: middle }
 .chevrons { fill: none; stroke: #ffdf9e; stroke-width: 0.28; stroke-linecap: round; stroke-linejoin: round; pointer-events: none }

@@ -2,11 +2,11 @@
 import ../rules/grid
 import ../rules/light { Light }
 import ../rules/point { Point, path_through }
-import ../rules/paddle { Manner, stroke_length }
+import ../rules/paddle { Manner }
 import ../rules/pipes { Pipe }
-import ../rules/spots { Spot }
 import ../state/harbor
 import ../state/tracing
+import ./arrow { Arrow }
 
 pub view TracePanel() {
   <section class="trace">
@@ -65,7 +65,9 @@ view MannerChoice() {
 // This goes in the harbor's picture.
 pub view TraceMarks() {
   if tracing.light is some(light) { <path class="chevrons" d={chevrons(light)}/> }
-  for at, spot in tracing.best_spots else [] key at { <SpotArrow spot={spot} number={at + 1}/> }
+  for at, spot in tracing.best_spots else [] key at {
+    <Arrow class="spot" stroke={spot.stroke} label="{at + 1}"/>
+  }
 }
 
 // Small marks that point the way to push, and are larger where the light is brighter.
@@ -85,18 +87,4 @@ fn chevrons(light: Light) -> Text {
   }
 
   path
-}
-
-view SpotArrow(spot: Spot, number: Int) {
-  half = stroke_length / 2.0
-  arrow = "M 0 {half} V -{half} m -1.8 2.4 l 1.8 -2.4 l 1.8 2.4"
-
-  <g class="spot" transform="translate({spot.stroke.middle.x} {spot.stroke.middle.y})">
-    <g transform="rotate({spot.stroke.degrees.to_fixed(0)})">
-      <path class="outline" d={arrow}/>
-      <path d={arrow}/>
-    </g>
-    <circle r="2.3"/>
-    <text y="1.05">"{number}"</text>
-  </g>
 }

@@ -39,3 +39,7 @@
 .unreachable .body, .unreachable .cap { fill: #8b8582 }
 .unreachable .column { fill: #3a474c }
 .warning { font-size: 2.3px; font-weight: 600; fill: #8a1c0a; text-anchor: middle }
+
+.plaque { fill: none }
+.wanted .plaque { fill: #17364a }
+.wanted .note { fill: var(--lamp) }

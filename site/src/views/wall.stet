@@ -2,6 +2,7 @@
 import ../rules/grid
 import ../rules/pipes { Pipe }
 import ../state/harbor
+import ../state/progress
 import ../state/tracing
 
 // The drawing is in the same units as the harbor below it.
@@ -29,6 +30,7 @@ view PipeTower(pipe: Pipe) {
     class="pipe plain"
     class.sounding={@breath > 0}
     class.unreachable={not @is_reachable}
+    class.wanted={progress.setting.goal.has(pipe)}
     style.--breath="{@breath}"
     aria-label="Trace {pipe.note()}{if @is_reachable { "" } else { ", unreachable" }}"
     aria-pressed={tracing.pipe == pipe}
@@ -44,6 +46,7 @@ view PipeTower(pipe: Pipe) {
       <rect class="cap" x="-4.7" y={@top - 0.9} width="9.4" height="1.3" rx="0.3"/>
       <path class="lip" d="M -2.2 {@top + 3.2} a 2.2 1.9 0 0 1 4.4 0 z"/>
       <WaterColumn pipe={pipe} top={@top + 4.2}/>
+      <rect class="plaque" x="-4" y="24.1" width="8" height="4" rx="2"/>
       <text class="note" y="27.3">{pipe.letter}<tspan>"{pipe.octave}"</tspan></text>
       if @is_reachable {
         <Gauge pipe={pipe}/>

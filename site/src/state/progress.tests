@@ -1,0 +1,60 @@
+import test_tabs { BrowserTab, becomes_true, css, wait }
+import ../helpers { drag, middle_of, open_harbor }
+
+with test_tabs
+
+fn goal(tab: BrowserTab) -> Text { tab.texts(css(".goal p")).join("") }
+fn open_study(tab: BrowserTab, number: Int) { tab.click(css("[role=tab]:nth-child({number + 1})")) }
+
+test "only the chord that's asked for solves a study, and that's remembered" {
+  set_time_limit(120s)
+  tab = open_harbor()
+  open_study(tab, 1)
+  expect goal(tab) == "Sound C4 E4 G4 together, and no others."
+  expect tab.texts(css(".pipe.wanted .note")) == ["C4", "E4", "G4"]
+  drag(tab, (35.0, 55.0), (35.0, 35.0), 8)
+  expect becomes_true(3s, () => tab.texts(css(".heard")) == ["D minor D3 F3 A3"])
+  expect tab.count(css(".solved")) == 0
+
+  // Leaving calms the water.
+  open_study(tab, 0)
+  open_study(tab, 1)
+  expect tab.count(css(".pipe.sounding")) == 0
+  drag(tab, (89.0, 55.0), (89.0, 35.0), 8)
+  expect becomes_true(3s, () => goal(tab) == "You sounded C4 E4 G4")
+  tab.click("Next study")
+  expect goal(tab) == "Sound G4 B4 D5 together, and no others."
+  expect tab.texts(css(".unreachable .note")) == ["B4", "D5"]
+  tab.reload()
+  expect tab.texts(css(".solved")) == ["1"]
+}
+
+test "following the hint by hand solves the bank shot" {
+  set_time_limit(120s)
+  tab = open_harbor()
+  open_study(tab, 4)
+  tab.click("Hint")
+  expect tab.attribute(css(".ghost-piece"), "transform") == "translate(72 55) rotate(40)"
+  expect middle_of(tab, css(".hint circle")).0.is_near(140.0, 0.1)
+  drag(tab, (34.0, 76.0), (72.0, 55.0), 1)
+  drag(tab, (72.0, 44.0), (79.0, 46.6), 1)
+  drag(tab, (149.0, 53.0), (131.0, 53.0), 8)
+  expect becomes_true(8s, () => goal(tab) == "You sounded A3 C4 E4")
+}
+
+test "a study's pieces can't be added to or removed, and its breakwater can't be moved" {
+  tab = open_harbor()
+  expect tab.is_visible("Add a reef")
+  tab.click(css(".reef"))
+  tab.click("Turn left")
+  open_study(tab, 4)
+  expect not tab.is_visible("Add a reef")
+    and tab.is_disabled("Undo")
+    and tab.is_disabled("Turn left")
+  drag(tab, (128.0, 36.0), (100.0, 30.0), 1)
+  expect tab.attribute(css(".breakwater"), "transform") == "translate(128 36) rotate(0)"
+  drag(tab, (34.0, 76.0), (72.0, 55.0), 1)
+  expect tab.is_disabled("Remove")
+  tab.click("Start over")
+  expect tab.attribute(css(".reef"), "transform") == "translate(34 76) rotate(0)"
+}

@@ -1,0 +1,77 @@
+// The choice of where to play, and what to do there.
+import icons { Icon }
+import widgets/tabs
+import ../rules/chords { notes_of }
+import ../rules/places { Place }
+import ../state/harbor
+import ../state/layout
+import ../state/progress
+import ../state/tracing
+
+fn go_to(place: Place) {
+  if place == progress.place { return }
+  progress.arrive_at(place)
+  layout.start_afresh()
+  harbor.start_afresh()
+  tracing.choose(none)
+}
+
+// A trace's arrows would be mixed up with the hint's.
+fn toggle_hint() {
+  progress.toggle_hint()
+  if progress.shows_hint { tracing.choose(none) }
+}
+
+pub view PlacePanel() {
+  <section class="place">
+    <tabs.Tabs
+      id="places"
+      aria-label="Places"
+      items={Place.all}
+      selected={progress.place}
+      on.select={go_to(value)}
+    >
+      view label(place) { <PlaceLabel place={place}/> }
+    </tabs.Tabs>
+    <tabs.Panel id="places" class="briefing">
+      <h2>{progress.place.title}</h2>
+      <p>{progress.setting.brief}</p>
+      if progress.place != :open_harbor { <Goal/> }
+    </tabs.Panel>
+  </section>
+}
+
+view PlaceLabel(place: Place) {
+  live is_solved = progress.solved.has(place)
+
+  if place == :open_harbor {
+    "Free play"
+  } else {
+    <span class="sr-only">"Study "</span>
+    <span class="number" class.solved={@is_solved}>"{Int(place)}"</span>
+    if @is_solved { <span class="sr-only">", solved"</span> }
+  }
+}
+
+view Goal() {
+  live notes = notes_of(progress.setting.goal)
+
+  <div class="goal" class.met={progress.has_just_solved}>
+    <p role="status">
+      if progress.has_just_solved {
+        <Icon name={icons.check}/>"You sounded " <strong>{@notes}</strong>
+      } else {
+        "Sound " <strong>{@notes}</strong> " together, and no others."
+      }
+    </p>
+    if not progress.has_just_solved {
+      <button class="small" aria-pressed={progress.shows_hint} on.click={toggle_hint()}>
+        "Hint"
+      </button>
+    } else if progress.place.next() is some(next) {
+      <button class="small primary" on.click={go_to(next)}>"Next study"</button>
+    } else {
+      <button class="small primary" on.click={go_to(:open_harbor)}>"Play on"</button>
+    }
+  </div>
+}
