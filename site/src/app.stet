@@ -1,6 +1,7 @@
 import site
 import widgets/tooltips
 import ./state/speaker
+import ./views/chord_book { ChordBook }
 import ./views/heard { Heard }
 import ./views/masthead { Masthead }
 import ./views/place_panel { PlacePanel }
@@ -30,6 +31,7 @@ view Page() {
     <aside>
       <PlacePanel/>
       <TracePanel/>
+      <ChordBook/>
     </aside>
     <tooltips.Tooltips/>
   </main>

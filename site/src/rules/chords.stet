@@ -1,4 +1,5 @@
 // Names the chords that the pipes make together.
+import json { Json }
 import ./pipes { Pipe }
 
 // A chord is its letters, in any octave and any order.
@@ -16,6 +17,8 @@ pub table Chord | label: Str        | symbol: Str | letters: Str {
   e_minor_7     | "E minor seventh" | "Em7"       | "EGBD"
   g_7           | "G seventh"       | "G7"        | "GBDF"
 }
+
+pub Chord is Json
 
 pub fn Chord.made_by(pipes: [Pipe]) -> Chord? {
   Chord.all.first_where(chord => {

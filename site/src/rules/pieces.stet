@@ -1,4 +1,5 @@
 // The reefs and sandbanks that lie in the harbor.
+import json { Json }
 import ./grid
 import ./point { Point }
 
@@ -11,6 +12,8 @@ pub table Kind | label: Str   | length: F64 | bow: F64 | radius: F64 {
   sandbank     | "Sandbank"   | 14.0        | 0.0      | 17.0
   breakwater   | "Breakwater" | 60.0        | 0.0      | 2.5
 }
+
+pub Kind is Json
 
 pub fn Kind.is_solid(self) -> Bool { self != :sandbank }
 pub fn Kind.is_movable(self) -> Bool { self != :breakwater }
@@ -36,6 +39,7 @@ pub type Out = Int where grid.wall_rows + 2 <= it <= grid.shown_rows - 2
 pub type Degrees = Int where 0 <= it < 360
 
 pub data Piece { kind: Kind, x: Across, y: Out, turn: Degrees = 0 }
+pub Piece is Json
 
 pub fn Piece.position(self) -> Point { Point { x: F64(@x), y: F64(@y) } }
 

@@ -1,12 +1,25 @@
 // Where the reefs and sandbanks lie, and the changes that a player makes to that.
+import json { Json }
+import storage
 import extra/undo
 import ../rules/pieces { Kind, Piece }
+import ../rules/places { Place }
 import ../rules/point { Point }
 import ./progress
 
 const most_pieces = 16
 
-pub var pieces = progress.setting.pieces
+// The open harbor is kept as the player left it, and a study always starts from its own setting.
+data Arrangement { pieces: List<Piece> }
+Arrangement is Json
+
+live saved = storage.slot(
+  "harbor",
+  Arrangement { pieces: Place.open_harbor.setting().pieces },
+  on.outside_change: if @is_free { start_afresh() },
+)
+
+pub var pieces = @saved.value.pieces
 pub var selected: Size? = none
 pub var history = undo.History<List<Piece>>.new(max_steps: 100)
 
@@ -25,11 +38,15 @@ pub live is_free = progress.place == :open_harbor
 pub live can_add = @is_free and @pieces.size < most_pieces
 pub live can_remove = @is_free and @selected is not none
 
-// Call this on coming to another place.
+// Call this on coming to another place, or when another tab has changed this one.
 pub fn start_afresh() {
-  select(none)
-  @pieces = progress.setting.pieces
+  (@drag, @selected) = (none, none)
+  @pieces = if @is_free { @saved.value.pieces } else { progress.setting.pieces }
   @history.clear()
+}
+
+fn save() {
+  if @is_free { @saved.set(Arrangement { pieces: @pieces }) }
 }
 
 pub fn select(at: Size?) {
@@ -61,7 +78,10 @@ pub fn drag_to(place: Point) {
 }
 
 pub fn drop() {
-  if @drag.take() is some(ended) and ended.before != @pieces { @history.record(ended.before) }
+  ended = @drag.take() else return
+  if ended.before == @pieces { return }
+  @history.record(ended.before)
+  save()
 }
 
 pub fn cancel_drag() {
@@ -74,6 +94,7 @@ fn change(make_change: fn(edit List<Piece>)) {
   var changed = @pieces
   @history.change(edit changed, make_change)
   @pieces = changed
+  save()
 }
 
 pub fn add(kind: Kind) {
@@ -103,9 +124,11 @@ pub fn start_over() {
 pub fn undo_change() {
   select(none)
   @history.undo(edit @pieces)
+  save()
 }
 
 pub fn redo_change() {
   select(none)
   @history.redo(edit @pieces)
+  save()
 }

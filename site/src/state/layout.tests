@@ -61,3 +61,33 @@ test "the harbor holds sixteen pieces, and no two are dropped on one spot" {
   boulders = tab.bounding_boxes(css(".boulder .bedrock"))
   expect Set.of(boulders.map(box => "{box.x} {box.y}")).size == 14
 }
+
+test "the open harbor is kept through a study and a reload" {
+  tab = open_harbor()
+  drag(tab, (28.0, 54.0), (60.0, 44.0), 1)
+  tab.click(css("[role=tab]:nth-child(5)"))
+  drag(tab, (34.0, 76.0), (72.0, 55.0), 1)
+  tab.click("Free play")
+  expect reef(tab) == "translate(60 44) rotate(55)"
+  tab.reload()
+  expect reef(tab) == "translate(60 44) rotate(55)"
+}
+
+test "another tab's change ends a drag, even of a piece that it has removed" {
+  tab = open_harbor()
+  tab.point_at(harbor, 124.0, 54.0)
+  tab.pointer_down()
+  tab.point_at(harbor, 110.0, 54.0)
+  tab.store(:local, "harbor", `{"pieces":[{"kind":"reef","x":70,"y":70,"turn":10}]}`)
+  tab.point_at(harbor, 100.0, 54.0)
+  tab.pointer_up()
+  expect tab.count(css(".piece")) == 1 and reef(tab) == "translate(70 70) rotate(10)"
+  expect tab.is_disabled("Undo")
+}
+
+test "a saved harbor that makes no sense gives way to the first one" {
+  tab = open_harbor()
+  tab.store(:local, "harbor", `{"pieces":[{"kind":"reef","x":9000,"y":70,"turn":10}]}`)
+  tab.reload()
+  expect reef(tab) == "translate(28 54) rotate(55)"
+}
