@@ -95,6 +95,7 @@ server.listen(0, "127.0.0.1")
 const chromium = spawn(process.env.CHROME_PATH ?? "chromium", [
   "--headless",
   "--no-sandbox",
+  "--force-prefers-reduced-motion", // The page then starts on calm water.
   "--window-size=1280,940",
   "--remote-debugging-port=0",
   `--user-data-dir=${profile}`,

@@ -1,4 +1,4 @@
-import test_tabs { BrowserTab, becomes_true, css, open_tab, wait }
+import test_tabs { BrowserTab, becomes_true, css, open_tab, open_tab, wait }
 import ./helpers { color_at, drag, open_harbor }
 
 with test_tabs
@@ -45,4 +45,34 @@ test "the first push turns the sound on, but no push undoes Mute" {
   drag(tab, (89.0, 62.0), (89.0, 42.0), 1)
   tab.click("Sound on")
   expect tab.is_visible("Mute")
+}
+
+test "the sea plays at first, earns no chords, and gives way to a push" {
+  set_time_limit(120s)
+  tab = open_tab("/")
+  tab.set_frame_rate(10)
+  expect tab.is_checked("Let the sea play")
+  expect tab.texts(css(".caption")) == ["Drag through the water, toward the pipes"]
+  expect becomes_true(
+    4s,
+    () => tab.count(css(".heard strong")) == 1 and tab.texts(css(".heard strong")) != [""],
+  )
+  expect tab.is_visible("0 of 12")
+  drag(tab, (89.0, 62.0), (89.0, 52.0), 2)
+  expect not tab.is_checked("Let the sea play") and not tab.has_text(css(".stage"), "Drag")
+}
+
+test "a stroke that can do nothing says why" {
+  tab = open_harbor()
+  tab.point_at(css("#harbor"), 80.0, 15.0)
+  tab.pointer_down()
+  expect tab.texts(css(".caption")) == ["The paddle stays inside the floats."]
+  tab.pointer_up()
+
+  wall = [30, 80, 130].map(x => `{"kind":"breakwater","x":` + "{x}" + `,"y":60,"turn":0}`)
+  tab.store(:local, "harbor", `{"pieces":[` + wall.join(",") + "]}")
+  tab.point_at(css("#harbor"), 80.0, 45.0)
+  tab.pointer_down()
+  expect tab.texts(css(".caption")) == ["This water is walled off from the sea, and lies slack."]
+  expect tab.count(css(".unreachable")) == 8
 }

@@ -1,8 +1,11 @@
-import test_tabs { BrowserTab, TestColor, css, open_tab, wait }
+import test_tabs { BrowserTab, TestColor, css, open_blank_tab, wait }
 
-// Ten frames a second is the fewest at which the water keeps time, and the quickest to test.
+// Opens the page on calm water, as it is for someone who has asked for less motion. Ten frames a
+// second is the fewest at which the water keeps time, and the quickest to test.
 pub fn open_harbor() -> BrowserTab {
-  tab = open_tab("/")
+  tab = open_blank_tab()
+  tab.set_reduced_motion(true)
+  tab.visit("/")
   tab.set_frame_rate(10)
   tab
 }

@@ -7,7 +7,6 @@ import ./organ { Organ }
 import ./paddle { Manner, Mooring, Paddle, Stroke, is_clear }
 import ./pieces { Piece }
 import ./pipes { Pipe }
-import ./point { Point }
 import ./trace { ticks_to_trace }
 
 const most_trials = 5

@@ -1,4 +1,5 @@
 import ./helpers { play_stroke }
+import ./point { Point }
 import ./trace { Trace }
 
 const past_the_buoys = Mooring { left: 3.0, top: 30.0, right: 157.0, bottom: 93.0 }

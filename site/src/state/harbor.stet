@@ -2,6 +2,7 @@
 import ../rules/chart { Chart }
 import ../rules/chords { Chord, Ear }
 import ../rules/pipes { Pipe }
+import ../rules/ocean
 import ../rules/organ { Organ }
 import ../rules/paddle { Manner, Paddle }
 import ../rules/point { Point }
@@ -11,6 +12,8 @@ import ./progress
 
 // A hidden tab gets no frames, and a slow one mustn't fall ever further behind.
 const most_ticks_a_frame = 6
+
+const head_start = 220
 
 const ticks_to_read = 3 * ticks_a_second
 
@@ -25,10 +28,30 @@ var ear = Ear()
 
 var last_drag_tick = 0
 
+// Who made the latest waves. The sea counts the ticks for which it has been playing.
+type Player = sea(Size) | person | nobody
+
+var player: Player = if Window.matches_media("(prefers-reduced-motion: reduce)") {
+  :nobody
+} else {
+  :sea(0)
+}
+
+pub var has_pushed = false
+pub live is_sea_playing = @player is :sea(_)
+
+pub fn let_sea_play(is_on: Bool) {
+  @player = if is_on { :sea(0) } else { :nobody }
+}
+
+// The sea gives way as soon as a person pushes.
+fn take_over() { (@player, @has_pushed) = (:person, true) }
+
 // Call this on coming to another place, so that no wave is carried over to it.
 pub fn start_afresh() {
   @organ = Organ.calm(Chart(layout.pieces))
   @paddle = Paddle(progress.setting.mooring)
+  @player = :nobody
   (@ear, @last_heard, @last_chord_tick) = (Ear(), [], -ticks_to_read)
 }
 
@@ -39,11 +62,15 @@ pub fn carry_paddle(place: Point) {
 
 // A slow screen reports a gentle drag as a few long jumps, which mustn't be taken for flicks.
 pub fn drag_paddle(hand: Point) {
+  take_over()
   @paddle.drag_to(hand, (@ticks - @last_drag_tick).clamp(1, most_ticks_a_frame))
   @last_drag_tick = @ticks
 }
 
-pub fn stroke(end: Point, degrees: F64, manner: Manner) { @paddle.stroke(end, degrees, manner) }
+pub fn stroke(end: Point, degrees: F64, manner: Manner) {
+  take_over()
+  @paddle.stroke(end, degrees, manner)
+}
 
 task follow_layout {
   restart on layout.pieces
@@ -53,6 +80,11 @@ task follow_layout {
 
 // The water always moves in ticks of one length, so it behaves alike on every screen.
 task keep_time {
+  // The first screen has a swell on its way already.
+  if @is_sea_playing {
+    for _ in 0..head_start { tick() }
+  }
+
   var last_frame = await Window.next_frame()
   var ticks_owed = 0.0
   loop {
@@ -67,13 +99,18 @@ task keep_time {
 }
 
 fn tick() {
+  if @player is :sea(elapsed) {
+    ocean.roll_in(edit @organ, elapsed)
+    @player = :sea(elapsed + 1)
+  }
+
   @paddle.tick(edit @organ)
   @organ.tick()
   @ticks += 1
   sounding = @organ.sounding()
   if @ear.hear(sounding) {
     show_heard(sounding)
-    progress.note_heard(sounding)
+    if @player == :person { progress.note_heard(sounding) }
   }
 }
 

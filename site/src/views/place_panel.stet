@@ -6,6 +6,7 @@ import ../rules/places { Place }
 import ../state/harbor
 import ../state/layout
 import ../state/progress
+import ../state/speaker
 import ../state/tracing
 
 fn go_to(place: Place) {
@@ -22,6 +23,11 @@ fn toggle_hint() {
   if progress.shows_hint { tracing.choose(none) }
 }
 
+fn let_sea_play(is_on: Bool) {
+  harbor.let_sea_play(is_on)
+  if is_on { speaker.wake() }
+}
+
 pub view PlacePanel() {
   <section class="place">
     <tabs.Tabs
@@ -36,7 +42,7 @@ pub view PlacePanel() {
     <tabs.Panel id="places" class="briefing">
       <h2>{progress.place.title}</h2>
       <p>{progress.setting.brief}</p>
-      if progress.place != :open_harbor { <Goal/> }
+      if progress.place == :open_harbor { <SeaSwitch/> } else { <Goal/> }
     </tabs.Panel>
   </section>
 }
@@ -51,6 +57,18 @@ view PlaceLabel(place: Place) {
     <span class="number" class.solved={@is_solved}>"{Int(place)}"</span>
     if @is_solved { <span class="sr-only">", solved"</span> }
   }
+}
+
+view SeaSwitch() {
+  <label>
+    <input
+      type="checkbox"
+      role="switch"
+      checked={harbor.is_sea_playing}
+      on.change={let_sea_play(checked)}
+    />
+    "Let the sea play"
+  </label>
 }
 
 view Goal() {

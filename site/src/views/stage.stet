@@ -5,13 +5,14 @@ import ../state/harbor
 import ../state/layout
 import ../state/progress
 import ./arrow { Arrow }
+import ./caption { Caption }
 import ./rocks { Ghost, Pieces }
 import ./trace_panel { TraceMarks }
 import ./wall { Shore }
 import ./water { Water }
 
 // The pointer that's down, and what it holds. Any others are ignored until it's lifted.
-data Grip { pointer: Int, has_paddle: Bool }
+data Grip { pointer: Int, has_paddle: Bool, began_outside: Bool }
 
 var grip: Grip? = none
 
@@ -24,10 +25,13 @@ fn place_of(event: PointerEvent) -> Point {
 }
 
 fn press(event: PointerEvent) {
+  // A second press of the same pointer means that its release was lost, as it is to a context menu.
+  release(event)
   if event.button != 0 or @grip is not none { return }
   slack = cells_a_pixel(event) * if event.touch { 10.0 } else { 3.0 }
   has_piece = layout.grab(place_of(event), slack)
-  @grip = Grip { pointer: event.id, has_paddle: not has_piece }
+  began_outside = not progress.setting.mooring.has(place_of(event))
+  @grip = Grip { pointer: event.id, has_paddle: not has_piece, began_outside }
   if not has_piece { harbor.carry_paddle(place_of(event)) }
 }
 
@@ -76,6 +80,7 @@ pub view Stage() {
       }
       <Paddle is_dipped={@holds_paddle or harbor.paddle.is_moving()}/>
     </svg>
+    <Caption is_paddling={@holds_paddle} is_outside_floats={@grip?.began_outside else false}/>
   </div>
 }
 

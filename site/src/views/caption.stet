@@ -1,0 +1,19 @@
+// A line over the water, which says how to begin, or why a stroke is doing nothing.
+import ../rules/grid
+import ../state/harbor
+
+pub view Caption(is_paddling: Bool, is_outside_floats: Bool) {
+  live cell = grid.cell_under(harbor.paddle.position)
+  live is_walled_off =
+    not harbor.organ.sea.chart.reached[@cell] and not harbor.organ.sea.chart.solid[@cell]
+
+  <p class="caption" role="status">
+    if is_paddling and @is_walled_off {
+      "This water is walled off from the sea, and lies slack."
+    } else if is_paddling and is_outside_floats {
+      "The paddle stays inside the floats."
+    } else if not harbor.has_pushed {
+      "Drag through the water, toward the pipes"
+    }
+  </p>
+}
