@@ -1,5 +1,6 @@
 import site
 import widgets/tooltips
+import ./state/keys
 import ./state/speaker
 import ./views/chord_book { ChordBook }
 import ./views/heard { Heard }
@@ -14,7 +15,7 @@ import ./views/wall { Wall }
 const config = site.Config { wasm: ["site/src/rules/spots"] }
 
 view Page() {
-  <main class="dark">
+  <main class="dark" on.keydown={keys.press_anywhere(event)}>
     <Masthead/>
     <div class="instrument">
       // A mouse may start sound as it presses, and a finger only as it lifts.

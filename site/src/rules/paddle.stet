@@ -86,8 +86,12 @@ pub fn Paddle.stroke(edit self, end: Point, degrees: F64, manner: Manner) {
 pub fn Paddle.tick(edit self, edit organ: Organ) {
   hand = @route.pop() else return
   gap = hand - @position
-  if @route.is_empty() and gap.length() > 0.1 { @route.push(hand) }
-  if gap.length() < 0.001 { return }
+  if gap.length() < 0.1 {
+    @position = hand
+    return
+  }
+
+  if @route.is_empty() { @route.push(hand) }
 
   speed = gap.length() * following
   @heading = gap / gap.length()

@@ -60,6 +60,8 @@ pub fn carry_paddle(place: Point) {
   @last_drag_tick = @ticks
 }
 
+pub fn turn_paddle(degrees: Int) { @paddle.aim(@paddle.heading.degrees() + F64(degrees)) }
+
 // A slow screen reports a gentle drag as a few long jumps, which mustn't be taken for flicks.
 pub fn drag_paddle(hand: Point) {
   take_over()

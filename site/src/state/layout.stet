@@ -110,6 +110,11 @@ pub fn remove_selected() {
   change((edit all) => all.remove(at))
 }
 
+pub fn move_selected(step: Point) {
+  at = @selected else return
+  change((edit all) => all[at] = all[at].moved_to(all[at].position() + step))
+}
+
 pub fn turn_selected(degrees: Int) {
   at = @selected else return
   change((edit all) => all[at] = all[at].turned_to(all[at].turn + degrees))

@@ -1,12 +1,20 @@
 // The title, and the controls for the whole page.
 import icons { Icon }
 import ../state/speaker
+import ./help { Help }
 
 pub view Masthead() {
+  var shows_help = false
+
   <header>
     <h1>"The Sea Wall Organ"</h1>
+    <button class="ghost" aria-label="How to play" on.click={@shows_help = true}>
+      <Icon name={icons.circle_question_mark}/>
+      <span class="wide-only">"How to play"</span>
+    </button>
     <SoundButton/>
   </header>
+  if @shows_help { <Help on.close={@shows_help = false}/> }
 }
 
 view SoundButton() {

@@ -2,6 +2,7 @@
 import ../rules/grid
 import ../rules/point { Point }
 import ../state/harbor
+import ../state/keys
 import ../state/layout
 import ../state/progress
 import ./arrow { Arrow }
@@ -63,8 +64,10 @@ pub view Stage() {
     <svg
       id="harbor"
       viewBox="0 0 {grid.width} {grid.shown_rows}"
-      role="group"
+      role="application"
       aria-label="The harbor"
+      tabindex="0"
+      on.keydown={keys.press_in_harbor(event)}
       on.pointerdown={press(event)}
       on.pointermove={move(event)}
       on.pointerup={release(event)}

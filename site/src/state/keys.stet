@@ -1,0 +1,82 @@
+// The keyboard. Everything that a pointer can do in the harbor can be done from here.
+import widgets/shortcuts { Command, Listener }
+import ../rules/paddle { Manner }
+import ../rules/pipes { Pipe }
+import ../rules/point { Point }
+import ./harbor
+import ./layout
+import ./speaker
+import ./tracing
+
+pub type Action =
+  | move(Point)
+  | turn(Int)
+  | push(Manner)
+  | remove
+  | trace(Pipe)
+  | let_go
+  | undo
+  | redo
+  | mute
+
+// These work while the focus is in the harbor, so that they're left to the buttons elsewhere.
+pub const in_harbor: List<Command<Action>> = [
+  Command { id: :move(Point { x: -1.0 }), label: "Move left", keys: "left" },
+  Command { id: :move(Point { x: 1.0 }), label: "Move right", keys: "right" },
+  Command { id: :move(Point { y: -1.0 }), label: "Move toward the wall", keys: "up" },
+  Command { id: :move(Point { y: 1.0 }), label: "Move out to sea", keys: "down" },
+  Command { id: :turn(-5), label: "Turn left", keys: "q" },
+  Command { id: :turn(5), label: "Turn right", keys: "e" },
+  Command { id: :push(:swell), label: "Push a swell", keys: "space" },
+  Command { id: :push(:chop), label: "Flick for chop", keys: "f" },
+  Command { id: :remove, label: "Remove the piece", keys: "delete" },
+]
+
+pub const anywhere: List<Command<Action>> = [
+  Command { id: :let_go, label: "Let go of the piece, or the trace", keys: "escape" },
+  Command { id: :undo, label: "Undo", keys: "mod+z" },
+  Command { id: :redo, label: "Redo", keys: "mod+shift+z" },
+  Command { id: :mute, label: "Sound on or off", keys: "m" },
+]
+
+const traces: List<Command<Action>> = Pipe.all.map(pipe => {
+  Command { id: :trace(pipe), label: "Trace {pipe.note()}", keys: "{Int(pipe) + 1}" }
+})
+
+var listener = Listener()
+
+pub fn press_in_harbor(event: KeyEvent) {
+  if @listener.press(event, in_harbor) is some(action) { run(action) }
+}
+
+pub fn press_anywhere(event: KeyEvent) {
+  if @listener.press(event, anywhere + traces) is some(action) { run(action) }
+}
+
+// Moves and turns are for the selected piece, or for the paddle if there's none.
+fn run(action: Action) {
+  has_piece = layout.selected is not none
+  match action {
+    :move(step) if has_piece => layout.move_selected(step)
+    :move(step) => harbor.carry_paddle(harbor.paddle.position + step * 3.0)
+    :turn(degrees) if has_piece => layout.turn_selected(degrees)
+    :turn(degrees) => harbor.turn_paddle(degrees)
+    :push(manner) => push(manner)
+    :remove => layout.remove_selected()
+    :trace(pipe) => tracing.choose(pipe)
+    :let_go => if has_piece { layout.select(none) } else { tracing.choose(none) }
+    :undo => layout.undo_change()
+    :redo => layout.redo_change()
+    :mute => speaker.toggle()
+  }
+
+  // The focus mustn't be left on a piece that's no longer selected.
+  if has_piece and layout.selected is none { Window.focus("harbor") }
+}
+
+// The stroke ends where the paddle is, so it can be played again and again.
+fn push(manner: Manner) {
+  if harbor.paddle.is_moving() { return }
+  speaker.wake()
+  harbor.stroke(harbor.paddle.position, harbor.paddle.heading.degrees(), manner)
+}

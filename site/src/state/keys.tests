@@ -1,0 +1,54 @@
+import test_tabs { BrowserTab, becomes_true, css, role, wait }
+import ../helpers { open_harbor }
+
+with test_tabs
+
+fn placing(tab: BrowserTab, selector: Str) -> Text? { tab.attribute(css(selector), "transform") }
+
+test "a chord can be played by the keys alone, and the paddle ends where it began" {
+  set_time_limit(120s)
+  tab = open_harbor()
+  tab.focus(css("#harbor"))
+  for key in ["left", "left", "left", "up", "up", "e", "e", "q"] { tab.press(key) }
+  expect placing(tab, ".paddle") == "translate(71.0 55.5) rotate(5)"
+  tab.press("space")
+  tab.press("space")
+  expect becomes_true(5s, () => tab.texts(css(".heard")) == ["A minor A3 C4 E4"])
+  expect placing(tab, ".paddle") == "translate(71.0 55.5) rotate(5)" and tab.is_visible("Mute")
+}
+
+test "the keys move the piece that has the focus, and then go back to the paddle" {
+  tab = open_harbor()
+  tab.focus(css("#harbor"))
+  for key in ["tab", "right", "down", "q"] { tab.press(key) }
+  expect placing(tab, ".reef") == "translate(29 55) rotate(50)"
+  tab.press("delete")
+  expect tab.count(css(".reef")) == 0 and tab.is_focused(css("#harbor"))
+  tab.press("ctrl+z")
+  tab.press("right")
+  expect placing(tab, ".reef") == "translate(29 55) rotate(50)"
+  expect placing(tab, ".paddle") == "translate(83.0 61.5) rotate(0)"
+}
+
+test "Undo in the middle of a drag takes back the drag, and the pointer then moves nothing" {
+  tab = open_harbor()
+  tab.point_at(css("#harbor"), 28.0, 54.0)
+  tab.pointer_down()
+  tab.point_at(css("#harbor"), 60.0, 54.0)
+  tab.press("ctrl+z")
+  tab.point_at(css("#harbor"), 70.0, 54.0)
+  tab.pointer_up()
+  expect placing(tab, ".reef") == "translate(28 54) rotate(55)"
+}
+
+test "a number traces a pipe, Escape lets go of it, and the help opens and closes" {
+  tab = open_harbor()
+  tab.press("3")
+  expect tab.is_visible("Reaching A3")
+  tab.press("escape")
+  expect tab.is_visible("Trace a pipe")
+  tab.click("How to play")
+  expect tab.has_text(role(:dialog), "Push a swell")
+  tab.press("escape")
+  expect tab.count(role(:dialog)) == 0
+}
