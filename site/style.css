@@ -16,6 +16,9 @@
   --alarm: #ff9580;
 }
 
+/* The look's own buttons and fields take the color of the night harbor. */
+main.dark { --background: var(--night); --secondary: #1d3a4d; --accent: #28506a; --muted: #1d3a4d; --border: var(--line) }
+
 body { background: var(--night); color: var(--foam) }
 
 h1, h2 { margin: 0; font-family: var(--font-heading); font-weight: 500 }
@@ -37,7 +40,14 @@ main {
 .scene { container-type: inline-size; border-radius: 0.6rem; overflow: hidden }
 
 @media (width < 56rem) {
-  main { grid-template-columns: minmax(0, 1fr); padding-inline: 0.5rem }
+  main { grid-template-columns: minmax(0, var(--scene-width)); padding-inline: 0.5rem }
+}
+
+/* On an upright phone, the water stays in sight while the panels scroll under it. */
+@media (width < 32rem) and (height > 42rem) {
+  main { display: flex; flex-direction: column; justify-content: start }
+  .instrument { display: contents }
+  .scene { position: sticky; top: 0; z-index: 1 }
 }
 
 aside { display: grid; gap: 0.75rem; align-content: start }

@@ -39,11 +39,11 @@ fn gauge(tab: BrowserTab, pipe_number: Int) -> F64 {
 // test/sound.mjs listens to the sound itself.
 test "the first push turns the sound on, but no push undoes Mute" {
   tab = open_harbor()
-  expect tab.is_visible("Sound on")
+  expect tab.is_visible("Turn on sound")
   drag(tab, (89.0, 62.0), (89.0, 42.0), 1)
   tab.click("Mute")
   drag(tab, (89.0, 62.0), (89.0, 42.0), 1)
-  tab.click("Sound on")
+  tab.click("Turn on sound")
   expect tab.is_visible("Mute")
 }
 
@@ -75,4 +75,17 @@ test "a stroke that can do nothing says why" {
   tab.pointer_down()
   expect tab.texts(css(".caption")) == ["This water is walled off from the sea, and lies slack."]
   expect tab.count(css(".unreachable")) == 8
+}
+
+test "the page fits a small phone, and a laptop's window with no scrolling" {
+  tab = open_harbor()
+  expect tab.bounding_box(css("main")).height <= 800.0
+  tab.resize(340, 720)
+  expect not tab.overflows_horizontally(css("html"))
+  expect tab.bounding_box(css("#harbor")).width > 320.0
+}
+
+test "random use breaks nothing" {
+  set_time_limit(3m)
+  open_harbor().run_random_steps(25)
 }

@@ -27,6 +27,7 @@ test "only the chord that's asked for solves a study, and that's remembered" {
   expect tab.texts(css(".unreachable .note")) == ["B4", "D5"]
   tab.reload()
   expect tab.texts(css(".solved")) == ["1"]
+  expect tab.is_visible("Try study 2")
   expect tab.texts(css(".found strong")) == ["Dm", "C"] and tab.is_visible("2 of 12")
 }
 

@@ -3,6 +3,8 @@ import widgets/dialog
 import widgets/shortcuts
 import ../state/keys
 
+const listed_keys = keys.in_harbor + keys.anywhere
+
 pub view Help(on.close) {
   <dialog.Dialog class="help" aria-label="How to play" on.close={on.close()}>
     <header>
@@ -35,7 +37,7 @@ pub view Help(on.close) {
           "Tab into the harbor to work the paddle, and on to a piece to move that."
         </p>
       </div>
-      <shortcuts.Sheet commands={keys.in_harbor + keys.anywhere}/>
+      <shortcuts.Sheet commands={listed_keys}/>
     </div>
   </dialog.Dialog>
 }

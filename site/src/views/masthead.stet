@@ -29,7 +29,7 @@ view SoundButton() {
     } else if speaker.is_on {
       "Mute"
     } else {
-      "Sound on"
+      "Turn on sound"
     }
   </button>
 }

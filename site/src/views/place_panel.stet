@@ -42,7 +42,7 @@ pub view PlacePanel() {
     <tabs.Panel id="places" class="briefing">
       <h2>{progress.place.title}</h2>
       <p>{progress.setting.brief}</p>
-      if progress.place == :open_harbor { <SeaSwitch/> } else { <Goal/> }
+      if progress.place == :open_harbor { <FreePlay/> } else { <Goal/> }
     </tabs.Panel>
   </section>
 }
@@ -59,16 +59,25 @@ view PlaceLabel(place: Place) {
   }
 }
 
-view SeaSwitch() {
-  <label>
-    <input
-      type="checkbox"
-      role="switch"
-      checked={harbor.is_sea_playing}
-      on.change={let_sea_play(checked)}
-    />
-    "Let the sea play"
-  </label>
+view FreePlay() {
+  live unsolved = Place.all[1..].first_where(study => not progress.solved.has(study))
+
+  <div class="choices">
+    <label>
+      <input
+        type="checkbox"
+        role="switch"
+        checked={harbor.is_sea_playing}
+        on.change={let_sea_play(checked)}
+      />
+      "Let the sea play"
+    </label>
+    if @unsolved is some(study) {
+      <button class="small" on.click={go_to(study)}>"Try study {Int(study)}"</button>
+    } else {
+      <strong>"All six solved"</strong>
+    }
+  </div>
 }
 
 view Goal() {

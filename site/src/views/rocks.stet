@@ -84,7 +84,10 @@ view Buoy(kind: Kind) {
     rx={kind.radius}
   />
   <circle class="buoy" r={buoy_radius - 0.6}/>
-  <path class="glyph" d="M -1.3 0 H 1.3 M 0 -1.3 V 1.3"/>
+  <path
+    class="glyph"
+    d="M -1 -0.5 l -0.5 0.5 l 0.5 0.5 M 1 -0.5 l 0.5 0.5 l -0.5 0.5 M -0.5 -1 l 0.5 -0.5 l 0.5 0.5 M -0.5 1 l 0.5 0.5 l 0.5 -0.5"
+  />
 }
 
 view Masonry(kind: Kind) {

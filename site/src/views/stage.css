@@ -2,6 +2,8 @@
 .stage :global(canvas) { position: absolute; width: 100%; height: 100% }
 svg { position: relative; display: block; width: 100%; touch-action: none; user-select: none; cursor: crosshair; outline-offset: -2px }
 
+svg:focus:not(:focus-visible) { outline: none }
+
 .paddle { pointer-events: none; opacity: 0.75; filter: drop-shadow(0 1px 0.5px #0008) }
 .paddle.dipped { opacity: 1; filter: none }
 .shaft { stroke: #c98f52; stroke-width: 0.8; stroke-linecap: round }

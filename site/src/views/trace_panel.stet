@@ -18,7 +18,7 @@ pub view TracePanel() {
     </header>
     <p role="status">
       match tracing.pipe {
-        none => "Select a pipe. A wave is traced backward from it, and lights the best places to push from."
+        none => "Select any pipe on the wall. A wave runs backward from its mouth, and lights the places from which a push should reach it best."
         some(pipe) => "{finding(pipe)}"
       }
     </p>

@@ -3,9 +3,14 @@
   position: relative;
   background:
     linear-gradient(transparent 74.2%, #e6d5b4 74.2%, #e6d5b4 76%, #c9b38d 76%, #d3bf9b),
-    radial-gradient(22% 70% at 72% 76%, #ffe2a6, #ffbd7800),
+    radial-gradient(20% 55% at 72.5% 66%, #ffd998, #ffbd7800),
     linear-gradient(#1b2a4a, #4d4468 35%, #b8706c 60%, #f0a56e 74%);
 }
+
+.horizon { position: absolute; inset: 0; width: 100%; height: 100% }
+.sun { fill: #fff1cc }
+.far-hills { fill: #8a5570 }
+.near-hills { fill: #54405f }
 
 /* The first pipe's slot starts 8 cells into a harbor of 160. */
 .pipes { display: grid; grid-template-columns: repeat(8, 1fr); margin-inline: 5% }
@@ -15,8 +20,8 @@
 .pipe svg { display: block; width: 100%; height: auto; overflow: visible }
 
 .body { fill: var(--stone) }
-.shade { fill: var(--stone-shade); opacity: 0.7 }
-.cap { fill: #ecdcbd }
+.courses { stroke: var(--stone-shade); stroke-width: 7; stroke-dasharray: 0 2.6 0.15 0 }
+.rim { fill: #ecdcbd }
 .lip, .bore, .opening { fill: #1d2429 }
 .column { fill: #2b89a3 }
 .note { font: 600 3.4px var(--font-heading); fill: #2f261d; text-anchor: middle }
@@ -36,7 +41,7 @@
 
 .shore { fill: #bda67f; stroke: var(--stone-dark); stroke-width: 0.3; filter: drop-shadow(0 0.6px 0.5px #0009) }
 
-.unreachable .body, .unreachable .cap { fill: #8b8582 }
+.unreachable .body, .unreachable .rim { fill: #8b8582 }
 .unreachable .column { fill: #3a474c }
 .warning { font-size: 2.3px; font-weight: 600; fill: #8a1c0a; text-anchor: middle }
 

@@ -11,11 +11,30 @@ const plinth_top = 23.0
 
 pub view Wall(children: view()) {
   <div class="wall">
+    <Horizon/>
     children()
     <div class="pipes">
       for pipe in Pipe.all { <PipeTower pipe={pipe}/> }
     </div>
   </div>
+}
+
+// The hills and the town behind the wall, and the shading that makes the pipes look round.
+view Horizon() {
+  <svg class="horizon" viewBox="0 0 {grid.width} {sky_height}" aria-hidden="true">
+    <linearGradient id="rounding">
+      <stop offset="0" stop-color="#2a2038" stop-opacity="0.6"/>
+      <stop offset="0.45" stop-color="#2a2038" stop-opacity="0.05"/>
+      <stop offset="0.75" stop-color="#fff0c8" stop-opacity="0.35"/>
+      <stop offset="1" stop-color="#2a2038" stop-opacity="0.25"/>
+    </linearGradient>
+    <circle class="sun" cx="116" cy="19.5" r="3"/>
+    <path
+      class="far-hills"
+      d="M 0 23 V 17 Q 14 14 30 18 T 62 18.5 T 96 20 T 128 20.5 T 160 17 V 23 Z"
+    />
+    <path class="near-hills" d="M 0 23 V 20 Q 20 18 44 21 T 100 22 T 160 20.5 V 23 Z"/>
+  </svg>
 }
 
 view PipeTower(pipe: Pipe) {
@@ -24,7 +43,7 @@ view PipeTower(pipe: Pipe) {
   live is_reachable = harbor.organ.sea.chart.can_reach(pipe)
 
   // A lower note has a longer pipe.
-  live top = 5.0 + 1.25 * F64(Int(pipe))
+  live top = 5.5 + 1.15 * F64(Int(pipe))
 
   <button
     class="pipe plain"
@@ -41,11 +60,8 @@ view PipeTower(pipe: Pipe) {
         <ellipse class="halo" cy="-0.5" rx="7" ry="5"/>
         <path d="M -1.8 -1.6 q -1.2 -1 -0.6 -2.2 M 0 -1.8 q 0.7 -1.2 0 -2.6 M 1.8 -1.6 q 1.2 -1 0.6 -2.2"/>
       </g>
-      <rect class="body" x="-4" y={@top} width="8" height={plinth_top - @top}/>
-      <rect class="shade" x="2.4" y={@top} width="1.6" height={plinth_top - @top}/>
-      <rect class="cap" x="-4.7" y={@top - 0.9} width="9.4" height="1.3" rx="0.3"/>
-      <path class="lip" d="M -2.2 {@top + 3.2} a 2.2 1.9 0 0 1 4.4 0 z"/>
-      <WaterColumn pipe={pipe} top={@top + 4.2}/>
+      <Stonework top={@top}/>
+      <WaterColumn pipe={pipe} top={@top + 4.4}/>
       <rect class="plaque" x="-4" y="24.1" width="8" height="4" rx="2"/>
       <text class="note" y="27.3">{pipe.letter}<tspan>"{pipe.octave}"</tspan></text>
       if @is_reachable {
@@ -57,17 +73,29 @@ view PipeTower(pipe: Pipe) {
   </button>
 }
 
+view Stonework(top: F64) {
+  height = plinth_top - top
+
+  <rect class="body" x="-3.5" y={top} width="7" height={height}/>
+  <path class="courses" d="M 0 {plinth_top} V {top}"/>
+  <rect class="body" x="-4.3" y={plinth_top - 1.0} width="8.6" height="1" rx="0.3"/>
+  <rect fill="url(#rounding)" x="-3.5" y={top} width="7" height={height}/>
+  <ellipse class="rim" cy={top} rx="3.9" ry="0.95"/>
+  <ellipse class="lip" cy={top - 0.05} rx="2.8" ry="0.5"/>
+  <path class="lip" d="M -2.1 {top + 3.5} a 2.1 1.6 0 0 1 4.2 0 z"/>
+}
+
 // A window in the pipe, which shows the water inside.
 view WaterColumn(pipe: Pipe, top: F64) {
-  live height = plinth_top - 0.6 - top
+  live height = plinth_top - 1.4 - top
   live filled = @height * (0.45 + 0.55 * harbor.organ.column(pipe).level).clamp(0.0, 1.0)
 
-  <rect class="bore" x="-2.2" y={top} width="4.4" height={@height}/>
+  <rect class="bore" x="-1.2" y={top} width="2.4" height={@height}/>
   <rect
     class="column"
-    x="-2.2"
+    x="-1.2"
     y={(top + @height - @filled).round_to(2)}
-    width="4.4"
+    width="2.4"
     height={@filled.round_to(2)}
   />
 }
