@@ -37,6 +37,13 @@ pub fn Organ.tick(edit self) {
   // A pipe's rise is always measured over the latest tick.
   claim every pipe: Pipe { identical(@column(pipe).last_level, old @column(pipe).level) }
 
+  // It follows the water at its own opening, and nowhere else.
+  claim every pipe: Pipe {
+    if @sea.chart.can_reach(pipe) {
+      identical(@column(pipe), (old @column(pipe)).following(pipe, @sea.level[pipe.mouth()]))
+    }
+  }
+
   @sea.tick()
   for pipe in Pipe.all {
     if not @sea.chart.reached[pipe.mouth()] { continue }

@@ -40,6 +40,13 @@ claim every left: Pipe {
   every right: Pipe { (Int(left) < Int(right)) == (left.key() < right.key()) }
 }
 
+// No two pipes share an opening.
+claim every one: Pipe {
+  every other: Pipe {
+    one == other or (one.middle() - other.middle()).abs() > inlet_width
+  }
+}
+
 // Water that's still or falling is never enough.
 claim every pipe: Pipe { pipe.threshold > 0.0 }
 

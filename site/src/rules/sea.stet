@@ -61,20 +61,40 @@ pub fn Sea.rechart(edit self, take chart: Chart) {
   @chart = chart
 }
 
+// No wave can jump a wall, since a flow depends only on the two cells that it joins, and a level
+// only on the flows through that cell's own sides.
 pub fn Sea.tick(edit self) {
   claim identical(@chart, old @chart)
-
-  // A level changes only by the flows through that cell's own sides, so no wave can jump a wall.
+  claim is_quickened(@east, old @east, 1, @chart, old @level)
+  claim is_quickened(@south, old @south, width, @chart, old @level)
   claim every cell in width..cell_count {
     if @chart.reached[cell] {
-      identical(@level[cell], next_level((old @level)[cell], @east, @south, cell))
+      inflow = @east[cell - 1] - @east[cell] + @south[cell - width] - @south[cell]
+      identical(@level[cell], damped((old @level)[cell] + inflow, cell))
     }
   }
 
   quicken(edit @east, 1, @chart, @level)
   quicken(edit @south, width, @chart, @level)
   for cell in width..cell_count {
-    if @chart.reached[cell] { @level[cell] = next_level(@level[cell], @east, @south, cell) }
+    if not @chart.reached[cell] { continue }
+    inflow = @east[cell - 1] - @east[cell] + @south[cell - width] - @south[cell]
+    @level[cell] = damped(@level[cell] + inflow, cell)
+  }
+}
+
+spec fn is_quickened(
+  flow: Layer<F64>,
+  before: Layer<F64>,
+  stride: Size,
+  chart: Chart,
+  level: Layer<F64>,
+) -> Bool {
+  every cell in 0..cell_count {
+    if is_open_side(chart.reached, cell, stride) {
+      gain = pull(level[cell] - level[cell + stride], chart.depth[cell], chart.depth[cell + stride])
+      identical(flow[cell], damped(before[cell] + gain, cell))
+    }
   }
 }
 
@@ -83,18 +103,17 @@ fn quicken(edit flow: Layer<F64>, stride: Size, chart: Chart, level: Layer<F64>)
 
   for cell in 0..cell_count - stride {
     if not is_open_side(chart.reached, cell, stride) { continue }
-    depth = (chart.depth[cell] + chart.depth[cell + stride]) / 2.0
-    gain = wave_speed * wave_speed * depth * (level[cell] - level[cell + stride])
-    flow[cell] = (flow[cell] + gain) * kept_by_row[cell / width]
+    gain = pull(level[cell] - level[cell + stride], chart.depth[cell], chart.depth[cell + stride])
+    flow[cell] = damped(flow[cell] + gain, cell)
   }
 }
 
-inline fn next_level(level: F64, east: Layer<F64>, south: Layer<F64>, cell: Cell) -> F64 {
-  require cell >= width
-
-  (level + east[cell - 1] - east[cell] + south[cell - width] - south[cell])
-    * kept_by_row[cell / width]
+// How much faster water flows between two cells, after a tick with this drop from one to the other.
+inline fn pull(drop: F64, depth: F64, other_depth: F64) -> F64 {
+  wave_speed * wave_speed * (depth + other_depth) / 2.0 * drop
 }
+
+inline fn damped(value: F64, cell: Cell) -> F64 { value * kept_by_row[cell / width] }
 
 // Brings a cell `share` of the way to a wave of this height that's traveling along `heading`.
 pub fn Sea.stir(edit self, cell: Cell, height: F64, heading: Point, share: F64) {
