@@ -64,11 +64,5 @@ pub fn Chart.can_reach(self, pipe: Pipe) -> Bool {
     if reach.is_channel(@solid, channel, pipe.mouth()) { result }
   }
 
-  prove every channel: List<Cell> {
-    if reach.is_channel(@solid, channel, pipe.mouth()) { @reached[pipe.mouth()] }
-  } by {
-    reach.follows_channels(@solid, @reached, channel, pipe.mouth())
-  }
-
   @reached[pipe.mouth()]
 }

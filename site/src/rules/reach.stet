@@ -40,18 +40,6 @@ pub spec fn is_channel(solid: Layer<Bool>, channel: [Cell], end: Cell) -> Bool {
     and every at in 1..channel.size { share_a_side(channel[at - 1], channel[at]) }
 }
 
-pub proof fn follows_channels(
-  solid: Layer<Bool>,
-  reached: Layer<Bool>,
-  channel: [Cell],
-  end: Cell,
-) {
-  require is_reach(solid, reached), is_channel(solid, channel, end)
-  claim reached[end]
-
-  prove every at in 0..channel.size { reached[channel[at]] }
-}
-
 pub fn flood(solid: Layer<Bool>) -> Layer<Bool> {
   claim is_reach(solid, result)
 
@@ -61,6 +49,8 @@ pub fn flood(solid: Layer<Bool>) -> Layer<Bool> {
   var frontier: List<Cell> = [open_sea]
   while frontier.pop() is some(cell) {
     invariant is_under_way(solid, reached, frontier)
+
+    // Only a cell on the frontier can have water beside it that hasn't been reached.
     invariant every done in 0..cell_count {
       if reached[done] { frontier.has(done) or is_surrounded(solid, reached, done) }
     }
