@@ -1,5 +1,5 @@
 import test_tabs { BrowserTab, becomes_true, css, open_tab, open_tab, wait }
-import ./helpers { color_at, drag, open_harbor }
+import ./helpers { color_at, drag, middle_of, open_harbor }
 
 with test_tabs
 
@@ -25,15 +25,46 @@ test "a swell lights the three pipes that it's aimed at, names their chord, and 
   // A gauge is past its notch, at 4, just when its pipe sounds.
   past_notch = List.filled_by(8, at => gauge(tab, at + 1) > 4.0)
   expect past_notch == [false, false, false, true, true, true, false, false]
+  lit_openings = tab.bounding_boxes(css(".opening.sounding"))
+  expect lit_openings.size == 3
+    and middle_of(tab, css(":nth-child(2 of .opening.sounding)")).0.is_near(89.0, 0.1)
   wait(300ms)
+
+  // A pipe is 45% full at rest.
+  expect share_filled(tab, 5) > 0.7 and share_filled(tab, 1).is_near(0.45, 0.02)
   expect tab.texts(css(".heard")) == ["C major C4 E4 G4"]
   wait(6s)
   expect tab.count(css(".pipe.sounding")) == 0
 }
 
+fn share_filled(tab: BrowserTab, pipe_number: Int) -> F64 {
+  pipe = ".pipe:nth-child({pipe_number})"
+  tab.bounding_box(css("{pipe} .column")).height / tab.bounding_box(css("{pipe} .bore")).height
+}
+
 fn gauge(tab: BrowserTab, pipe_number: Int) -> F64 {
   width = tab.attribute(css(".pipe:nth-child({pipe_number}) .rise"), "width")
   width?.to_float() else panic("a gauge has a width")
+}
+
+// The number of bright crests in a line that runs out from the wall.
+fn crests(tab: BrowserTab) -> Int {
+  is_bright = List.filled_by(20, at => color_at(tab, 80.0, 44.0 + 2.0 * F64(at)).g > 95)
+  var count = 0
+  for at in 1..20 {
+    if is_bright[at] and not is_bright[at - 1] { count += 1 }
+  }
+
+  count
+}
+
+test "a slow screen's long jumps are a swell if they're slow, and chop if they're fast" {
+  set_time_limit(120s)
+  tab = open_harbor()
+  (frames, expected) = each((4, 1), (1, 3))
+  drag(tab, (80.0, 86.0), (80.0, 58.0), frames)
+  wait(300ms)
+  expect crests(tab) == expected
 }
 
 // test/sound.mjs listens to the sound itself.

@@ -15,9 +15,9 @@ pub fn drag(tab: BrowserTab, from: (F64, F64), to: (F64, F64), frames: Int) {
   tab.point_at(css("#harbor"), from.0, from.1)
   tab.pointer_down()
   for frame in 1..=frames {
+    wait(100ms)
     share = F64(frame) / F64(frames)
     tab.point_at(css("#harbor"), from.0 + (to.0 - from.0) * share, from.1 + (to.1 - from.1) * share)
-    wait(100ms)
   }
 
   tab.pointer_up()

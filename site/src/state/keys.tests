@@ -52,3 +52,12 @@ test "a number traces a pipe, Escape lets go of it, and the help opens and close
   tab.press("escape")
   expect tab.count(role(:dialog)) == 0
 }
+
+test "F is a quick flick, and Space a slow push" {
+  tab = open_harbor()
+  (key, is_slow) = each(("f", false), ("space", true))
+  tab.press_in(css("#harbor"), key)
+  expect tab.count(css(".paddle.dipped")) == 1
+  wait(400ms)
+  expect (tab.count(css(".paddle.dipped")) == 1) == is_slow
+}

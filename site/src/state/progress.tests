@@ -60,3 +60,12 @@ test "a study's pieces can't be added to or removed, and its breakwater can't be
   tab.click("Start over")
   expect tab.attribute(css(".reef"), "transform") == "translate(34 76) rotate(0)"
 }
+
+test "a study's pipes don't solve it while another sounds with them" {
+  set_time_limit(120s)
+  tab = open_harbor()
+  open_study(tab, 3)
+  drag(tab, (71.0, 75.0), (71.0, 55.0), 8)
+  expect becomes_true(4s, () => tab.texts(css(".heard")) == ["A minor A3 C4 E4"])
+  expect goal(tab) == "Sound A3 E4 together, and no others."
+}

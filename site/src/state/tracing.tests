@@ -15,6 +15,14 @@ fn spots_for_c4() -> List<Spot> {
   spots.best(pieces, Light(trace, waters), waters, :c4, :swell)
 }
 
+// Each chevron is three points, with its tip in the middle.
+fn chevrons_point_at_wall(tab: BrowserTab) -> Bool {
+  path = tab.attribute(css(".chevrons"), "d") else return false
+  chevrons =
+    path.split('M').list()[1..].map(it => it.words().list().filter_map(word => word.to_float()))
+  chevrons.size > 20 and chevrons.all(it => it[3] < (it[1] + it[5]) / 2.0)
+}
+
 test "selecting a pipe lights the water in front of it, and a push from there sounds it" {
   set_time_limit(120s)
   tab = open_harbor()
@@ -33,6 +41,7 @@ test "selecting a pipe lights the water in front of it, and a push from there so
     expect tab.texts(css(".spots button"))[at] == "Push from {at + 1} {spot.percent}%"
   }
 
+  expect chevrons_point_at_wall(tab)
   tab.click(css(".spots button:first-child"))
   expect becomes_true(3s, () => tab.texts(css(".pipe.sounding .note")).has("C4"))
 
@@ -69,4 +78,10 @@ test "choosing another pipe partway through shows only that pipe's spots" {
   for place in 1..=3 {
     expect middle_of(tab, css(".spot:nth-child({place} of .spot) circle")).0 > 100.0
   }
+
+  // The push is a flick too, which is over long before a swell would be.
+  tab.click(css(".spots button:first-child"))
+  expect tab.count(css(".paddle.dipped")) == 1
+  wait(400ms)
+  expect tab.count(css(".paddle.dipped")) == 0
 }
