@@ -1,10 +1,10 @@
 // The moving parts of the harbor, and the clock that moves them.
 import ../rules/chart { Chart }
 import ../rules/chords { Chord, Ear }
-import ../rules/pipes { Pipe }
 import ../rules/ocean
 import ../rules/organ { Organ }
 import ../rules/paddle { Manner, Paddle }
+import ../rules/pipes { Pipe }
 import ../rules/point { Point }
 import ../rules/sea { ticks_a_second }
 import ./layout
@@ -13,6 +13,7 @@ import ./progress
 // A hidden tab gets no frames, and a slow one mustn't fall ever further behind.
 const most_ticks_a_frame = 6
 
+// The first screen has a swell on its way already, which set out this many ticks before.
 const head_start = 220
 
 const ticks_to_read = 3 * ticks_a_second
@@ -82,7 +83,6 @@ task follow_layout {
 
 // The water always moves in ticks of one length, so it behaves alike on every screen.
 task keep_time {
-  // The first screen has a swell on its way already.
   if @is_sea_playing {
     for _ in 0..head_start { tick() }
   }

@@ -43,10 +43,13 @@ const traces: List<Command<Action>> = Pipe.all.map(pipe => {
   Command { id: :trace(pipe), label: "Trace {pipe.note()}", keys: "{Int(pipe) + 1}" }
 })
 
+// A Mac's key that's marked "delete" is this one.
+const backspace: Command<Action> = Command { id: :remove, label: "Remove", keys: "backspace" }
+
 var listener = Listener()
 
 pub fn press_in_harbor(event: KeyEvent) {
-  if @listener.press(event, in_harbor) is some(action) { run(action) }
+  if @listener.press(event, in_harbor + [backspace]) is some(action) { run(action) }
 }
 
 pub fn press_anywhere(event: KeyEvent) {

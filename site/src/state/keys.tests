@@ -22,7 +22,7 @@ test "the keys move the piece that has the focus, and then go back to the paddle
   tab.focus(css("#harbor"))
   for key in ["tab", "right", "down", "q"] { tab.press(key) }
   expect placing(tab, ".reef") == "translate(29 55) rotate(50)"
-  tab.press("delete")
+  tab.press(each("delete", "backspace"))
   expect tab.count(css(".reef")) == 0 and tab.is_focused(css("#harbor"))
   tab.press("ctrl+z")
   tab.press("right")
