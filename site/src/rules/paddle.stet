@@ -1,10 +1,10 @@
 // The paddle, which turns the movement of a hand into waves.
 import math { tau }
-import ./chart { Chart }
 import ./grid
 import ./organ { Organ }
 import ./point { Point }
 import ./sea { wave_speed }
+import ./sight { is_clear }
 
 // The two ways to push. `speed` is that of a typical stroke, in cells a tick.
 pub table Manner | label: Str | wavelength: F64 | height: F64 | speed: F64 {
@@ -122,26 +122,14 @@ fn Paddle.blend(self, swell: F64, chop: F64) -> F64 { swell + (chop - swell) * @
 fn Paddle.push(self, edit organ: Organ, wavelength: F64, distance: F64, effort: F64) {
   height = effort * @blend(Manner.swell.height, Manner.chop.height)
   half_depth = wavelength * 0.3 + 1.5
+  blade = grid.cell_under(@position)
   grid.each_cell_near(@position, half_span, cell => {
     offset = grid.center_of(cell) - @position
     ahead = offset.dot(@heading)
     aside = offset.x * @heading.y - offset.y * @heading.x
     nearness = 1.0 - (ahead / half_depth).powi(2) - (aside / half_span).powi(2)
-    if nearness <= 0.0 or not is_clear(organ.sea.chart, @position, offset) { return }
+    if nearness <= 0.0 or not is_clear(organ.sea.chart.reached, blade, cell) { return }
     share = min(distance * 4.0 / half_depth, 1.0) * nearness * nearness
     organ.stir(cell, height * (@phase + tau * ahead / wavelength).cos(), @heading, share)
   })
-}
-
-// Whether there's only open water along a line. Without this test, a blade that's beside a reef
-// would stir the water behind it.
-pub fn is_clear(chart: Chart, start: Point, offset: Point) -> Bool {
-  steps = offset.length().ceil().to_int_clamped(1, 1000)
-  for step in 0..=steps {
-    if not chart.reached[grid.cell_under(start + offset * (F64(step) / F64(steps)))] {
-      return false
-    }
-  }
-
-  true
 }

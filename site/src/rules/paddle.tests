@@ -1,3 +1,4 @@
+import ./chart { Chart }
 import ./chords { notes_of }
 import ./helpers { anywhere, play_stroke }
 import ./pieces { Piece }
@@ -84,6 +85,21 @@ test "a stroke right beside a reef doesn't stir the water behind it" {
   play_stroke(wall, Point { x: 80.0, y: 53.0 }, 0.0, each(Manner.all), 60, organ => {
     expect organ.sea.level[grid.cell_at(80, 46)].abs() < 1e-6
   })
+}
+
+test "a stroke doesn't reach between two reefs that touch only at a corner" {
+  reefs = [(64, 50), (96, 60)].map(((x, y)) => Piece { kind: :reef, x, y, turn: 18 })
+  solid = Chart(reefs).solid
+  expect solid[grid.cell_at(79, 54)] and solid[grid.cell_at(80, 55)]
+  expect not solid[grid.cell_at(80, 54)] and not solid[grid.cell_at(79, 55)]
+
+  var in_front = 0.0
+  play_stroke(reefs, Point { x: 78.5, y: 59.0 }, 18.0, each(Manner.all), 55, organ => {
+    expect organ.sea.level[grid.cell_at(80, 52)] == 0.0
+    in_front = max(in_front, organ.sea.level[grid.cell_at(79, 56)].abs())
+  })
+
+  expect in_front > 0.2
 }
 
 test "a paddle in water that's walled off moves nothing" {

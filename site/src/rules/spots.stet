@@ -4,9 +4,10 @@ import ./chart { Chart }
 import ./grid
 import ./light { Light }
 import ./organ { Organ }
-import ./paddle { Manner, Mooring, Paddle, Stroke, is_clear }
+import ./paddle { Manner, Mooring, Paddle, Stroke }
 import ./pieces { Piece }
 import ./pipes { Pipe }
+import ./sight { is_clear }
 import ./trace { ticks_to_trace }
 
 const most_trials = 5
@@ -65,5 +66,7 @@ fn shortlist(chart: Chart, light: Light, mooring: Mooring) -> List<Stroke> {
 
 fn has_room(chart: Chart, mooring: Mooring, stroke: Stroke) -> Bool {
   (start, end) = (stroke.start(), stroke.end())
-  mooring.has(start) and mooring.has(end) and is_clear(chart, start, end - start)
+  mooring.has(start)
+    and mooring.has(end)
+    and is_clear(chart.reached, grid.cell_under(start), grid.cell_under(end))
 }
