@@ -13,18 +13,29 @@ pub type Chart {
   pub readonly depth: Layer<F64>,
 }
   claim reach.is_reach(@solid, @reached)
+  claim is_in_depth(@depth)
+
+// Waves would stop in water with no depth, and outrun the grid in water that's much deeper.
+spec fn is_in_depth(depth: Layer<F64>) -> Bool {
+  every cell in 0..cell_count { 0.4 <= depth[cell] <= 1.0 }
+}
 
 pub fn Chart.new(pieces: [Piece]) -> Chart {
   var solid: Layer<Bool> = List.filled_by(cell_count, cell => is_shore(cell))
   var depth: Layer<F64> = List.filled(cell_count, 1.0)
   for piece in pieces {
+    invariant is_in_depth(depth)
+
     piece.each_cell((cell, inside) => {
+      invariant is_in_depth(depth)
+
       // A piece may hang over the wall or the open sea, and changes neither.
       if not (grid.wall_rows <= row_of(cell) < grid.shown_rows) { return }
       if piece.kind.is_solid() {
         solid[cell] = true
       } else {
-        depth[cell] = min(depth[cell], depth_over_sand(inside / piece.kind.radius))
+        over_sand = depth_over_sand(inside / piece.kind.radius)
+        if over_sand < depth[cell] { depth[cell] = over_sand }
       }
     })
   }
@@ -35,6 +46,8 @@ pub fn Chart.new(pieces: [Piece]) -> Chart {
 
 // A sandbank is a dome. Waves are slowest over its middle, so it gathers them as a lens would.
 fn depth_over_sand(share_inside: F64) -> F64 {
+  claim not (result < sandbank_depth)
+
   from_middle = 1.0 - share_inside
   sandbank_depth + (1.0 - sandbank_depth) * from_middle * from_middle
 }

@@ -1,3 +1,4 @@
+import math { tau }
 import ./chart { Chart }
 import ./organ { Organ }
 import ./paddle { Manner, Mooring, Paddle }
@@ -23,4 +24,11 @@ pub fn play_stroke(
     organ.tick()
     listen(organ)
   }
+}
+
+// Where a piece is at each tick of one shake, which goes 15 cells each way.
+pub fn shaken(piece: Piece, ticks: Size) -> List<Piece> {
+  List.filled_by(ticks, tick => {
+    piece.moved_to(piece.position() + Point { y: 15.0 * (tau * F64(tick) / F64(ticks)).cos() })
+  })
 }

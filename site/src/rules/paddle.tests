@@ -1,6 +1,6 @@
 import ./chart { Chart }
 import ./chords { notes_of }
-import ./helpers { anywhere, play_stroke }
+import ./helpers { anywhere, play_stroke, shaken }
 import ./pieces { Piece }
 
 // Each group of pipes that sounds together for a tenth of a second or more.
@@ -119,6 +119,45 @@ test "no scribble makes the water run away" (scribble: Scribble, reef: Piece) {
     for _ in 0..4 {
       paddle.tick(edit organ)
       organ.tick()
+    }
+  }
+
+  expect organ.sea.level.all(level => level.abs() < 3.0)
+}
+
+test "a swell dies away under a sandbank that's shaken four times a second" {
+  set_time_limit(120s)
+  charts = shaken(Piece { kind: :sandbank, x: 80, y: 30 }, 15).map(moved => Chart([moved]))
+  var organ = Organ.calm(charts[0]), paddle = Paddle(anywhere)
+  paddle.stroke(Point { x: 80.0, y: 50.0 }, 0.0, :swell)
+  for tick in 0..1200 {
+    organ.rechart(charts[tick % charts.size])
+    paddle.tick(edit organ)
+    organ.tick()
+    if tick >= 600 { expect organ.sounding().is_empty() }
+  }
+
+  expect organ.sea.level.all(level => level.abs() < 0.02)
+}
+
+// What a player does over and over, for a few ticks each time.
+type Move = drag(u8, u8) | shift(Piece)
+type Moves = List<Move> where 2 <= it.size <= 6
+
+test "no gesture that's kept up makes the water run away, or leaves the floats" (moves: Moves) {
+  set_time_limit(120s)
+  charts = moves.map(move => if move is :shift(piece) { Chart([piece]) } else { Chart([]) })
+  var organ = Organ.calm(Chart([])), paddle = Paddle(anywhere)
+  for turn in 0..60 {
+    match moves[turn % moves.size] {
+      :drag(x, y) => paddle.drag_to(Point { x: F64(x), y: F64(y) / 2.0 }, 1)
+      :shift(_) => organ.rechart(charts[turn % moves.size])
+    }
+
+    for _ in 0..3 {
+      paddle.tick(edit organ)
+      organ.tick()
+      expect (anywhere.nearest(paddle.position) - paddle.position).length() < 1e-9
     }
   }
 

@@ -51,14 +51,86 @@ pub fn Sea.calm(take chart: Chart) -> Sea {
 // The waves go on over a new chart, except where there's now stone or they've been walled off.
 pub fn Sea.rechart(edit self, take chart: Chart) {
   claim identical(@chart, chart)
+  claim every cell in 0..cell_count {
+    if chart.reached[cell] { identical(@level[cell], (old @level)[cell]) }
+  }
+
+  claim is_carried_over(@east, old @east, 1, chart, old @chart, @level)
+  claim is_carried_over(@south, old @south, width, chart, old @chart, @level)
 
   for cell in 0..cell_count {
     if not chart.reached[cell] { @level[cell] = 0.0 }
-    if not is_open_side(chart.reached, cell, 1) { @east[cell] = 0.0 }
-    if not is_open_side(chart.reached, cell, width) { @south[cell] = 0.0 }
   }
 
+  carry_over(edit @east, 1, chart, @chart, @level)
+  carry_over(edit @south, width, chart, @chart, @level)
   @chart = chart
+}
+
+spec fn is_carried_over(
+  flow: Layer<F64>,
+  before: Layer<F64>,
+  stride: Size,
+  chart: Chart,
+  last_chart: Chart,
+  level: Layer<F64>,
+) -> Bool {
+  every cell in 0..cell_count {
+    if is_open_side(chart.reached, cell, stride) {
+      drop = level[cell] - level[cell + stride]
+      (depth, last_depth) = (side_depth(chart, cell, stride), side_depth(last_chart, cell, stride))
+      identical(flow[cell], eased(before[cell], drop, depth, last_depth))
+    }
+  }
+}
+
+fn carry_over(
+  edit flow: Layer<F64>,
+  stride: Size,
+  chart: Chart,
+  last_chart: Chart,
+  level: Layer<F64>,
+) {
+  for cell in 0..cell_count {
+    if not is_open_side(chart.reached, cell, stride) {
+      flow[cell] = 0.0
+      continue
+    }
+
+    drop = level[cell] - level[cell + stride]
+    (depth, last_depth) = (side_depth(chart, cell, stride), side_depth(last_chart, cell, stride))
+    flow[cell] = eased(flow[cell], drop, depth, last_depth)
+  }
+}
+
+// A flow, once sand has come or gone under it. If it stayed as it was, a sandbank that's shaken
+// would pump the waves up without limit, as a child pumps a swing.
+fn eased(flow: F64, drop: F64, depth: F64, last_depth: F64) -> F64 {
+  require 0.4 <= depth <= 1.0, 0.4 <= last_depth <= 1.0
+
+  claim if depth == last_depth { identical(result, flow) }
+
+  // Neither the amount of water that's moving nor its speed is ever more, but for rounding.
+  claim if flow.abs() <= 100.0 and drop.abs() <= 100.0 {
+    (now, before) = (in_step(result, drop, depth).abs(), in_step(flow, drop, last_depth).abs())
+    now <= before + 1e-10 and now * last_depth <= before * depth + 1e-10
+  }
+
+  // Shallower water carries less, at the same speed.
+  if depth < last_depth { return flow * (depth / last_depth) }
+
+  // Deeper water carries no more, so the extra pull on the way to being in step is taken off.
+  if depth > last_depth { return flow - pull(drop, depth - last_depth) / 2.0 }
+  flow
+}
+
+// A flow is half a tick behind the levels. This is what it is at the same moment as they are.
+spec fn in_step(flow: F64, drop: F64, depth: F64) -> F64 { flow + pull(drop, depth) / 2.0 }
+
+inline fn side_depth(chart: Chart, cell: Cell, stride: Size) -> F64 {
+  require stride < cell_count - cell
+
+  (chart.depth[cell] + chart.depth[cell + stride]) / 2.0
 }
 
 // No wave can jump a wall, since a flow depends only on the two cells that it joins, and a level
@@ -92,7 +164,7 @@ spec fn is_quickened(
 ) -> Bool {
   every cell in 0..cell_count {
     if is_open_side(chart.reached, cell, stride) {
-      gain = pull(level[cell] - level[cell + stride], chart.depth[cell], chart.depth[cell + stride])
+      gain = pull(level[cell] - level[cell + stride], side_depth(chart, cell, stride))
       identical(flow[cell], damped(before[cell] + gain, cell))
     }
   }
@@ -103,15 +175,13 @@ fn quicken(edit flow: Layer<F64>, stride: Size, chart: Chart, level: Layer<F64>)
 
   for cell in 0..cell_count - stride {
     if not is_open_side(chart.reached, cell, stride) { continue }
-    gain = pull(level[cell] - level[cell + stride], chart.depth[cell], chart.depth[cell + stride])
+    gain = pull(level[cell] - level[cell + stride], side_depth(chart, cell, stride))
     flow[cell] = damped(flow[cell] + gain, cell)
   }
 }
 
 // How much faster water flows between two cells, after a tick with this drop from one to the other.
-inline fn pull(drop: F64, depth: F64, other_depth: F64) -> F64 {
-  wave_speed * wave_speed * (depth + other_depth) / 2.0 * drop
-}
+inline fn pull(drop: F64, depth: F64) -> F64 { wave_speed * wave_speed * depth * drop }
 
 inline fn damped(value: F64, cell: Cell) -> F64 { value * kept_by_row[cell / width] }
 

@@ -1,5 +1,7 @@
+import random
 import ./grid { cell_at }
-import ./pieces { Piece }
+import ./helpers { shaken }
+import ./pieces { Kind, Piece }
 
 // A straight crest across the whole harbor at row 80, on its way to the sea wall.
 fn crest_among(pieces: [Piece]) -> Sea {
@@ -78,4 +80,54 @@ test "nothing gets past a wall, until a gap is opened in it" {
   sea.rechart(Chart(wall[1..]))
   sea.pour(cell_at(20, 55), 50.0)
   expect highest_at(edit sea, cell_at(20, 40), 79) > 0.1
+}
+
+// Waves of every length at once, so that any which can grow is there to be seen.
+fn rough_among(pieces: [Piece]) -> Sea {
+  var sea = Sea.calm(Chart(pieces)), dice = random.new(1)
+  for cell in 0..cell_count { sea.pour(cell, dice.float() - 0.5) }
+  sea
+}
+
+// What the equations would conserve on this grid, if there were no friction.
+fn energy(sea: Sea) -> F64 {
+  var total = 0.0
+  for cell in 0..cell_count - width {
+    total += sea.level[cell] * sea.level[cell]
+    for (next, flow) in [(cell + 1, sea.east[cell]), (cell + width, sea.south[cell])] {
+      depth = (sea.chart.depth[cell] + sea.chart.depth[next]) / 2.0
+      total += flow * (flow / (wave_speed * wave_speed * depth) + sea.level[cell] - sea.level[next])
+    }
+  }
+
+  total
+}
+
+type Few = List<Piece> where it.size <= 4
+
+test "in any harbor, each tick takes a little energy from the water, and none adds any" (few: Few) {
+  var sea = rough_among(few)
+  for _ in 0..6 {
+    before = energy(sea)
+    sea.tick()
+    expect 0.95 * before < energy(sea) < before
+  }
+}
+
+test "rough water dies down, however fast a piece is shaken in it" {
+  set_time_limit(120s)
+  piece = Piece { kind: each(Kind.sandbank, Kind.reef), x: 80, y: 40 }
+
+  // The shortest waves are pumped by a shake that takes about four ticks.
+  charts = shaken(piece, each(2, 4, 15)).map(moved => Chart([moved]))
+  var sea = rough_among([piece])
+  for _ in 0..4 {
+    before = energy(sea)
+    for tick in 0..300 {
+      sea.rechart(charts[tick % charts.size])
+      sea.tick()
+    }
+
+    expect energy(sea) < 0.6 * before
+  }
 }
