@@ -14,6 +14,14 @@ pub type Chart {
 }
   claim reach.is_reach(@solid, @reached)
   claim is_in_depth(@depth)
+  claim is_harbor(@solid)
+
+// The open sea is water, and the grid's edge is stone, so no row runs on into the next.
+spec fn is_harbor(solid: Layer<Bool>) -> Bool {
+  not solid[grid.open_sea] and every cell in 0..cell_count {
+    solid[cell] or (0 < column_of(cell) < grid.width - 1 and 0 < row_of(cell) < grid.height - 1)
+  }
+}
 
 // Waves would stop in water with no depth, and outrun the grid in water that's much deeper.
 spec fn is_in_depth(depth: Layer<F64>) -> Bool {
@@ -24,10 +32,10 @@ pub fn Chart.new(pieces: [Piece]) -> Chart {
   var solid: Layer<Bool> = List.filled_by(cell_count, cell => is_shore(cell))
   var depth: Layer<F64> = List.filled(cell_count, 1.0)
   for piece in pieces {
-    invariant is_in_depth(depth)
+    invariant is_in_depth(depth) and is_harbor(solid)
 
     piece.each_cell((cell, inside) => {
-      invariant is_in_depth(depth)
+      invariant is_in_depth(depth) and is_harbor(solid)
 
       // A piece may hang over the wall or the open sea, and changes neither.
       if not (grid.wall_rows <= row_of(cell) < grid.shown_rows) { return }

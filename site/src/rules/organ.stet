@@ -12,6 +12,9 @@ pub type Organ { pub readonly sea: Sea, columns: [Column; pipe_count] }
   }
 
 pub fn Organ.calm(take chart: Chart) -> Organ {
+  claim identical(result.sea, Sea.calm(chart))
+  claim every pipe: Pipe { identical(result.column(pipe), Column {}) }
+
   Organ { sea: Sea.calm(chart), columns: [Column {}; pipe_count] }
 }
 
@@ -34,6 +37,8 @@ pub fn Organ.sounding(self) -> List<Pipe> {
 }
 
 pub fn Organ.tick(edit self) {
+  claim @sea.is_a_tick_after(old @sea)
+
   // A pipe's rise is always measured over the latest tick.
   claim every pipe: Pipe { identical(@column(pipe).last_level, old @column(pipe).level) }
 
@@ -52,7 +57,10 @@ pub fn Organ.tick(edit self) {
 }
 
 pub fn Organ.rechart(edit self, take chart: Chart) {
-  claim identical(@sea.chart, chart)
+  claim identical(@sea.chart, chart) and @sea.is_recharted_from(old @sea)
+  claim every pipe: Pipe {
+    if chart.can_reach(pipe) { identical(@column(pipe), old @column(pipe)) }
+  }
 
   // If a pipe were shut in during a trough, its water would rise to rest, and sound.
   for pipe in Pipe.all {
@@ -63,5 +71,7 @@ pub fn Organ.rechart(edit self, take chart: Chart) {
 }
 
 pub fn Organ.stir(edit self, cell: Cell, height: F64, heading: Point, share: F64) {
+  claim @sea.is_same_except_at(old @sea, cell) and identical(@columns, old @columns)
+
   @sea.stir(cell, height, heading, share)
 }
