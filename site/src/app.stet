@@ -1,5 +1,10 @@
 import site
 import widgets/tooltips
+import ./rules/ocean
+import ./rules/organ { Organ }
+import ./rules/paddle { Paddle }
+import ./rules/sea { Sea }
+import ./rules/trace { Trace }
 import ./state/keys
 import ./state/speaker
 import ./views/chord_book { ChordBook }
@@ -13,6 +18,11 @@ import ./views/wall { Wall }
 
 // Trying out a trace's strokes is several times as fast in Wasm.
 const config = site.Config { wasm: ["site/src/rules/spots"] }
+
+// Nothing else on the page can start a wave, so the claims on these cover them all.
+claim never uses Organ.stir except [Paddle.push, ocean.roll_in]
+claim never uses Sea.stir except [Organ.stir]
+claim never uses Sea.pour except [Trace.advance]
 
 view Page() {
   <main class="dark" on.keydown={keys.press_anywhere(event)}>

@@ -4,6 +4,7 @@ import ./grid
 import ./organ { Organ }
 import ./pipes { Pipe }
 import ./point { Point }
+import ./sea { Sea }
 
 // Each swell is aimed at one of these in turn, which walks through C, A minor, F, G and so on.
 const tune: List<Pipe> = [:e4, :c4, :a3, :b4, :e4, :g4, :f3, :b4]
@@ -16,6 +17,10 @@ const half_breadth = 44.0
 
 // Call this at each tick, counting from when the sea began to play.
 pub fn roll_in(edit organ: Organ, tick: Size) {
+  // It stirs only the open sea, where no piece lies, so its swells have to travel into the harbor.
+  claim is_same_inshore(organ.sea, old organ.sea)
+
+  spec before = organ.sea
   share = F64(tick % ticks_between_swells) / F64(ticks_in_a_swell)
   if share >= 1.0 { return }
   aim = F64(tune[tick / ticks_between_swells % tune.size].middle())
@@ -23,9 +28,17 @@ pub fn roll_in(edit organ: Organ, tick: Size) {
   // A shallow trough goes ahead of the crest.
   height = -0.95 * (pi * share).sin() * (tau * share).sin()
   for column in 0..grid.width {
+    invariant is_same_inshore(organ.sea, before)
+
     nearness = max(1.0 - ((F64(column) - aim) / half_breadth).powi(2), 0.0).powi(2)
     for row in grid.shown_rows..grid.shown_rows + 3 {
+      invariant is_same_inshore(organ.sea, before)
+
       organ.stir(grid.cell_at(column, row), height * nearness, Point.toward(0.0), 0.5 * nearness)
     }
   }
+}
+
+spec fn is_same_inshore(sea: Sea, before: Sea) -> Bool {
+  every cell in 0..grid.shown_rows * grid.width { sea.is_same_at(before, cell) }
 }

@@ -1,10 +1,10 @@
 // The paddle, which turns the movement of a hand into waves.
 import math { tau }
-import ./grid
+import ./grid { Cell, Layer, cell_count }
 import ./organ { Organ }
 import ./point { Point }
-import ./sea { wave_speed }
-import ./sight { is_clear }
+import ./sea { Sea, wave_speed }
+import ./sight { is_clear, is_walled_from }
 
 // The two ways to push. `speed` is that of a typical stroke, in cells a tick.
 pub table Manner | label: Str | wavelength: F64 | height: F64 | speed: F64 {
@@ -84,6 +84,9 @@ pub fn Paddle.stroke(edit self, end: Point, degrees: F64, manner: Manner) {
 }
 
 pub fn Paddle.tick(edit self, edit organ: Organ) {
+  claim if not old @is_moving() { identical(organ, old organ) }
+  claim never uses Organ.stir except [Paddle.push]
+
   hand = @route.pop() else return
   gap = hand - @position
   if gap.length() < 0.1 {
@@ -120,10 +123,15 @@ fn Paddle.blend(self, swell: F64, chop: F64) -> F64 { swell + (chop - swell) * @
 // Draws the water around the blade toward a wave. However wildly the paddle is moved, it adds
 // nothing to water that's already that high.
 fn Paddle.push(self, edit organ: Organ, wavelength: F64, distance: F64, effort: F64) {
+  claim is_stirred_in_sight(organ.sea, old organ.sea, grid.cell_under(@position))
+
+  spec before = organ.sea
   height = effort * @blend(Manner.swell.height, Manner.chop.height)
   half_depth = wavelength * 0.3 + 1.5
   blade = grid.cell_under(@position)
   grid.each_cell_near(@position, half_span, cell => {
+    invariant is_stirred_in_sight(organ.sea, before, blade)
+
     offset = grid.center_of(cell) - @position
     ahead = offset.dot(@heading)
     aside = offset.x * @heading.y - offset.y * @heading.x
@@ -132,4 +140,13 @@ fn Paddle.push(self, edit organ: Organ, wavelength: F64, distance: F64, effort: 
     share = min(distance * 4.0 / half_depth, 1.0) * nearness * nearness
     organ.stir(cell, height * (@phase + tau * ahead / wavelength).cos(), @heading, share)
   })
+}
+
+// All the water that's behind a wall, as seen from the blade, is just as it was.
+spec fn is_stirred_in_sight(sea: Sea, before: Sea, blade: Cell) -> Bool {
+  identical(sea.chart, before.chart) and every side: Layer<Bool> {
+    every cell in 0..cell_count {
+      if is_walled_from(before.chart.reached, side, blade, cell) { sea.is_same_at(before, cell) }
+    }
+  }
 }

@@ -282,6 +282,9 @@ inline fn damped(value: F64, cell: Cell) -> F64 { value * kept_by_row[cell / wid
 // Brings a cell `share` of the way to a wave of this height that's traveling along `heading`.
 pub fn Sea.stir(edit self, cell: Cell, height: F64, heading: Point, share: F64) {
   claim @is_same_except_at(old self, cell)
+  claim if @chart.reached[cell] {
+    identical(@level[cell], (old @level)[cell] + (height - (old @level)[cell]) * share)
+  }
 
   if not @chart.reached[cell] { return }
   flow = heading * (height * @speed_at(cell))

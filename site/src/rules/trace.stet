@@ -41,6 +41,10 @@ pub fn Trace.is_finished(self) -> Bool {
 }
 
 pub fn Trace.advance(edit self, ticks: Int) {
+  // The wave starts at the pipe's own mouth, and gets anywhere else only as a real one would.
+  claim before Sea.pour(_, cell, _) { cell == (old @pipe).mouth() }
+  claim identical(@sea.chart, old @sea.chart) and @pipe == old @pipe
+
   for _ in 0..ticks {
     if @is_finished() { return }
     @sea.pour(@pipe.mouth(), pulse(@manner, @ticks))
