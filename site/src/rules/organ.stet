@@ -29,6 +29,13 @@ pub fn Organ.breath(self, pipe: Pipe) -> Breath {
   pipe.breath(@column(pipe))
 }
 
+// A breath for each pipe, from left to right.
+pub fn Organ.breaths(self) -> List<Breath> {
+  claim result.size == pipe_count and every pipe: Pipe { result[Int(pipe)] == @breath(pipe) }
+
+  Pipe.all.map(pipe => @breath(pipe))
+}
+
 // The pipes that are sounding, from the lowest up.
 pub fn Organ.sounding(self) -> List<Pipe> {
   claim every pipe: Pipe { result.has(pipe) == (@breath(pipe) > 0) }

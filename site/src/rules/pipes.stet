@@ -55,7 +55,12 @@ pub fn Pipe.hertz(self) -> F64 { 440.0 * (F64(@key() - 69) / 12.0).exp2() }
 
 // The grid line that runs through the middle of the pipe's opening.
 pub fn Pipe.middle(self) -> Int { 17 + spacing * Int(self) }
-pub fn Pipe.mouth(self) -> Cell { grid.cell_at(@middle(), inlet_top) }
+
+pub fn Pipe.mouth(self) -> Cell {
+  claim result % grid.width == @middle() and result / grid.width == inlet_top
+
+  grid.cell_at(@middle(), inlet_top)
+}
 
 // The water in one pipe, now and a tick ago.
 pub data Column { level: F64 = 0.0, last_level: F64 = 0.0 }
@@ -65,6 +70,9 @@ pub fn Column.rise(self) -> F64 { @level - @last_level }
 // The column a tick later, when the water at the pipe's mouth is at this level.
 pub fn Column.following(self, pipe: Pipe, outside: F64) -> Column {
   claim identical(result.last_level, @level)
+
+  // The water in a pipe never rises unless the water outside is higher.
+  claim if -100.0 <= outside <= @level <= 100.0 { result.level <= @level + 1e-12 }
 
   Column { level: @level + (outside - @level) * pipe.response, last_level: @level }
 }

@@ -21,6 +21,15 @@ type Voice {
 }
 
 fn Voice.next_sample(edit self, seconds: F64, cycles: F64, noise: F64) -> F64 {
+  claim @pipe == old @pipe and @breath == old @breath
+
+  // With no breath, a voice fades at a rate that ends it in 25 ms, and then it's silent.
+  claim if @breath == 0 and 0.0 <= old @loudness <= 1.0 and 0.0 < seconds <= 1.0 {
+    0.0 <= @loudness <= max(old @loudness - seconds / 0.025, 0.0)
+  }
+
+  claim if @loudness == 0.0 { result == 0.0 }
+
   wanted = F64(@breath) / 100.0
   step = seconds / fade_seconds
   @loudness = if wanted > @loudness {
@@ -51,8 +60,12 @@ pub type Synth {
   seconds_since_blown: F64 = 0.0,
   noise_state: u32 = 1,
 }
+  // Each pipe has one voice, which is never given to another.
+  claim @voices.size == pipe_count and every pipe: Pipe { @voices[Int(pipe)].pipe == pipe }
 
 pub fn Synth.new(samples_a_second: F64) -> Synth {
+  claim every voice in result.voices { voice.breath == 0 and voice.loudness == 0.0 }
+
   Synth { seconds_a_sample: 1.0 / samples_a_second, voices: Pipe.all.map(pipe => Voice { pipe }) }
 }
 
@@ -60,12 +73,23 @@ pub fn Synth.new(samples_a_second: F64) -> Synth {
 pub fn Synth.blow(edit self, breaths: [Breath]) {
   require breaths.size == pipe_count
 
+  claim every pipe: Pipe {
+    at = Int(pipe)
+    identical(@voices[at], Voice { ..(old @voices)[at], breath: breaths[at] })
+  }
+
   @seconds_since_blown = 0.0
   for edit voice in @voices { voice.breath = breaths[Int(voice.pipe)] }
 }
 
 // Adds to a silent block, whose samples are for the left ear and the right in turn.
 pub fn Synth.fill(edit self, edit block: [F32]) {
+  // No voice gets breath from anywhere but `blow`, or keeps it once the page has gone quiet.
+  claim every at, voice in @voices {
+    voice.breath
+      == if old @seconds_since_blown > stale_seconds { 0 } else { (old @voices)[at].breath }
+  }
+
   if @seconds_since_blown > stale_seconds { @blow([0; pipe_count]) }
   @seconds_since_blown += @seconds_a_sample * F64(block.size / 2)
 

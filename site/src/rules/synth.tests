@@ -37,11 +37,34 @@ test "a pipe sounds its own note, however hard it's blown" {
   expect loudest == pipe.key()
 }
 
+test "a pipe is in tune to within ten cents, at either of the usual sample rates" {
+  (pipe, samples_a_second) = (each(Pipe.all), each(44_100.0, 48_000.0))
+  var synth = Synth(samples_a_second)
+  samples = listen(edit synth, only(pipe, 100), 100)
+  in_tune = 440.0 * (F64(pipe.key() - 69) / 12.0).exp2() * rate / samples_a_second
+  for cents in [-20.0, 20.0] {
+    expect strength_at(samples, in_tune) > strength_at(samples, in_tune * (cents / 1200.0).exp2())
+  }
+
+  expect strength_at(samples, in_tune) > 0.05
+}
+
 test "a pipe is silent without breath, and within 25 ms of losing it" {
   var synth = Synth(rate)
   expect listen(edit synth, only(:a3, 0), 5).all(sample => sample == 0.0)
   expect strength_at(listen(edit synth, only(:a3, 100), 20), 220.0) > 0.1
   expect listen(edit synth, only(:a3, 0), 10)[1200..].all(sample => sample == 0.0)
+}
+
+test "whatever has been played, both ears are silent 25 ms after the last breath" (
+  played: List<[Breath; pipe_count]>,
+) {
+  var synth = Synth(rate)
+  for breaths in played { _ = listen(edit synth, breaths[..], 1) }
+  synth.blow([0; pipe_count])
+  var block = [F32(0.0); 4000]
+  synth.fill(edit block)
+  expect block[2 * 1200..].all(sample => sample == 0.0)
 }
 
 test "the pipes stop when the page stops reporting" {

@@ -1,7 +1,6 @@
 // Plays the organ through the browser's speakers.
 import browser
 import sound
-import ../rules/pipes { Pipe }
 import ../rules/synth { Synth }
 import ./harbor
 
@@ -48,7 +47,7 @@ task play {
   node.connect(context.destination)
   loop {
     reported = harbor.ticks
-    breaths = Pipe.all.map(pipe => harbor.organ.breath(pipe))
+    breaths = harbor.organ.breaths()
     await synth.run((edit it) => it.blow(breaths))
 
     await until harbor.ticks != reported
