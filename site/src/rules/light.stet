@@ -18,7 +18,8 @@ pub data Light { brightness: Layer<F64>, bearing: Layer<F64> }
 pub fn Light.new(trace: Trace, mooring: Mooring) -> Light {
   // Stone is never lit, and nor is water that's walled off or that the paddle can't go to.
   claim every cell in 0..cell_count {
-    can_push_at(trace.sea.chart, mooring, cell) or result.brightness[cell] == 0.0
+    result.brightness[cell] == 0.0
+      or (trace.sea.chart.reached[cell] and mooring.has(grid.center_of(cell)))
   }
 
   chart = trace.sea.chart

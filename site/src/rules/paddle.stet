@@ -41,7 +41,12 @@ pub fn Mooring.nearest(self, point: Point) -> Point {
   Point { x: point.x.clamp(@left, @right), y: point.y.clamp(@top, @bottom) }
 }
 
-pub fn Mooring.has(self, point: Point) -> Bool { @nearest(point) == point }
+pub fn Mooring.has(self, point: Point) -> Bool {
+  claim result == (@left <= point.x <= @right and @top <= point.y <= @bottom)
+
+  @nearest(point) == point
+}
+
 pub fn Mooring.middle(self) -> Point { Point { x: @left + @right, y: @top + @bottom } / 2.0 }
 
 pub type Paddle {

@@ -19,7 +19,6 @@ const least_gap = 15.0
 // `percent` is the fastest rise that the stroke makes in the pipe, where 100 is its threshold.
 pub data Spot { stroke: Stroke, percent: Int }
 
-// The best comes first.
 export fn best(
   pieces: [Piece],
   light: Light,
@@ -27,6 +26,10 @@ export fn best(
   pipe: Pipe,
   manner: Manner,
 ) -> List<Spot> {
+  claim result.size <= 3
+  claim every at in 1..result.size { result[at - 1].percent >= result[at].percent }
+  claim every spot in result { is_moored(spot.stroke, mooring) }
+
   chart = Chart(pieces)
   var spots = shortlist(chart, light, mooring).map(stroke => {
     Spot { stroke, percent: try_out(chart, mooring, stroke, manner, pipe) }
@@ -52,9 +55,13 @@ fn try_out(chart: Chart, mooring: Mooring, stroke: Stroke, manner: Manner, pipe:
 
 // The most brightly lit strokes that are well apart, and that the paddle has room to make.
 fn shortlist(chart: Chart, light: Light, mooring: Mooring) -> List<Stroke> {
+  claim every stroke in result { is_moored(stroke, mooring) }
+
   lit = List.filled_by(grid.cell_count, cell => cell).filter(cell => light.brightness[cell] > 0.0)
   var chosen = List<Stroke>()
   for cell in lit.sorted_by(cell => (-light.brightness[cell]).ordered_bits()) {
+    invariant every stroke in chosen { is_moored(stroke, mooring) }
+
     if chosen.size == most_trials { break }
     stroke = Stroke { middle: grid.center_of(cell), degrees: light.bearing[cell] }
     is_apart = chosen.all(other => (other.middle - stroke.middle).length() >= least_gap)
@@ -64,7 +71,13 @@ fn shortlist(chart: Chart, light: Light, mooring: Mooring) -> List<Stroke> {
   chosen
 }
 
+spec fn is_moored(stroke: Stroke, mooring: Mooring) -> Bool {
+  mooring.has(stroke.start()) and mooring.has(stroke.end())
+}
+
 fn has_room(chart: Chart, mooring: Mooring, stroke: Stroke) -> Bool {
+  claim if result { is_moored(stroke, mooring) }
+
   (start, end) = (stroke.start(), stroke.end())
   mooring.has(start)
     and mooring.has(end)
