@@ -48,3 +48,62 @@ test "no piece can be put where it blocks the open sea or dries the harbor" (pie
   chart = Chart([piece])
   expect chart.reached[grid.open_sea] and chart.depth.all(depth => 0.39 < depth <= 1.0)
 }
+
+// How far a cell is from the middle line of a piece, worked out in the piece's own frame.
+fn distance_from(piece: Piece, cell: Cell, half_length: F64, bow: F64) -> F64 {
+  (x, y) = (F64(cell % 160 - piece.x) + 0.5, F64(cell / 160 - piece.y) + 0.5)
+  turn = F64(piece.turn).to_radians()
+  (along, aside) = (x * turn.cos() + y * turn.sin(), y * turn.cos() - x * turn.sin())
+  if bow == 0.0 { return max(along.abs() - half_length, 0.0).hypot(aside) }
+  var nearest = 1000.0
+  for step in -40..=40 {
+    share = F64(step) / 40.0
+    nearest = min(nearest, (along - share * half_length).hypot(aside + share * share * bow))
+  }
+
+  nearest
+}
+
+fn depth_in_stone(piece: Piece, cell: Cell) -> F64 {
+  if (cell % 160 - piece.x).abs() > 40 or (cell / 160 - piece.y).abs() > 40 { return -1.0 }
+  match piece.kind {
+    :reef => 2.2 - distance_from(piece, cell, 14.0, 0.0)
+    :crescent => 2.2 - distance_from(piece, cell, 18.0, 10.0)
+    :boulder => 5.0 - distance_from(piece, cell, 0.0, 0.0)
+    :breakwater => 2.5 - distance_from(piece, cell, 30.0, 0.0)
+    :sandbank => -1.0
+  }
+}
+
+type Few = List<Piece> where it.size <= 4
+
+test "a cell is stone just when it's shore or under a solid piece, however they overlap" (
+  few: Few,
+) {
+  set_time_limit(120s)
+  (chart, bare) = (Chart(few), Chart([]))
+  for cell in 0..cell_count {
+    inside = few.map(piece => depth_in_stone(piece, cell)).max() else -1.0
+    if bare.solid[cell] or not (4 <= cell / 160 < 96) {
+      expect chart.solid[cell] == bare.solid[cell]
+    } else if inside.abs() > 0.2 {
+      // A crescent is really eight straight lengths, which stray up to that far from its curve.
+      expect chart.solid[cell] == (inside > 0.0)
+    }
+  }
+}
+
+test "the shore is the wall and the rim, with an inlet six cells wide at each pipe" {
+  solid = Chart([]).solid
+  row_text = List.filled_by(grid.height, row => {
+    List.filled_by(160, column => if solid[cell_at(column, row)] { "#" } else { "." }).join("")
+  })
+
+  for row, text in row_text {
+    expect text == match row {
+      0 | 1 | 115 => "#".repeat(160)
+      2 | 3 => "#".repeat(8) + "######......######".repeat(8) + "#".repeat(8)
+      else => "#" + ".".repeat(158) + "#"
+    }
+  }
+}

@@ -40,6 +40,10 @@ pub fn Ear.new() -> Ear { Ear {} }
 // Returns true once for each group of pipes, when they have sounded together, alone, for long
 // enough.
 pub fn Ear.hear(edit self, sounding: [Pipe]) -> Bool {
+  claim @sounding == sounding
+  claim @ticks_held == if sounding == old @sounding { old @ticks_held + 1 } else { 1 }
+  claim result == (@ticks_held == 8 and sounding.size > 0)
+
   if sounding != @sounding { self = Ear { sounding } }
   @ticks_held += 1
   @ticks_held == ticks_to_hold and not sounding.is_empty()

@@ -91,3 +91,18 @@ test "a saved harbor that makes no sense gives way to the first one" {
   tab.reload()
   expect reef(tab) == "translate(28 54) rotate(55)"
 }
+
+test "each pipe is reported on the wall, to a screen reader and in its trace, when it's stopped" {
+  set_time_limit(120s)
+  tab = open_harbor()
+  for at, note in ["D3", "F3", "A3", "C4", "E4", "G4", "B4", "D5"] {
+    tab.store(
+      :local,
+      "harbor",
+      `{"pieces":[{"kind":"boulder","y":6,"turn":0,"x":` + "{17 + 18 * at}}]}",
+    )
+    expect tab.texts(css(".unreachable text")) == [note, "unreachable"]
+    tab.click("Trace {note}, unreachable")
+    expect tab.texts(css(".trace p"))[0].starts_with("{note} is unreachable.")
+  }
+}
