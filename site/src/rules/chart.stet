@@ -35,8 +35,6 @@ pub fn Chart.new(pieces: [Piece]) -> Chart {
     invariant is_in_depth(depth) and is_harbor(solid)
 
     piece.each_cell((cell, inside) => {
-      invariant is_in_depth(depth) and is_harbor(solid)
-
       // A piece may hang over the wall or the open sea, and changes neither.
       if not (grid.wall_rows <= row_of(cell) < grid.shown_rows) { return }
       if piece.kind.is_solid() {

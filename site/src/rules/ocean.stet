@@ -32,8 +32,6 @@ pub fn roll_in(edit organ: Organ, tick: Size) {
 
     nearness = max(1.0 - ((F64(column) - aim) / half_breadth).powi(2), 0.0).powi(2)
     for row in grid.shown_rows..grid.shown_rows + 3 {
-      invariant is_same_inshore(organ.sea, before)
-
       organ.stir(grid.cell_at(column, row), height * nearness, Point.toward(0.0), 0.5 * nearness)
     }
   }

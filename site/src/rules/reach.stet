@@ -48,6 +48,7 @@ pub fn flood(solid: Layer<Bool>) -> Layer<Bool> {
   reached[open_sea] = true
   var frontier: List<Cell> = [open_sea]
   while frontier.pop() is some(cell) {
+    // All that has been reached so far is water that's joined to the open sea.
     invariant is_under_way(solid, reached, frontier)
 
     // Only a cell on the frontier can have water beside it that hasn't been reached.

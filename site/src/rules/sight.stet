@@ -42,7 +42,6 @@ pub fn is_clear(water: Layer<Bool>, from: Cell, to: Cell) -> Bool {
   // This is above zero when the line meets the next row before it meets the next column.
   var lean = down - across
   while water[cell_at(column, row)] {
-    invariant 0 <= column < grid.width and 0 <= row < grid.height
     invariant is_between(cell_at(column, row), from, to)
     invariant water[from] or cell_at(column, row) == from
     invariant every side: Layer<Bool> {

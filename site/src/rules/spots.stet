@@ -60,6 +60,7 @@ fn shortlist(chart: Chart, light: Light, mooring: Mooring) -> List<Stroke> {
   lit = List.filled_by(grid.cell_count, cell => cell).filter(cell => light.brightness[cell] > 0.0)
   var chosen = List<Stroke>()
   for cell in lit.sorted_by(cell => (-light.brightness[cell]).ordered_bits()) {
+    // Only a stroke that has room is ever chosen.
     invariant every stroke in chosen { is_moored(stroke, mooring) }
 
     if chosen.size == most_trials { break }
