@@ -24,8 +24,9 @@ fn Voice.next_sample(edit self, seconds: F64, cycles: F64, noise: F64) -> F64 {
   claim @pipe == old @pipe and @breath == old @breath
 
   // With no breath, a voice fades at a rate that ends it in 25 ms, and then it's silent.
-  claim if @breath == 0 and 0.0 <= old @loudness <= 1.0 and 0.0 < seconds <= 1.0 {
-    0.0 <= @loudness <= max(old @loudness - seconds / 0.025, 0.0)
+  claim if 0.0 <= old @loudness <= 1.0 and 0.0 < seconds <= 1.0 {
+    loudest = if @breath == 0 { max(old @loudness - seconds / 0.025, 0.0) } else { 1.0 }
+    0.0 <= @loudness <= loudest
   }
 
   claim if @loudness == 0.0 { result == 0.0 }
