@@ -21,6 +21,17 @@ test "a crescent against the wall shuts in two pipes, until it's pulled back" {
   expect unreachable([Piece { kind: :crescent, x: 80, y: 19 }]).is_empty()
 }
 
+test "a reef that ends in an inlet walls off the bay beside it" {
+  bay = [
+    Piece { kind: :reef, x: Pipe.f3.middle(), y: 14, turn: 90 },
+    Piece { kind: :reef, x: 10, y: 26 },
+    Piece { kind: :reef, x: 24, y: 26 },
+  ]
+
+  // The sea still gets to the right end of F3's opening.
+  expect unreachable(bay) == ["D3"]
+}
+
 test "a reef has no leak at any angle" {
   // This one is long enough to cut off the corner of the harbor, with the first pipe's inlet. From
   // 143 degrees on, its end lies across the second inlet too.
