@@ -95,7 +95,7 @@ test "a cell is stone just when it's shore or under a solid piece, however they 
   (chart, bare) = (Chart(few), Chart([]))
   for cell in 0..cell_count {
     inside = few.map(piece => depth_in_stone(piece, cell)).max() else -1.0
-    if bare.solid[cell] or not (4 <= cell / 160 < 96) {
+    if bare.solid[cell] or cell / 160 >= 96 {
       expect chart.solid[cell] == bare.solid[cell]
     } else if inside.abs() > 0.2 {
       // A crescent is really eight straight lengths, which stray up to that far from its curve.
