@@ -35,11 +35,12 @@ pub fn Chart.new(pieces: [Piece]) -> Chart {
     invariant is_in_depth(depth) and is_harbor(solid)
 
     piece.each_cell((cell, inside) => {
-      // A piece may hang over the wall or the open sea, and changes neither.
-      if not (grid.wall_rows <= row_of(cell) < grid.shown_rows) { return }
+      // A piece may hang over the open sea, out of sight, and doesn't change it.
+      if row_of(cell) >= grid.shown_rows { return }
       if piece.kind.is_solid() {
         solid[cell] = true
-      } else {
+      } else if row_of(cell) >= grid.wall_rows {
+        // Sand stays out of the inlets, and is painted only where it lies.
         over_sand = depth_over_sand(inside / piece.kind.radius)
         if over_sand < depth[cell] { depth[cell] = over_sand }
       }
@@ -70,18 +71,30 @@ fn is_inlet(column: Int) -> Bool {
   Pipe.all.any(pipe => pipe.middle() - half <= column < pipe.middle() + half)
 }
 
+// Where a pipe meets the sea. That's the middle of its opening, or the nearest part that isn't shut
+// by stone.
+pub fn Chart.mouth(self, pipe: Pipe) -> Cell? {
+  claim match result {
+    some(mouth) => pipe.opening().has(mouth) and @reached[mouth]
+    none => every cell in pipe.opening() { not @reached[cell] }
+  }
+
+  pipe.opening().first_where(cell => @reached[cell])
+}
+
 pub fn Chart.can_reach(self, pipe: Pipe) -> Bool {
   // A pipe that's walled off is reported, whatever the shape of the wall.
   claim every pool: Layer<Bool> {
-    if reach.is_basin(@solid, pool) and pool[pipe.mouth()] and not pool[grid.open_sea] {
-      not result
-    }
+    is_shut_in = every cell in pipe.opening() { pool[cell] or @solid[cell] }
+    if reach.is_basin(@solid, pool) and is_shut_in and not pool[grid.open_sea] { not result }
   }
 
   // No other pipe is, so if there's a channel to it, however narrow or winding, it's reachable.
   claim every channel: List<Cell> {
-    if reach.is_channel(@solid, channel, pipe.mouth()) { result }
+    every cell in pipe.opening() {
+      if reach.is_channel(@solid, channel, cell) { result }
+    }
   }
 
-  @reached[pipe.mouth()]
+  @mouth(pipe) is not none
 }

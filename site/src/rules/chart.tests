@@ -34,10 +34,10 @@ test "a reef that ends in an inlet walls off the bay beside it" {
 
 test "a reef has no leak at any angle" {
   // This one is long enough to cut off the corner of the harbor, with the first pipe's inlet. From
-  // 143 degrees on, its end lies across the second inlet too.
+  // 139 degrees on, its end covers the second pipe's opening too.
   turn = each(122..=148)
   walled_off = unreachable([Piece { kind: :breakwater, x: 16, y: 18, turn }])
-  expect walled_off.join(" ") == if turn < 143 { "D3" } else { "D3 F3" }
+  expect walled_off.join(" ") == if turn < 139 { "D3" } else { "D3 F3" }
 }
 
 test "a reef is stone along its length, and turns clockwise" {

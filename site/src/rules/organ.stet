@@ -8,7 +8,7 @@ import ./sea { Sea }
 pub type Organ { pub readonly sea: Sea, columns: [Column; pipe_count] }
   // The water in a pipe that's walled off is at rest.
   claim every pipe: Pipe {
-    @sea.chart.reached[pipe.mouth()] or identical(@columns[Int(pipe)], Column {})
+    @sea.chart.can_reach(pipe) or identical(@columns[Int(pipe)], Column {})
   }
 
 pub fn Organ.calm(take chart: Chart) -> Organ {
@@ -51,15 +51,15 @@ pub fn Organ.tick(edit self) {
 
   // It follows the water at its own opening, and nowhere else.
   claim every pipe: Pipe {
-    if @sea.chart.can_reach(pipe) {
-      identical(@column(pipe), (old @column(pipe)).following(pipe, @sea.level[pipe.mouth()]))
+    if @sea.chart.mouth(pipe) is some(mouth) {
+      identical(@column(pipe), (old @column(pipe)).following(pipe, @sea.level[mouth]))
     }
   }
 
   @sea.tick()
   for pipe in Pipe.all {
-    if not @sea.chart.reached[pipe.mouth()] { continue }
-    @columns[Int(pipe)] = @columns[Int(pipe)].following(pipe, @sea.level[pipe.mouth()])
+    mouth = @sea.chart.mouth(pipe) else continue
+    @columns[Int(pipe)] = @columns[Int(pipe)].following(pipe, @sea.level[mouth])
   }
 }
 
@@ -71,7 +71,7 @@ pub fn Organ.rechart(edit self, take chart: Chart) {
 
   // If a pipe were shut in during a trough, its water would rise to rest, and sound.
   for pipe in Pipe.all {
-    if not chart.reached[pipe.mouth()] { @columns[Int(pipe)] = Column {} }
+    if not chart.can_reach(pipe) { @columns[Int(pipe)] = Column {} }
   }
 
   @sea.rechart(chart)

@@ -3,7 +3,7 @@ import ./pieces { Piece }
 test "a pipe that's shut in during a trough stays silent" {
   var organ = Organ.calm(Chart([]))
   grid.each_cell_near(
-    grid.center_of(Pipe.c4.mouth()),
+    grid.center_of(Pipe.c4.opening()[0]),
     15.0,
     cell => organ.stir(cell, -1.0, Point {}, 1.0),
   )

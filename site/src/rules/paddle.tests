@@ -2,6 +2,7 @@ import ./chart { Chart }
 import ./chords { notes_of }
 import ./helpers { anywhere, play_stroke, shaken }
 import ./pieces { Piece }
+import ./pipes { Pipe }
 
 // Each group of pipes that sounds together for a tenth of a second or more.
 fn phrase(end: Point, degrees: F64, manner: Manner) -> List<Text> {
@@ -100,6 +101,16 @@ test "a stroke doesn't reach between two reefs that touch only at a corner" {
   })
 
   expect in_front > 0.2
+}
+
+test "a pipe whose opening is half covered is sounded through the other half" {
+  boulder = Piece { kind: :boulder, x: Pipe.c4.middle() + each(-4, 4), y: 6 }
+  var has_sounded = false
+  play_stroke([boulder], Point { x: 71.0, y: 30.0 }, 0.0, :swell, 190, organ => {
+    if organ.breath(:c4) > 0 { has_sounded = true }
+  })
+
+  expect has_sounded
 }
 
 test "a paddle in water that's walled off moves nothing" {

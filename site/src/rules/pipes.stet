@@ -56,10 +56,14 @@ pub fn Pipe.hertz(self) -> F64 { 440.0 * (F64(@key() - 69) / 12.0).exp2() }
 // The grid line that runs through the middle of the pipe's opening.
 pub fn Pipe.middle(self) -> Int { 17 + spacing * Int(self) }
 
-pub fn Pipe.mouth(self) -> Cell {
-  claim result % grid.width == @middle() and result / grid.width == inlet_top
+// The cells along the back of the pipe's inlet, from the middle outward.
+pub fn Pipe.opening(self) -> [Cell; inlet_width] {
+  claim every cell in 0..grid.cell_count {
+    result.has(cell) == (cell / grid.width == inlet_top and -3 <= cell % grid.width - @middle() < 3)
+  }
 
-  grid.cell_at(@middle(), inlet_top)
+  middle = grid.cell_at(@middle(), inlet_top)
+  [middle, middle - 1, middle + 1, middle - 2, middle + 2, middle - 3]
 }
 
 // The water in one pipe, now and a tick ago.

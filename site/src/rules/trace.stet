@@ -42,12 +42,13 @@ pub fn Trace.is_finished(self) -> Bool {
 
 pub fn Trace.advance(edit self, ticks: Int) {
   // The wave starts at the pipe's own mouth, and gets anywhere else only as a real one would.
-  claim before Sea.pour(_, cell, _) { cell == (old @pipe).mouth() }
+  claim before Sea.pour(_, cell, _) { (old @sea.chart).mouth(old @pipe) == cell }
   claim identical(@sea.chart, old @sea.chart) and @pipe == old @pipe
 
+  mouth = @sea.chart.mouth(@pipe) else return
   for _ in 0..ticks {
     if @is_finished() { return }
-    @sea.pour(@pipe.mouth(), pulse(@manner, @ticks))
+    @sea.pour(mouth, pulse(@manner, @ticks))
     @sea.tick()
     @ticks += 1
 
