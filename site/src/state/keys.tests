@@ -61,3 +61,11 @@ test "F is a quick flick, and Space a slow push" {
   wait(400ms)
   expect (tab.count(css(".paddle.dipped")) == 1) == is_slow
 }
+
+test "going back from a piece to the harbor gives the keys back to the paddle" {
+  tab = open_harbor()
+  tab.focus(css("#harbor"))
+  for key in ["tab", "shift+tab", "right", "backspace"] { tab.press(key) }
+  expect tab.count(css(".reef")) == 1 and placing(tab, ".reef") == "translate(28 54) rotate(55)"
+  expect placing(tab, ".paddle") == "translate(83.0 61.5) rotate(0)"
+}
