@@ -69,3 +69,31 @@ test "going back from a piece to the harbor gives the keys back to the paddle" {
   expect tab.count(css(".reef")) == 1 and placing(tab, ".reef") == "translate(28 54) rotate(55)"
   expect placing(tab, ".paddle") == "translate(83.0 61.5) rotate(0)"
 }
+
+// Each thing in the first harbor that can have the focus, and what the keys then move.
+const tab_stops: List<(Text, Text)> = [
+  ("#harbor", ".paddle"),
+  (".reef", ".reef"),
+  (".sandbank", ".sandbank"),
+]
+
+test "wherever Tab leads, the arrows move what has the focus, and nothing else" {
+  set_time_limit(120s)
+  tab = open_harbor()
+  if each(false, true) { tab.click(css(".reef")) }
+  tab.focus("Trace D5")
+  var stops_seen = 0
+  for key in List.filled(4, "tab") + List.filled(4, "shift+tab") + List.filled(2, "tab") {
+    tab.press(key)
+    focused = tab_stops.first_where(stop => tab.is_focused(css(stop.0))) else continue
+    before = tab_stops.map(stop => placing(tab, stop.1))
+    tab.press("right")
+    for at, stop in tab_stops {
+      expect (placing(tab, stop.1) != before[at]) == (stop == focused)
+    }
+
+    stops_seen += 1
+  }
+
+  expect stops_seen == 8
+}
