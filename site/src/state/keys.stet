@@ -52,6 +52,12 @@ pub fn press_in_harbor(event: KeyEvent) {
   if @listener.press(event, in_harbor + [backspace]) is some(action) { run(action) }
 }
 
+// Tabbing to the harbor itself takes up the paddle. Its focus wouldn't show that, since a press on
+// a piece gives the harbor the focus too.
+pub fn lift_in_harbor(event: KeyEvent) {
+  if event.key == "Tab" and event.target_is_self { layout.select(none) }
+}
+
 pub fn press_anywhere(event: KeyEvent) {
   if @listener.press(event, anywhere + traces) is some(action) { run(action) }
 }

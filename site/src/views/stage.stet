@@ -68,6 +68,7 @@ pub view Stage() {
       aria-label="The harbor"
       tabindex="0"
       on.keydown={keys.press_in_harbor(event)}
+      on.keyup={keys.lift_in_harbor(event)}
       on.pointerdown={press(event)}
       on.pointermove={move(event)}
       on.pointerup={release(event)}
