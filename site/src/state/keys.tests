@@ -97,3 +97,11 @@ test "wherever Tab leads, the arrows move what has the focus, and nothing else" 
 
   expect stops_seen == 8
 }
+
+test "a push by the back floats goes the way that the paddle points" {
+  tab = open_harbor()
+  tab.focus(css("#harbor"))
+  for key in List.filled(10, "down") + List.filled(4, "e") + ["space"] { tab.press(key) }
+  wait(2s)
+  expect placing(tab, ".paddle")?.ends_with("rotate(20)") == true
+}
