@@ -3,6 +3,7 @@ import ./chords { notes_of }
 import ./helpers { anywhere, play_stroke, shaken }
 import ./pieces { Piece }
 import ./pipes { Pipe }
+import ./places { Place }
 
 // Each group of pipes that sounds together for a tenth of a second or more.
 fn phrase(end: Point, degrees: F64, manner: Manner) -> List<Text> {
@@ -77,6 +78,36 @@ test "carrying the paddle makes no wave, and it stays in its mooring" {
   paddle.tick(edit organ)
   expect paddle.position == Point { x: 158.0, y: 6.0 }
   expect organ.sea.level.all(level => level == 0.0)
+}
+
+type Tenths = Int where 0 <= it <= 10
+
+test "anywhere inside the floats, a stroke is whole, goes where it's aimed, and can be repeated" (
+  place: Place,
+  across: Tenths,
+  out: Tenths,
+  degrees: pieces.Degrees,
+  manner: Manner,
+) {
+  set_time_limit(120s)
+  mooring = place.setting().mooring
+  var organ = Organ.calm(Chart([])), paddle = Paddle(mooring), ends = List<Point>()
+  paddle.carry_to(Point {
+    x: mooring.left + (mooring.right - mooring.left) * F64(across) / 10.0,
+    y: mooring.top + (mooring.bottom - mooring.top) * F64(out) / 10.0,
+  })
+
+  paddle.aim(F64(degrees))
+  for _ in 0..2 {
+    paddle.stroke(paddle.position, paddle.heading.degrees(), manner)
+    start = paddle.position
+    while paddle.is_moving() { paddle.tick(edit organ) }
+    expect (paddle.position - start - Point.toward(F64(degrees)) * 18.0).length() < 1e-6
+    expect mooring.has(start) and mooring.has(paddle.position)
+    ends.push(paddle.position)
+  }
+
+  expect (ends[1] - ends[0]).length() < 1e-6
 }
 
 test "a stroke right beside a reef doesn't stir the water behind it" {
