@@ -81,11 +81,13 @@ pub fn Paddle.drag_to(edit self, place: Point, ticks: Int) {
   @route = List.filled_by(ticks, before => end - step * F64(before))
 }
 
-// Starts a straight stroke that ends at `end`, as a steady hand would make it.
+// Starts a straight stroke that ends at `end`, as a steady hand would make it. If the floats leave
+// no room behind, it starts at them and ends further on, so that it keeps its length and its aim.
 pub fn Paddle.stroke(edit self, end: Point, degrees: F64, manner: Manner) {
   @aim(degrees)
   @carry_to(end - @heading * stroke_length)
-  @drag_to(end, ((end - @position).length() / manner.speed).round().to_int_clamped(1, 100))
+  ticks = (stroke_length / manner.speed).round().to_int_clamped(1, 100)
+  @drag_to(@position + @heading * stroke_length, ticks)
 }
 
 pub fn Paddle.tick(edit self, edit organ: Organ) {
