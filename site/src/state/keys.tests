@@ -105,3 +105,12 @@ test "a push by the back floats goes the way that the paddle points" {
   wait(2s)
   expect placing(tab, ".paddle")?.ends_with("rotate(20)") == true
 }
+
+test "a push by the keys in water that's walled off says why it does nothing" {
+  tab = open_harbor()
+  wall = [10, 35, 60, 85, 110, 135, 155].map(x => `{"kind":"reef","y":85,"turn":0,"x":` + "{x}}")
+  tab.store(:local, "harbor", `{"pieces":[` + wall.join(",") + "]}")
+  tab.press_in(css("#harbor"), "space")
+  wait(2s)
+  expect tab.texts(css(".caption")) == ["This water is walled off from the sea, and lies slack."]
+}
