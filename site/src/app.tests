@@ -108,6 +108,27 @@ test "a stroke that can do nothing says why" {
   expect tab.count(css(".unreachable")) == 8
 }
 
+test "however it's pushed, slack water is explained, and open water isn't" {
+  set_time_limit(120s)
+  (tab, harbor) = (open_harbor(), css("#harbor"))
+  wall = [30, 80, 130].map(x => `{"kind":"breakwater","x":` + "{x}" + `,"y":60,"turn":0}`)
+  tab.store(:local, "harbor", `{"pieces":[` + wall.join(",") + "]}")
+  way = each("mouse", "finger", "space", "f")
+  for (y, is_slack) in [(45.0, true), (70.0, false)] {
+    tab.point_at(harbor, 80.0, y)
+    match way {
+      "mouse" => tab.pointer_down()
+      "finger" => tab.finger_down(harbor, 80.0, y)
+      else => tab.press_in(harbor, way)
+    }
+
+    wait(1500ms)
+    expect tab.has_text(css(".stage"), "lies slack") == is_slack
+    if way == "mouse" { tab.pointer_up() }
+    if way == "finger" { tab.finger_up() }
+  }
+}
+
 test "the page fits a small phone, and a laptop's window with no scrolling" {
   tab = open_harbor()
   expect tab.bounding_box(css("main")).height <= 800.0
