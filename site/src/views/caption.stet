@@ -8,7 +8,7 @@ pub view Caption(is_paddling: Bool, is_outside_floats: Bool) {
     not harbor.organ.sea.chart.reached[@cell] and not harbor.organ.sea.chart.solid[@cell]
 
   <p class="caption" role="status">
-    if is_paddling and @is_walled_off {
+    if @is_walled_off {
       "This water is walled off from the sea, and lies slack."
     } else if is_paddling and is_outside_floats {
       "The paddle stays inside the floats."
