@@ -114,3 +114,12 @@ test "a push by the keys in water that's walled off says why it does nothing" {
   wait(2s)
   expect tab.texts(css(".caption")) == ["This water is walled off from the sea, and lies slack."]
 }
+
+test "M mutes the sound, even if it's held until it repeats" {
+  tab = open_harbor()
+  tab.click("Turn on sound")
+  tab.key_down("m")
+  tab.key_repeat("m")
+  tab.key_up("m")
+  expect tab.is_visible("Turn on sound")
+}
