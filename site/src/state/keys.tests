@@ -123,3 +123,27 @@ test "M mutes the sound, even if it's held until it repeats" {
   tab.key_up("m")
   expect tab.is_visible("Turn on sound")
 }
+
+test "no key that's held takes back what its first press did" {
+  set_time_limit(120s)
+  tab = open_harbor()
+  tab.focus(css(".reef"))
+  for command in traces + in_harbor + anywhere {
+    // Undo and Redo take a further step each time.
+    if command.id is :undo | :redo { continue }
+    key = command.keys
+    tab.key_down(key)
+    pressed = tab.screen()
+    tab.key_repeat(key)
+    expect tab.screen() == pressed
+    tab.key_up(key)
+  }
+}
+
+test "an arrow that's held goes on moving" {
+  tab = open_harbor()
+  tab.focus(css(".reef"))
+  tab.key_down("right")
+  for _ in 0..3 { tab.key_repeat("right") }
+  expect placing(tab, ".reef") == "translate(32 54) rotate(55)"
+}
