@@ -59,7 +59,11 @@ pub fn lift_in_harbor(event: KeyEvent) {
 }
 
 pub fn press_anywhere(event: KeyEvent) {
-  if @listener.press(event, anywhere + traces) is some(action) { run(action) }
+  action = @listener.press(event, anywhere + traces) else return
+
+  // These switch something on or off, so a held key would flutter it.
+  if event.repeat and action is :trace(_) | :mute { return }
+  run(action)
 }
 
 // Moves and turns are for the selected piece, or for the paddle if there's none.

@@ -129,8 +129,8 @@ test "no key that's held takes back what its first press did" {
   tab = open_harbor()
   tab.focus(css(".reef"))
   for command in traces + in_harbor + anywhere {
-    // Undo and Redo take a further step each time.
-    if command.id is :undo | :redo { continue }
+    // These take a further step each time.
+    if command.id is :move(_) | :turn(_) | :undo | :redo { continue }
     key = command.keys
     tab.key_down(key)
     pressed = tab.screen()
