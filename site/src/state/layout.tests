@@ -106,3 +106,15 @@ test "each pipe is reported on the wall, to a screen reader and in its trace, wh
     expect tab.texts(css(".trace p"))[0].starts_with("{note} is unreachable.")
   }
 }
+
+test "a reef stays where it was let go, even if the browser never reports the release" {
+  tab = open_harbor()
+  tab.point_at(harbor, 28.0, 54.0)
+  tab.pointer_down()
+  tab.point_at(harbor, 40.0, 54.0)
+
+  // This is all that Chromium says when it finds that the button is no longer down.
+  tab.fire_event(harbor, "lostpointercapture")
+  tab.point_at(harbor, 60.0, 54.0)
+  expect reef(tab) == "translate(40 54) rotate(55)"
+}
