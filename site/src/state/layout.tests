@@ -1,5 +1,5 @@
 import test_tabs { BrowserTab, becomes_true, css, wait }
-import ../helpers { drag, open_harbor }
+import ../helpers { color_at, drag, open_harbor }
 
 with test_tabs
 
@@ -117,4 +117,29 @@ test "a reef stays where it was let go, even if the browser never reports the re
   tab.fire_event(harbor, "lostpointercapture")
   tab.point_at(harbor, 60.0, 54.0)
   expect reef(tab) == "translate(40 54) rotate(55)"
+}
+
+test "however a hold ends, the pointer then changes nothing, and what's shown is saved" {
+  set_time_limit(120s)
+  tab = open_harbor()
+  tab.click(css(".reef"))
+  tab.click("Turn left")
+
+  // The reef, its knob, and the water.
+  (x, y) = each((28.0, 54.0), (35.0, 45.6), (80.0, 80.0))
+  tab.point_at(harbor, x, y)
+  tab.pointer_down()
+  if x < 80.0 { tab.point_at(harbor, x + 12.0, y) }
+  tab.fire_event(harbor, each("pointerup", "pointercancel", "lostpointercapture"))
+  left_at = reef(tab)
+  for out in [70.0, 62.0, 54.0] {
+    tab.point_at(harbor, 80.0, out)
+    wait(200ms)
+    expect reef(tab) == left_at and 60 < color_at(tab, 80.0, out).g < 72
+    expect tab.count(css(".paddle.dipped")) == 0
+  }
+
+  tab.pointer_up()
+  tab.reload()
+  expect reef(tab) == left_at
 }
