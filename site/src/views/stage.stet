@@ -26,7 +26,7 @@ fn place_of(event: PointerEvent) -> Point {
 }
 
 fn press(event: PointerEvent) {
-  // A second press of the same pointer means that its release was lost, as it is to a context menu.
+  // A second press of the same pointer means that its release was lost, with no word of it.
   release(event)
   if event.button != 0 or @grip is not none { return }
   slack = cells_a_pixel(event) * if event.touch { 10.0 } else { 3.0 }
@@ -73,6 +73,7 @@ pub view Stage() {
       on.pointermove={move(event)}
       on.pointerup={release(event)}
       on.pointercancel={interrupt(event)}
+      on.lostpointercapture={if event.target_is_self { release(event) }}
     >
       <Buoys/>
       <Pieces/>
