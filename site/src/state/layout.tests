@@ -143,3 +143,18 @@ test "however a hold ends, the pointer then changes nothing, and what's shown is
   tab.reload()
   expect reef(tab) == left_at
 }
+
+test "on a phone, a finger on a sandbank's buoy picks it up, and not the reef beside it" {
+  tab = open_harbor()
+  tab.resize(390, 800)
+  tab.store(
+    :local,
+    "harbor",
+    `{"pieces":[{"kind":"sandbank","x":60,"y":60,"turn":0},{"kind":"reef","x":60,"y":66,"turn":0}]}`,
+  )
+  tab.finger_down(harbor, 60.0, 60.0)
+  tab.finger_move(harbor, 100.0, 40.0)
+  tab.finger_up()
+  expect reef(tab) == "translate(60 66) rotate(0)"
+  expect tab.attribute(css(".sandbank"), "transform") == "translate(100 40) rotate(0)"
+}
