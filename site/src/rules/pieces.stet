@@ -79,8 +79,12 @@ fn distance_to_line(point: Point, joints: [Point]) -> F64 {
 // A sandbank is picked up by the buoy in its middle, which leaves the rest of it to the paddle.
 pub const buoy_radius = 3.0
 
-// The movable piece that's drawn on top at this place, or within `slack` of it.
+// The movable piece that's drawn on top at this place, or if there's none, within `slack` of it.
 pub fn topmost_at(pieces: [Piece], place: Point, slack: F64) -> Size? {
+  topmost_within(pieces, place, 0.0) else topmost_within(pieces, place, slack)
+}
+
+fn topmost_within(pieces: [Piece], place: Point, slack: F64) -> Size? {
   pieces.find_last_where(piece => {
     distance = if piece.kind.is_solid() {
       distance_to_line(place, piece.spine()) - piece.kind.radius

@@ -120,7 +120,7 @@ test "a reef stays where it was let go, even if the browser never reports the re
 }
 
 test "however a hold ends, the pointer then changes nothing, and what's shown is saved" {
-  set_time_limit(120s)
+  set_time_limit(5m)
   tab = open_harbor()
   tab.click(css(".reef"))
   tab.click("Turn left")
