@@ -15,11 +15,20 @@ pub type Chart {
   claim reach.is_reach(@solid, @reached)
   claim is_in_depth(@depth)
   claim is_harbor(@solid)
+  claim is_clear_offshore(@solid, @depth)
 
 // The open sea is water, and the grid's edge is stone, so no row runs on into the next.
 spec fn is_harbor(solid: Layer<Bool>) -> Bool {
   not solid[grid.open_sea] and every cell in 0..cell_count {
     solid[cell] or (0 < column_of(cell) < grid.width - 1 and 0 < row_of(cell) < grid.height - 1)
+  }
+}
+
+// All of the open sea, where the sea's own swells start, is deep water from rim to rim.
+spec fn is_clear_offshore(solid: Layer<Bool>, depth: Layer<F64>) -> Bool {
+  every cell in grid.shown_rows * grid.width..cell_count - grid.width {
+    depth[cell] == 1.0
+      and solid[cell] == (column_of(cell) == 0 or column_of(cell) == grid.width - 1)
   }
 }
 
@@ -32,7 +41,7 @@ pub fn Chart.new(pieces: [Piece]) -> Chart {
   var solid: Layer<Bool> = List.filled_by(cell_count, cell => is_shore(cell))
   var depth: Layer<F64> = List.filled(cell_count, 1.0)
   for piece in pieces {
-    invariant is_in_depth(depth) and is_harbor(solid)
+    invariant is_in_depth(depth) and is_harbor(solid) and is_clear_offshore(solid, depth)
 
     piece.each_cell((cell, inside) => {
       // A piece may hang over the open sea, out of sight, and doesn't change it.
