@@ -85,3 +85,18 @@ test "choosing another pipe partway through shows only that pipe's spots" {
   wait(400ms)
   expect tab.count(css(".paddle.dipped")) == 0
 }
+
+// A flick at 330 degrees from the left end of this mooring does just sound B4.
+test "when its strokes are too faint, the trace doesn't say that the pipe can't be sounded" {
+  set_time_limit(120s)
+  tab = open_harbor()
+  tab.click(css("[role=tab]:nth-child(5)"))
+  drag(tab, (34.0, 76.0), (72.0, 55.0), 1)
+  drag(tab, (72.0, 44.0), (79.0, 46.6), 1)
+  tab.click("Trace B4")
+  tab.click("Chop")
+  wait(2500ms)
+  expect tab.count(css(".spots .weak")) == 3
+  expect finding(tab)
+    == "These strokes are too faint, though another may do better. B4 sounds above 100%."
+}

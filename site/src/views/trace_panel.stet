@@ -43,7 +43,7 @@ fn finding(pipe: Pipe) -> Text {
   match found.first() {
     none => "The sea reaches {pipe.note()}, but the trace found no clear stroke inside the floats."
     some(best) if best.percent <= 100 =>
-      "Waves reach {pipe.note()}, but these are too faint. It sounds above 100%."
+      "These strokes are too faint, though another may do better. {pipe.note()} sounds above 100%."
     some(_) => "Push through the light, along an arrow. {pipe.note()} sounds above 100%."
   }
 }
