@@ -1,14 +1,17 @@
 import test_tabs { BrowserTab, becomes_true, css, open_tab, wait }
-import ../helpers { drag }
+import ../helpers { drag, open_harbor }
 
 with test_tabs
 
+const harbor = css("#harbor")
 const sea_switch = "Let the sea play"
 
-// Opens the page as most people first see it, and lets the sea play for this long.
+// Opens the page as most people first see it, and lets the sea play for this long. It has a browser
+// of its own, so that it shares neither a book nor reduced motion with `open_harbor`.
 fn open_at_sea(time: Duration) -> BrowserTab {
-  tab = open_tab("/")
+  tab = open_tab("/", browser: "newcomer")
   tab.set_frame_rate(10)
+  expect tab.is_checked(sea_switch)
   wait(time)
   tab
 }
@@ -53,4 +56,106 @@ test "when the sea is turned off, the swells on their way still sound, and earn 
   expect becomes_true(3s, () => tab.texts(css(".pipe.sounding .note")) == ["C4", "E4", "G4"])
   wait(10s)
   expect not is_sounding(tab) and tab.is_visible("0 of 12")
+}
+
+// How high the water stands in each pipe.
+fn columns(tab: BrowserTab) -> List<Text?> {
+  List.filled_by(8, at => tab.attribute(css(".pipe:nth-child({at + 1}) .column"), "height"))
+}
+
+// What the pipes do from now until a swell that's still out of sight would have come and gone.
+fn watch_pipes(tab: BrowserTab) -> List<List<Text?>> {
+  var seen = List<List<Text?>>()
+  for _ in 0..10 {
+    seen.push(columns(tab))
+    wait(800ms)
+  }
+
+  seen
+}
+
+fn trace_c4(tab: BrowserTab) {
+  tab.click("Trace C4")
+  wait(2500ms)
+}
+
+type Way = mouse | finger | swell_key | chop_key | trace_button
+
+// For its button, a trace has to have finished.
+fn push(tab: BrowserTab, way: Way) {
+  match way {
+    :mouse => drag(tab, (89.0, 55.0), (89.0, 35.0), 8)
+    :finger => {
+      tab.finger_down(harbor, 89.0, 55.0)
+      tab.finger_move(harbor, 89.0, 35.0)
+      tab.finger_up()
+    }
+    :swell_key => tab.press_in(harbor, "space")
+    :chop_key => tab.press_in(harbor, "f")
+    :trace_button => tab.click(css(".spots button:first-child"))
+  }
+}
+
+type SeaState = playing | turned_off | back_after_a_push
+
+test "however and whenever it's made, a push after the sea does just what it does on calm water" {
+  set_time_limit(10m)
+  (way, sea, time) = each(
+    (Way.mouse, SeaState.playing, 2200ms),
+    (Way.mouse, SeaState.back_after_a_push, 300ms),
+    (Way.finger, SeaState.playing, 300ms),
+    (Way.finger, SeaState.turned_off, 1s),
+    (Way.swell_key, SeaState.back_after_a_push, 3s),
+    (Way.swell_key, SeaState.turned_off, 4s),
+    (Way.chop_key, SeaState.playing, 4s),
+    (Way.trace_button, SeaState.playing, 1s),
+  )
+
+  calm = open_harbor()
+  if way == :trace_button { trace_c4(calm) }
+  push(calm, way)
+  (expected, earned) = (watch_pipes(calm), book(calm))
+  expect expected.any(heights => heights != expected[0])
+  calm.close()
+
+  tab = open_at_sea(0s)
+  if way == :trace_button { trace_c4(tab) }
+  if sea == :back_after_a_push { drag(tab, (80.0, 62.5), (80.0, 61.5), 1) }
+  if sea != :playing { tab.click(sea_switch) }
+  wait(time)
+  push(tab, way)
+  expect watch_pipes(tab) == expected
+  expect book(tab) == earned and not tab.is_checked(sea_switch)
+}
+
+test "what isn't a push leaves the sea playing, and its chord sounding" {
+  set_time_limit(120s)
+  tab = open_at_sea(0s)
+  expect becomes_true(4s, () => tab.count(css(".pipe.sounding")) == 3)
+  before = columns(tab)
+  for deed in ["hover", "press", "tap", "aim", "move a piece", "trace"] {
+    match deed {
+      "hover" => for y in [70.0, 50.0] { tab.point_at(harbor, 80.0, y) }
+      // A browser also reports a move when only the pressure or the buttons have changed.
+      "press" => {
+        tab.pointer_down()
+        tab.point_at(harbor, 80.0, 50.0)
+        tab.pointer_up()
+      }
+      "tap" => {
+        tab.finger_down(harbor, 80.0, 60.0)
+        tab.finger_move(harbor, 80.0, 60.0)
+        tab.finger_up()
+      }
+      "aim" => for key in ["up", "e"] { tab.press_in(harbor, key) }
+      "move a piece" => tab.drag(css(".reef"), harbor)
+      else => tab.click("Trace C4")
+    }
+
+    expect tab.is_checked(sea_switch) and columns(tab) == before
+  }
+
+  wait(5s)
+  expect tab.is_enabled("Undo") and tab.count(css(".spot")) == 3
+  expect tab.is_checked(sea_switch) and tab.is_visible("0 of 12")
 }
