@@ -14,6 +14,7 @@ pub type Organ { pub readonly sea: Sea, columns: [Column; pipe_count] }
 pub fn Organ.calm(take chart: Chart) -> Organ {
   claim identical(result.sea, Sea.calm(chart))
   claim every pipe: Pipe { identical(result.column(pipe), Column {}) }
+  claim every pipe: Pipe { result.breath(pipe) == 0 }
 
   Organ { sea: Sea.calm(chart), columns: [Column {}; pipe_count] }
 }

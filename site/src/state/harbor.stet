@@ -29,7 +29,8 @@ var ear = Ear()
 
 var last_drag_tick = 0
 
-// Who made the latest waves. The sea counts the ticks for which it has been playing.
+// Who is making the waves. The sea counts the ticks for which it has been playing, and its last
+// swells may outlast it. While a person is playing, every wave is theirs.
 type Player = sea(Size) | person | nobody
 
 var player: Player = if Window.matches_media("(prefers-reduced-motion: reduce)") {
@@ -45,8 +46,11 @@ pub fn let_sea_play(is_on: Bool) {
   @player = if is_on { :sea(0) } else { :nobody }
 }
 
-// The sea gives way as soon as a person pushes.
-fn take_over() { (@player, @has_pushed) = (:person, true) }
+// The sea gives way as soon as a person pushes, and takes its waves with it.
+fn take_over() {
+  if @player != :person { @organ = Organ.calm(@organ.sea.chart) }
+  (@player, @has_pushed) = (:person, true)
+}
 
 // Call this on coming to another place, so that no wave is carried over to it.
 pub fn start_afresh() {
@@ -65,7 +69,7 @@ pub fn turn_paddle(degrees: Int) { @paddle.aim(@paddle.heading.degrees() + F64(d
 
 // A slow screen reports a gentle drag as a few long jumps, which mustn't be taken for flicks.
 pub fn drag_paddle(hand: Point) {
-  take_over()
+  if @paddle.is_pulled_by(hand) { take_over() }
   @paddle.drag_to(hand, (@ticks - @last_drag_tick).clamp(1, most_ticks_a_frame))
   @last_drag_tick = @ticks
 }

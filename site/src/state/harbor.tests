@@ -133,7 +133,7 @@ test "what isn't a push leaves the sea playing, and its chord sounding" {
   tab = open_at_sea(0s)
   expect becomes_true(4s, () => tab.count(css(".pipe.sounding")) == 3)
   before = columns(tab)
-  for deed in ["hover", "press", "tap", "aim", "move a piece", "trace"] {
+  for deed in ["hover", "press", "tap", "pull at the floats", "aim", "move a piece", "trace"] {
     match deed {
       "hover" => for y in [70.0, 50.0] { tab.point_at(harbor, 80.0, y) }
       // A browser also reports a move when only the pressure or the buttons have changed.
@@ -145,6 +145,11 @@ test "what isn't a push leaves the sea playing, and its chord sounding" {
       "tap" => {
         tab.finger_down(harbor, 80.0, 60.0)
         tab.finger_move(harbor, 80.0, 60.0)
+        tab.finger_up()
+      }
+      "pull at the floats" => {
+        tab.finger_down(harbor, 80.0, 25.0)
+        tab.finger_move(harbor, 80.0, 10.0)
         tab.finger_up()
       }
       "aim" => for key in ["up", "e"] { tab.press_in(harbor, key) }
