@@ -88,7 +88,23 @@ pub fn Chart.mouth(self, pipe: Pipe) -> Cell? {
     none => every cell in pipe.opening() { not @reached[cell] }
   }
 
+  // The sea reaches no cell that's nearer the middle line, and of two that are equally near, it's
+  // the one on the right.
+  claim if result is some(mouth) {
+    every cell in pipe.opening() {
+      (chosen, other) = (off_middle(pipe, mouth), off_middle(pipe, cell))
+      if @reached[cell] {
+        chosen < other or (chosen == other and column_of(mouth) >= column_of(cell))
+      }
+    }
+  }
+
   pipe.opening().first_where(cell => @reached[cell])
+}
+
+// How far a cell's center is from the middle line of a pipe's opening, in half cells.
+spec fn off_middle(pipe: Pipe, cell: Cell) -> Int {
+  (2 * column_of(cell) + 1 - 2 * pipe.middle()).abs()
 }
 
 pub fn Chart.can_reach(self, pipe: Pipe) -> Bool {

@@ -16,6 +16,19 @@ test "a boulder that leaves a corner of the inlet open walls off nothing" {
   expect unreachable([Piece { kind: :boulder, x: Pipe.c4.middle() + 4, y: 6 }]).is_empty()
 }
 
+fn column_that_c4_follows(boulders: [pieces.Across]) -> Int? {
+  Chart(boulders.map(x => Piece { kind: :boulder, x, y: 6 })).mouth(:c4).map(column_of)
+}
+
+test "a pipe follows the middle of its opening, or the nearest part that the sea reaches" {
+  expect Pipe.c4.opening().map(column_of).sorted() == [68, 69, 70, 71, 72, 73]
+  expect column_that_c4_follows([]) == 71
+  expect column_that_c4_follows([75]) == 70
+  expect column_that_c4_follows([74]) == 69
+  expect column_that_c4_follows([68]) == 72
+  expect column_that_c4_follows([71]) is none
+}
+
 test "a crescent against the wall shuts in two pipes, until it's pulled back" {
   expect unreachable([Piece { kind: :crescent, x: 80, y: 14 }]) == ["C4", "E4"]
   expect unreachable([Piece { kind: :crescent, x: 80, y: 19 }]).is_empty()
