@@ -91,6 +91,36 @@ pub fn Place.setting(self) -> Setting {
   }
 }
 
+// The open harbor may have any pieces. A study has just its own, with its breakwaters in place.
+pub fn Place.allows(self, pieces: [Piece]) -> Bool {
+  if self == :open_harbor { return true }
+  given = @setting().pieces
+  Kind.all.all(kind => pieces.count(it => it.kind == kind) == given.count(it => it.kind == kind))
+    and given.all(it => it.kind.is_movable() or pieces.has(it))
+}
+
+// The pieces that a place opens with, when these are what's stored for it.
+pub fn Place.restored(self, stored: [Piece]) -> List<Piece> {
+  spec given = @setting().pieces
+  claim result == stored or result == given
+
+  // Whatever is stored, a study neither gains nor loses a piece, and no breakwater has moved.
+  claim if self != :open_harbor {
+    every kind: Kind {
+      result.count(it => it.kind == kind) == given.count(it => it.kind == kind)
+    } and every it in given { it.kind != :breakwater or result.has(it) }
+  }
+
+  // A player's work is never thrown away, wherever they've slid or turned the other pieces.
+  spec is_rearranged = stored.size == given.size and every at, it in given {
+    if it.kind == :breakwater { stored[at] == it } else { stored[at].kind == it.kind }
+  }
+
+  claim if self == :open_harbor or is_rearranged { result == stored }
+
+  if @allows(stored) { stored } else { @setting().pieces }
+}
+
 fn piece(kind: Kind, x: pieces.Across, y: pieces.Out, turn: pieces.Degrees) -> Piece {
   Piece { kind, x, y, turn }
 }

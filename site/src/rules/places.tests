@@ -33,3 +33,26 @@ test "after the first study, the hint's stroke isn't enough until the pieces are
   hint = setting.hint else panic("a study has a hint")
   expect not is_solved_by(setting, setting.pieces, hint.stroke)
 }
+
+test "a study opens with a piece that was moved, unless that's a breakwater or of another kind" (
+  place: Place,
+  other: Piece,
+) {
+  given = place.setting().pieces
+  for at, original in given {
+    var stored = copy given
+    stored[at] = Piece { ..other, kind: original.kind }
+    expect place.restored(stored) == if original.kind == :breakwater { given } else { stored }
+
+    if other.kind == original.kind { continue }
+    stored[at] = other
+    expect place.restored(stored) == if place == :open_harbor { stored } else { given }
+  }
+}
+
+test "only the open harbor opens with a piece more or less" (place: Place, extra: Piece) {
+  given = place.setting().pieces
+  for stored in [given + [extra]] + given.map(lost => given.filter(it => it != lost)) {
+    expect place.restored(stored) == if place == :open_harbor { stored } else { given }
+  }
+}
