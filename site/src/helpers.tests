@@ -10,6 +10,11 @@ pub fn open_harbor() -> BrowserTab {
   tab
 }
 
+// Number 0 is the open harbor.
+pub fn open_study(tab: BrowserTab, number: Int) {
+  tab.click(css("[role=tab]:nth-child({number + 1})"))
+}
+
 // Drags across the harbor in a straight line, a frame at a time. Places are in cells.
 pub fn drag(tab: BrowserTab, from: (F64, F64), to: (F64, F64), frames: Int) {
   tab.point_at(css("#harbor"), from.0, from.1)

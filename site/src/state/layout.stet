@@ -1,25 +1,15 @@
 // Where the reefs and sandbanks lie, and the changes that a player makes to that.
-import json { Json }
-import storage
 import extra/undo
 import ../rules/pieces { Kind, Piece }
-import ../rules/places { Place }
 import ../rules/point { Point }
+import ./arrangements
 import ./progress
 
 const most_pieces = 16
 
-// The open harbor is kept as the player left it, and a study always starts from its own setting.
-data Arrangement { pieces: List<Piece> }
-Arrangement is Json
+live saved = arrangements.slots(on.outside_change: if value == progress.place { start_afresh() })
 
-live saved = storage.slot(
-  "harbor",
-  Arrangement { pieces: Place.open_harbor.setting().pieces },
-  on.outside_change: if @is_free { start_afresh() },
-)
-
-pub var pieces = @saved.value.pieces
+pub var pieces = @saved.get(progress.place)
 pub var selected: Size? = none
 pub var history = undo.History<List<Piece>>.new(max_steps: 100)
 
@@ -34,6 +24,8 @@ var drag: Drag? = none
 pub live selected_piece = @selected.map(at => @pieces[at])
 
 // A study is played with the pieces that it gives.
+tested claim progress.place.allows(@pieces)
+
 pub live is_free = progress.place == :open_harbor
 pub live can_add = @is_free and @pieces.size < most_pieces
 pub live can_remove = @is_free and @selected is not none
@@ -41,13 +33,11 @@ pub live can_remove = @is_free and @selected is not none
 // Call this on coming to another place, or when another tab has changed this one.
 pub fn start_afresh() {
   (@drag, @selected) = (none, none)
-  @pieces = if @is_free { @saved.value.pieces } else { progress.setting.pieces }
+  @pieces = @saved.get(progress.place)
   @history.clear()
 }
 
-fn save() {
-  if @is_free { @saved.set(Arrangement { pieces: @pieces }) }
-}
+fn save() { @saved.set(progress.place, @pieces) }
 
 pub fn select(at: Size?) {
   if at == @selected { return }

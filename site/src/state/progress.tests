@@ -1,10 +1,9 @@
 import test_tabs { BrowserTab, becomes_true, css, wait }
-import ../helpers { drag, middle_of, open_harbor }
+import ../helpers { drag, middle_of, open_harbor, open_study }
 
 with test_tabs
 
 fn goal(tab: BrowserTab) -> Text { tab.texts(css(".goal p")).join("") }
-fn open_study(tab: BrowserTab, number: Int) { tab.click(css("[role=tab]:nth-child({number + 1})")) }
 
 test "only the chord that's asked for solves a study, and that's remembered" {
   set_time_limit(120s)

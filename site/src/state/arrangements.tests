@@ -1,0 +1,170 @@
+import test_tabs { BrowserTab, css }
+import ../helpers { drag, open_harbor, open_study }
+
+with test_tabs
+
+const harbor = css("#harbor")
+
+fn placing(tab: BrowserTab, selector: Str) -> Text? { tab.attribute(css(selector), "transform") }
+
+fn shown(tab: BrowserTab) -> List<Text?> {
+  List.filled_by(tab.count(css(".piece")), at => placing(tab, ":nth-child({at + 1} of .piece)"))
+}
+
+fn placings(pieces: [Piece]) -> List<Text?> {
+  pieces.map(it => some("translate({it.x} {it.y}) rotate({it.turn})"))
+}
+
+test "a study keeps its pieces through a visit elsewhere and a reload, until it's started over" {
+  set_time_limit(120s)
+  tab = open_harbor()
+  open_study(tab, 4)
+  drag(tab, (34.0, 76.0), (72.0, 55.0), 1)
+  tab.click("Free play")
+  expect shown(tab) == ["translate(28 54) rotate(55)", "translate(124 54) rotate(0)"]
+  open_study(tab, 4)
+  expect placing(tab, ".reef") == "translate(72 55) rotate(0)" and tab.is_disabled("Undo")
+  tab.reload()
+  open_study(tab, 4)
+  expect placing(tab, ".reef") == "translate(72 55) rotate(0)"
+
+  open_study(tab, 3)
+  drag(tab, (115.0, 50.0), (71.0, 6.0), 1)
+  open_study(tab, 4)
+  tab.click("Start over")
+  tab.reload()
+  open_study(tab, 4)
+  expect placing(tab, ".reef") == "translate(34 76) rotate(0)"
+  open_study(tab, 3)
+  expect placing(tab, ".boulder") == "translate(71 6) rotate(0)"
+}
+
+test "Start over can be undone, and that's kept too" {
+  tab = open_harbor()
+  open_study(tab, 4)
+  drag(tab, (34.0, 76.0), (72.0, 55.0), 1)
+  for button in ["Turn right", "Start over", "Undo"] { tab.click(button) }
+  tab.reload()
+  open_study(tab, 4)
+  expect placing(tab, ".reef") == "translate(72 55) rotate(15)"
+}
+
+test "what was saved before studies kept their pieces still opens, and a solved one keeps them" {
+  tab = open_harbor()
+  tab.store(:local, "harbor", `{"pieces":[{"kind":"crescent","x":70,"y":70,"turn":10}]}`)
+  tab.store(:local, "achievements", `{"solved":["bank_shot"],"chords":["a_minor"]}`)
+  open_study(tab, 4)
+  drag(tab, (34.0, 76.0), (72.0, 55.0), 1)
+  tab.reload()
+  expect shown(tab) == ["translate(70 70) rotate(10)"]
+  expect tab.texts(css(".solved")) == ["4"] and tab.texts(css(".found strong")) == ["Am"]
+  open_study(tab, 4)
+  expect placing(tab, ".reef") == "translate(72 55) rotate(0)"
+}
+
+test "a study whose stored pieces are damaged or not its own starts afresh, and no other does" {
+  set_time_limit(120s)
+  tab = open_harbor()
+  open_study(tab, 3)
+  drag(tab, (115.0, 50.0), (71.0, 6.0), 1)
+  (wall, reef) = (`{"kind":"breakwater","x":128,"y":36}`, `{"kind":"reef","x":72,"y":55}`)
+  is_reloaded = each(false, true)
+  for stored in [
+    reef,
+    "{wall},{reef},{reef}",
+    "{wall.replace("36", "37")},{reef}",
+    "{wall},{reef.replace("72", "9000")}",
+    "{wall},",
+  ] {
+    open_study(tab, 4)
+    tab.store(:local, "study/bank_shot", `{"pieces":[` + "{wall},{reef}]}")
+    expect placing(tab, ".reef") == "translate(72 55) rotate(0)"
+    tab.store(:local, "study/bank_shot", `{"pieces":[` + "{stored}]}", is_heard: not is_reloaded)
+    if is_reloaded {
+      tab.reload()
+      open_study(tab, 4)
+    }
+
+    expect shown(tab) == ["translate(128 36) rotate(0)", "translate(34 76) rotate(0)"]
+    open_study(tab, 3)
+    expect shown(tab) == ["translate(71 6) rotate(0)"]
+  }
+}
+
+test "no study takes up the open harbor's pieces, even if they're stored for it" {
+  set_time_limit(120s)
+  tab = open_harbor()
+  for study in Place.all[1..] {
+    tab.store(:local, "study/{study.name}", json.encode(as_given(:open_harbor)))
+    open_study(tab, Int(study))
+    expect shown(tab) == placings(study.setting().pieces)
+  }
+}
+
+test "a change in any place shows there in another tab, and in no other place" {
+  set_time_limit(5m)
+  (tab, other) = (open_harbor(), open_harbor())
+  var expected = Place.all.map(place => place.setting().pieces)
+  for changed in 0..expected.size {
+    at = expected[changed].find_last_where(it => it.kind.is_movable()) else continue
+    open_study(tab, changed)
+    open_study(other, changed)
+    tab.press_in(css(":nth-child({at + 1} of .piece)"), "right")
+    expected[changed][at].x += 1
+    expect shown(other) == placings(expected[changed])
+    for number, pieces in expected {
+      open_study(other, number)
+      expect shown(other) == placings(pieces)
+    }
+  }
+}
+
+test "two tabs work in different studies at once, and neither loses its drag or its Undo" {
+  (tab, other) = (open_harbor(), open_harbor())
+  open_study(tab, 4)
+  open_study(other, 3)
+  tab.press_in(css(".reef"), "e")
+  tab.point_at(harbor, 34.0, 76.0)
+  tab.pointer_down()
+  tab.point_at(harbor, 50.0, 60.0)
+  other.press_in(css(".boulder"), "up")
+  tab.point_at(harbor, 72.0, 55.0)
+  tab.pointer_up()
+  expect other.is_enabled("Undo")
+  open_study(other, 4)
+  expect placing(other, ".reef") == "translate(72 55) rotate(5)"
+  for _ in 0..2 { tab.click("Undo") }
+  expect placing(other, ".reef") == "translate(34 76) rotate(0)"
+
+  // Redo would erase the other tab's work in the same study.
+  other.press_in(css(".reef"), "up")
+  expect placing(tab, ".reef") == "translate(34 75) rotate(0)" and tab.is_disabled("Redo")
+  open_study(tab, 3)
+  expect placing(tab, ".boulder") == "translate(115 49) rotate(0)"
+}
+
+test "neither a drag nor Undo follows the player to the next study" {
+  tab = open_harbor()
+  open_study(tab, 4)
+  tab.press_in(css(".reef"), "e")
+  tab.finger_down(harbor, 34.0, 76.0)
+  tab.finger_move(harbor, 50.0, 60.0)
+  open_study(tab, 6)
+  tab.finger_move(harbor, 72.0, 55.0)
+  tab.finger_up()
+  tab.press("ctrl+z")
+  expect shown(tab) == placings(Place.octave.setting().pieces)
+  open_study(tab, 4)
+  expect placing(tab, ".reef") == "translate(34 76) rotate(5)"
+}
+
+test "with no room to save, a place's pieces last for the visit" {
+  tab = open_harbor()
+  tab.set_storage_full(true)
+  (number, moved) = each((0, "translate(28 53) rotate(55)"), (4, "translate(34 75) rotate(0)"))
+  open_study(tab, number)
+  tab.press_in(css(".reef"), "up")
+  open_study(tab, 3)
+  open_study(tab, number)
+  expect placing(tab, ".reef") == moved
+}
