@@ -22,9 +22,6 @@ const full_height_speed = 0.3
 // Each tick, the paddle closes this much of the gap to the hand.
 const following = 0.4
 
-// A hand that's nearer than this many cells isn't pulling the paddle, and makes no wave.
-const least_pull = 0.1
-
 // How far the blade's pull reaches to each side.
 const half_span = 16.0
 
@@ -68,10 +65,8 @@ pub fn Paddle.new(mooring: Mooring) -> Paddle { Paddle { mooring, position: moor
 
 pub fn Paddle.is_moving(self) -> Bool { not @route.is_empty() }
 
-// Whether a hand at this place would draw the paddle through the water.
-pub fn Paddle.is_pulled_by(self, hand: Point) -> Bool {
-  (@mooring.nearest(hand) - @position).length() >= least_pull
-}
+// Whether a hand at this place would draw the paddle through the water, however slightly.
+pub fn Paddle.is_pulled_by(self, hand: Point) -> Bool { @mooring.nearest(hand) != @position }
 
 // Moves the paddle above the water, which ends any stroke and makes no wave.
 pub fn Paddle.carry_to(edit self, place: Point) {
@@ -104,7 +99,7 @@ pub fn Paddle.tick(edit self, edit organ: Organ) {
 
   hand = @route.pop() else return
   gap = hand - @position
-  if gap.length() < least_pull {
+  if gap.length() < 0.1 {
     @position = hand
     return
   }

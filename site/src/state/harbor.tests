@@ -29,6 +29,13 @@ test "a first push of one cell sounds nothing, and earns none of the sea's chord
   expect tab.is_visible("0 of 12")
 }
 
+test "a drag of one cell calms the water, however small its steps are" {
+  set_time_limit(120s)
+  tab = open_at_sea(1s)
+  drag(tab, (80.0, 60.0), (80.0, 59.0), 25)
+  expect not tab.is_checked(sea_switch) and not becomes_true(4s, () => is_sounding(tab))
+}
+
 test "a gentle first push earns the chord that it's aimed at, and no other" {
   set_time_limit(5m)
   (x, chord) = each((53.0, "F"), (35.0, "Dm"))
