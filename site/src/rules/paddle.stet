@@ -1,4 +1,5 @@
 // The paddle, which turns the movement of a hand into waves.
+import json { Json }
 import math { tau }
 import ./grid { Cell, Layer, cell_count }
 import ./organ { Organ }
@@ -22,6 +23,9 @@ const full_height_speed = 0.3
 // Each tick, the paddle closes this much of the gap to the hand.
 const following = 0.4
 
+// So it comes to rest within this many ticks of the hand, even from right across the harbor.
+const ticks_to_settle = 16
+
 // How far the blade's pull reaches to each side.
 const half_span = 16.0
 
@@ -38,7 +42,12 @@ pub data Mooring { left: F64, top: F64, right: F64, bottom: F64 }
   where left < right and top < bottom
 
 pub fn Mooring.nearest(self, point: Point) -> Point {
-  Point { x: point.x.clamp(@left, @right), y: point.y.clamp(@top, @bottom) }
+  claim @left <= result.x <= @right and @top <= result.y <= @bottom
+
+  Point {
+    x: point.x.max_ignoring_nan(@left).min_ignoring_nan(@right),
+    y: point.y.max_ignoring_nan(@top).min_ignoring_nan(@bottom),
+  }
 }
 
 pub fn Mooring.has(self, point: Point) -> Bool {
@@ -60,8 +69,33 @@ pub type Paddle {
   // Where the blade is in the wave that it's making, in radians from a crest.
   phase: F64 = 0.0,
 }
+  // Not even rounding takes it past the floats, or a loop that kept that would be refused later.
+  claim @mooring.has(@position)
+  claim every hand in @route { @mooring.has(hand) }
 
-pub fn Paddle.new(mooring: Mooring) -> Paddle { Paddle { mooring, position: mooring.middle() } }
+// All that a paddle brings to its next stroke. The rest of the wave is the hand's doing.
+pub data Stance { position: Point, choppiness: F64 = 0.0, phase: F64 = 0.0 }
+pub Stance is Json
+
+pub fn Paddle.new(mooring: Mooring) -> Paddle {
+  Paddle.in_stance(mooring, Stance { position: mooring.middle() })
+}
+
+pub fn Paddle.in_stance(mooring: Mooring, stance: Stance) -> Paddle {
+  Stance { position, choppiness, phase } = stance
+  Paddle { mooring, position: mooring.nearest(position), choppiness, phase }
+}
+
+pub fn Paddle.stance(self) -> Stance {
+  Stance { position: @position, choppiness: @choppiness, phase: @phase }
+}
+
+// Where the hand will be at each coming tick, if it's left alone until the paddle is at rest.
+pub fn Paddle.way_ahead(self) -> List<Point> {
+  claim every hand in result { @mooring.has(hand) }
+
+  @route.reversed() + List.filled(ticks_to_settle, @route.first() else @position)
+}
 
 pub fn Paddle.is_moving(self) -> Bool { not @route.is_empty() }
 
@@ -81,7 +115,7 @@ pub fn Paddle.drag_to(edit self, place: Point, ticks: Int) {
 
   end = @mooring.nearest(place)
   step = (end - (@route.first() else @position)) / F64(ticks)
-  @route = List.filled_by(ticks, before => end - step * F64(before))
+  @route = List.filled_by(ticks, before => @mooring.nearest(end - step * F64(before)))
 }
 
 // Starts a straight stroke that ends at `end`, as a steady hand would make it. If the floats leave
@@ -96,6 +130,7 @@ pub fn Paddle.stroke(edit self, end: Point, degrees: F64, manner: Manner) {
 pub fn Paddle.tick(edit self, edit organ: Organ) {
   claim if not old @is_moving() { identical(organ, old organ) }
   claim never uses Organ.stir except [Paddle.push]
+  claim @mooring == old @mooring
 
   hand = @route.pop() else return
   gap = hand - @position
@@ -117,7 +152,7 @@ pub fn Paddle.tick(edit self, edit organ: Organ) {
   hops = (speed / 1.5).ceil().to_int_clamped(1, 60)
   for _ in 0..hops {
     distance = speed / F64(hops)
-    @position += @heading * distance
+    @position = @mooring.nearest(@position + @heading * distance)
 
     // The wave runs on at its own speed, and the blade keeps in step with it. Over shallows, both
     // the speed and the wavelength are less.

@@ -199,7 +199,7 @@ test "no gesture that's kept up makes the water run away, or leaves the floats" 
     for _ in 0..3 {
       paddle.tick(edit organ)
       organ.tick()
-      expect (anywhere.nearest(paddle.position) - paddle.position).length() < 1e-9
+      expect anywhere.has(paddle.position)
     }
   }
 

@@ -1,6 +1,9 @@
+import json { Json }
+
 // A place or a direction, in cells, with y pointing away from the sea wall.
 pub data Point { x: F64 = 0.0, y: F64 = 0.0 }
 pub Point is vector
+pub Point is Json
 
 // The direction at this many degrees clockwise from straight at the sea wall.
 pub fn Point.toward(degrees: F64) -> Point {

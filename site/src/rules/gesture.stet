@@ -1,0 +1,61 @@
+// What a hand did in one push, tick by tick, and the ghost paddle that does it again.
+import json { Json }
+import ./organ { Organ }
+import ./paddle { Mooring, Paddle, Stance }
+import ./point { Point }
+import ./sea { ticks_a_second }
+
+pub const longest_ticks = 3 * ticks_a_second
+
+// Where the hand is at each tick.
+pub type Hands = List<Point> where it.size <= longest_ticks
+
+pub data Gesture { start: Stance, hands: Hands }
+pub Gesture is Json
+
+// The push that this paddle is setting out on.
+pub fn Gesture.ahead_of(paddle: Paddle) -> Gesture {
+  claim result.is_inside(paddle.mooring)
+
+  Gesture { start: paddle.stance(), hands: paddle.way_ahead().first_items(longest_ticks).list() }
+}
+
+// The hand has moved on, this many ticks into the push. If it had paused, so does the gesture.
+pub fn Gesture.redirected(self, ticks: Size, paddle: Paddle) -> Gesture {
+  claim if @is_inside(paddle.mooring) { result.is_inside(paddle.mooring) }
+
+  resting = @hands.last() else @start.position
+  so_far = List.filled_by(min(ticks, longest_ticks), tick => @hands.get(tick) else resting)
+  Gesture { start: @start, hands: (so_far + paddle.way_ahead()).first_items(longest_ticks).list() }
+}
+
+// The paddle was lifted out of the water, this many ticks into the push.
+pub fn Gesture.cut_short(self, ticks: Size) -> Gesture {
+  Gesture { start: @start, hands: @hands.first_items(ticks).list() }
+}
+
+pub fn Gesture.is_inside(self, mooring: Mooring) -> Bool {
+  mooring.has(@start.position) and @hands.all(hand => mooring.has(hand))
+}
+
+pub fn Gesture.path(self) -> List<Point> { [@start.position] + @hands }
+
+// A ghost is a paddle like any other, so it can do nothing to the water that a person can't.
+pub type Ghost { pub readonly paddle: Paddle, pub readonly ticks: Size = 0 }
+
+pub fn Ghost.new(gesture: Gesture, mooring: Mooring) -> Ghost {
+  Ghost { paddle: Paddle.in_stance(mooring, gesture.start) }
+}
+
+// Returns false, and leaves the water alone, once the gesture is over.
+pub fn Ghost.tick(edit self, gesture: Gesture, edit organ: Organ) -> Bool {
+  claim result == (old @ticks < gesture.hands.size)
+  claim if result { @ticks == old @ticks + 1 } else { identical(organ, old organ) }
+  claim @paddle.mooring == old @paddle.mooring
+
+  hand = gesture.hands.get(@ticks) else return false
+  @paddle.drag_to(hand, 1)
+  @paddle.tick(edit organ)
+  @ticks += 1
+  true
+}
