@@ -1,0 +1,105 @@
+// A loop of strokes, the edits that can be made to it, and when each of its strokes is due.
+import json { Json }
+import ./gesture { Gesture }
+import ./paddle { Mooring }
+import ./sea { ticks_a_second }
+
+pub const most_strokes = 8
+
+pub type Lap = Int where it == 4 or it == 8 or it == 16
+pub const laps: List<Lap> = [4, 8, 16]
+
+// A moment is a fraction of the lap, in parts. The longest lap has a tick for each part, so
+// changing the lap and changing it back loses nothing.
+pub const parts = 16 * ticks_a_second
+pub type Part = Int where 0 <= it < parts
+
+const sixteenth = parts / 16
+
+pub data KeptStroke { moment: Part, gesture: Gesture }
+pub KeptStroke is Json
+
+// These are in the order that they were recorded.
+pub type Strokes = List<KeptStroke> where it.size <= most_strokes
+
+pub data Loop { seconds: Lap = 8, strokes: Strokes = [] }
+pub Loop is Json
+
+pub fn Loop.is_empty(self) -> Bool { @strokes.is_empty() }
+pub fn Loop.is_full(self) -> Bool { @strokes.size == most_strokes }
+
+pub fn Loop.is_inside(self, mooring: Mooring) -> Bool {
+  @strokes.all(stroke => stroke.gesture.is_inside(mooring))
+}
+
+pub fn Loop.seconds_at(self, moment: Part) -> F64 { F64(moment * @seconds) / F64(parts) }
+
+pub table Loop.parts_a_tick(self) -> Int {
+  Loop { seconds: 4, .. } => 4
+  Loop { seconds: 8, .. } => 2
+  else                    => 1
+}
+
+// Each tick covers the parts from the playhead up to this one. Just after the lap has been changed,
+// that may be fewer than usual, so that no part is skipped or covered twice.
+pub fn Loop.tick_end(self, playhead: Part) -> Int {
+  claim playhead < result <= parts
+
+  (playhead / @parts_a_tick() + 1) * @parts_a_tick()
+}
+
+pub fn Loop.is_due(self, moment: Part, playhead: Part) -> Bool {
+  playhead <= moment < @tick_end(playhead)
+}
+
+pub fn Loop.after(self, playhead: Part) -> Part { @tick_end(playhead) % parts }
+
+// Where the playhead is, this many ticks after Play.
+spec fn Loop.playhead_at(self, ticks: Int) -> Int { ticks % (60 * @seconds) * (16 / @seconds) }
+
+// However long a loop plays, each stroke is due once a lap, at the tick that its moment falls in.
+pub proof fn keeps_time(kept: Loop, ticks: Size, playhead: Part, moment: Part) {
+  require playhead == kept.playhead_at(ticks)
+
+  claim kept.playhead_at(0) == 0 and kept.after(playhead) == kept.playhead_at(ticks + 1)
+  claim kept.is_due(moment, playhead)
+    == (ticks % (60 * kept.seconds) == moment * (60 * kept.seconds) / parts)
+}
+
+pub type Nudge = earlier | later
+
+// The previous or next sixteenth of the lap, wrapping round.
+pub fn Nudge.applied_to(self, moment: Part) -> Part {
+  claim result % sixteenth == 0
+  claim 0
+    < (if self == :later { result - moment } else { moment - result }).floor_mod(parts)
+    <= sixteenth
+
+  match self {
+    :earlier => ((moment + parts - 1) / sixteenth * sixteenth) % parts
+    :later => ((moment / sixteenth + 1) * sixteenth) % parts
+  }
+}
+
+pub type Edit = nudge(Size, Nudge) | remove(Size) | clear | set_lap(Lap)
+
+pub fn Loop.edited(self, change: Edit) -> Loop {
+  // No edit changes a stroke's path or its pace.
+  claim every stroke in result.strokes {
+    any was in @strokes { identical(stroke.gesture, was.gesture) }
+  }
+
+  claim if change is :set_lap(seconds) {
+    result.seconds == seconds and identical(result.strokes, @strokes)
+  }
+
+  var changed = self
+  match change {
+    :nudge(at, way) => changed.strokes[at].moment = way.applied_to(@strokes[at].moment)
+    :remove(at) => _ = changed.strokes.remove(at)
+    :clear => changed.strokes = []
+    :set_lap(seconds) => changed.seconds = seconds
+  }
+
+  changed
+}
