@@ -1,0 +1,190 @@
+// Records pushes into a place's loop, and plays them back with a ghost paddle for each.
+import ./gesture { Gesture, Ghost, longest_ticks }
+import ./loops { KeptStroke, Loop, Part }
+import ./organ { Organ }
+import ./paddle { Mooring, Paddle }
+
+// What a stroke's ghost is doing. It sits out the tick in which a person begins that stroke.
+type Turn = sitting_out | waiting | pushing(Ghost)
+
+// The newest stroke, while a person's paddle is still making it. The loop has it from the start, as
+// it will be if the hand does no more, so it can be shown, edited and undone at any time.
+data Making { ticks: Size = 0, follows_drag: Bool }
+
+pub type Looper {
+  pub readonly mooring: Mooring,
+  pub readonly kept: Loop,
+  // This is none while the loop is stopped.
+  pub readonly playhead: Part? = none,
+  pub readonly is_recording: Bool = false,
+  // Whether the latest push would have been kept, if there had been room.
+  pub readonly has_refused: Bool = false,
+  turns: List<Turn>,
+  making: Making? = none,
+}
+  claim @kept.is_inside(@mooring)
+  claim @turns.size == @kept.strokes.size
+  claim every turn in @turns {
+    if turn is :pushing(ghost) { ghost.paddle.mooring == @mooring }
+  }
+  // An empty loop never plays, and any other does while it's recording.
+  claim if @kept.is_empty() {
+    @playhead is none
+  } else {
+    not @is_recording or @playhead is not none
+  }
+  claim @making is none or @playhead is not none
+
+pub fn Looper.stopped(mooring: Mooring, take kept: Loop) -> Looper {
+  require kept.is_inside(mooring)
+
+  claim result.playhead is none and not result.is_recording and identical(result.kept, kept)
+
+  Looper { mooring, kept, turns: List.filled(kept.strokes.size, Turn.waiting) }
+}
+
+pub fn Looper.is_playing(self) -> Bool { @playhead is not none }
+pub fn Looper.is_making(self) -> Bool { @making is not none }
+
+pub fn Looper.ghost(self, stroke: Int) -> Paddle? {
+  :pushing(ghost) = (try @turns.get(stroke)) else return none
+  ghost.paddle
+}
+
+pub fn Looper.play(edit self) {
+  @stop()
+  if not @kept.is_empty() { @playhead = 0 }
+}
+
+pub fn Looper.stop(edit self) {
+  claim @playhead is none and not @is_recording
+
+  @lift_paddle()
+  self = Looper.stopped(@mooring, @kept)
+}
+
+pub fn Looper.set_recording(edit self, is_on: Bool) {
+  if is_on and not @is_playing() { @play() }
+  @is_recording = is_on
+  @end_drag()
+}
+
+// Call this as a person's paddle sets out on a push. Returns whether that's kept.
+pub fn Looper.begin_push(edit self, paddle: Paddle, is_drag: Bool) -> Bool {
+  require paddle.mooring == @mooring
+
+  claim result == (old @is_recording and old @kept.strokes.size < 8)
+  claim @kept.strokes.size == old @kept.strokes.size + if result { 1 } else { 0 }
+  claim @has_refused == (@is_recording and not result)
+
+  @lift_paddle()
+  @has_refused = @is_recording and @kept.is_full()
+  if not @is_recording or @kept.is_full() { return false }
+  moment = @playhead else 0
+  @kept.strokes.push(KeptStroke { moment, gesture: Gesture.ahead_of(paddle) })
+  @turns.push(:sitting_out)
+  (@playhead, @making) = (moment, Making { follows_drag: is_drag })
+  true
+}
+
+// Call this at each later move of a drag.
+pub fn Looper.follow_drag(edit self, paddle: Paddle) {
+  require paddle.mooring == @mooring
+
+  making = @making else return
+  if not making.follows_drag { return }
+  edit newest = @kept.strokes[@kept.strokes.size - 1]
+  newest.gesture = newest.gesture.redirected(making.ticks, paddle)
+}
+
+// No more of the drag is kept, though the paddle still glides up to where the hand was.
+pub fn Looper.end_drag(edit self) {
+  if edit @making is some(making) { making.follows_drag = false }
+}
+
+// Keeps a stroke that's being made just as far as it has got.
+pub fn Looper.lift_paddle(edit self) {
+  making = @making.take() else return
+  edit newest = @kept.strokes[@kept.strokes.size - 1]
+  newest.gesture = newest.gesture.cut_short(making.ticks)
+}
+
+// Goes on with a loop that was changed by an edit, by Undo or in another tab. A ghost that's in the
+// water finishes its stroke, unless that has gone.
+pub fn Looper.revise(edit self, revised: Loop) {
+  require revised.is_inside(@mooring)
+
+  claim identical(@kept, revised)
+  claim if not revised.is_empty() { @playhead == old @playhead }
+
+  if revised.is_empty() != @kept.is_empty() {
+    self = Looper.stopped(@mooring, revised)
+    return
+  }
+
+  origins = List.filled_by(revised.strokes.size, at => @origin_of(revised.strokes[at], at))
+  keeps_newest = origins.last() == some(some(@kept.strokes.size - 1))
+  self = Looper {
+    ..self,
+    kept: revised,
+    has_refused: @has_refused and revised.is_full(),
+    turns: origins.map(origin => if origin is some(at) { @turns[at] } else { :waiting }),
+    making: if keeps_newest { @making } else { none },
+  }
+}
+
+// Where a stroke was before a revision. Either its moment or its number may have changed.
+fn Looper.origin_of(self, stroke: KeptStroke, at: Int) -> Int? {
+  if @kept.strokes.get(at) == stroke { return at }
+  if @kept.strokes.find(stroke) is some(was_at) { return was_at }
+  if @kept.strokes.get(at)?.gesture == stroke.gesture { at } else { none }
+}
+
+// Call this just before a person's paddle has its own tick. The ghosts push in the order that they
+// were recorded, so strokes that overlap take their turns as they did the first time.
+pub fn Looper.tick(edit self, edit organ: Organ) {
+  claim never uses Organ.stir except [Paddle.push]
+  claim identical(@kept, old @kept)
+  claim if old @playhead is some(playhead) {
+    @playhead == @kept.after(playhead)
+  } else {
+    @playhead is none and identical(organ, old organ)
+  }
+
+  playhead = @playhead else return
+  for at, stroke in @kept.strokes {
+    is_due = @kept.is_due(stroke.moment, playhead)
+    @turns[at] = next_turn(@turns[at], stroke.gesture, is_due, @mooring, edit organ)
+  }
+
+  @playhead = @kept.after(playhead)
+  making = @making else return
+  length = if making.follows_drag {
+    longest_ticks
+  } else {
+    @kept.strokes[@kept.strokes.size - 1].gesture.hands.size
+  }
+
+  @making = if making.ticks + 1 < length {
+    Making { ..making, ticks: making.ticks + 1 }
+  } else {
+    none
+  }
+}
+
+fn next_turn(
+  turn: Turn,
+  gesture: Gesture,
+  is_due: Bool,
+  mooring: Mooring,
+  edit organ: Organ,
+) -> Turn {
+  var ghost = match turn {
+    :sitting_out => return :waiting
+    _ if is_due => Ghost(gesture, mooring)
+    :waiting => return :waiting
+    :pushing(under_way) => under_way
+  }
+
+  if ghost.tick(gesture, edit organ) { :pushing(ghost) } else { :waiting }
+}

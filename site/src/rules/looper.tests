@@ -1,0 +1,164 @@
+import ./chart { Chart }
+import ./helpers { anywhere }
+import ./paddle { Manner }
+import ./point { Point }
+
+// A looper and a person's paddle on one water, with Record on.
+data Rig { looper: Looper, paddle: Paddle, organ: Organ }
+
+fn recording(seconds: loops.Lap = 8) -> Rig {
+  var looper = Looper.stopped(anywhere, Loop { seconds })
+  looper.set_recording(true)
+  Rig { looper, paddle: Paddle(anywhere), organ: Organ.calm(Chart([])) }
+}
+
+fn Rig.wait(edit self, ticks: Int) {
+  for _ in 0..ticks {
+    @looper.tick(edit @organ)
+    @paddle.tick(edit @organ)
+    @organ.tick()
+  }
+}
+
+fn Rig.push(edit self, x: F64, manner: Manner = :swell) -> ignorable Bool {
+  @paddle.stroke(Point { x, y: 40.0 }, 0.0, manner)
+  @looper.begin_push(@paddle, false)
+}
+
+fn Rig.drag_to(edit self, y: F64) {
+  @paddle.drag_to(Point { x: 80.0, y }, 4)
+  @looper.follow_drag(@paddle)
+}
+
+fn Rig.replay(edit self) {
+  @looper.play()
+  (@paddle, @organ) = (Paddle(anywhere), Organ.calm(Chart([])))
+}
+
+fn Rig.ghosts(self) -> List<Int> { [0, 1, 2].filter(at => @looper.ghost(at) is not none) }
+fn Rig.moments(self) -> List<Int> { @looper.kept.strokes.map(stroke => Int(stroke.moment)) }
+
+test "an empty loop waits for its first push, and a stroke first repeats a lap later" {
+  var rig = recording(seconds: 4)
+  rig.wait(30)
+  expect not rig.looper.is_playing()
+  rig.push(53.0)
+  var began = List<(Int, Int)>()
+  for tick in 0..720 {
+    if tick == 230 { rig.push(89.0) }
+    before = rig.ghosts()
+    rig.wait(1)
+    began.append(rig.ghosts().filter(at => not before.has(at)).map(at => (tick, at)))
+
+    // The second stroke crosses the lap's end, where the first one overlaps it.
+    if tick == 490 { expect rig.ghosts() == [0, 1] }
+  }
+
+  expect rig.moments() == [0, 920] and began == [(240, 0), (470, 1), (480, 0), (710, 1)]
+}
+
+type Gap = Int where 0 <= it <= 70
+type Pushes = List<(u8, Manner, Gap)> where 1 <= it.size <= 3
+
+test "pushes that follow or interrupt each other are played again to the last digit" (
+  pushes: Pushes,
+) {
+  set_time_limit(120s)
+  var rig = recording(), ticks = 50
+  for (x, manner, gap) in pushes {
+    rig.push(F64(x), manner: manner)
+    rig.wait(gap)
+    ticks += gap
+  }
+
+  rig.wait(50)
+  made = copy rig.organ.sea.level
+  rig.replay()
+  rig.wait(ticks)
+  expect rig.organ.sea.level == made
+}
+
+test "a push that's made across a ghost's stroke is played again to the last digit" {
+  var rig = recording()
+  rig.push(80.0)
+  rig.wait(70)
+  rig.replay()
+  rig.looper.set_recording(true)
+  rig.wait(10)
+  rig.push(84.0)
+  rig.wait(70)
+  made = copy rig.organ.sea.level
+  rig.replay()
+  rig.wait(80)
+  expect rig.organ.sea.level == made
+}
+
+test "Stop keeps a stroke as far as it got, and turning Record off keeps a push whole" {
+  var rig = recording()
+  rig.push(53.0)
+  whole = copy rig.looper.kept.strokes[0].gesture.hands
+  rig.wait(20)
+  stops = each(true, false)
+  if stops { rig.looper.stop() } else { rig.looper.set_recording(false) }
+  rig.wait(70)
+  expect rig.looper.kept.strokes[0].gesture.hands == whole[..if stops { 20 } else { 61 }]
+  expect not rig.looper.is_recording and rig.looper.is_playing() == not stops
+}
+
+test "a drag is one stroke through a pause, until Record is turned off" {
+  var rig = recording()
+  rig.drag_to(46.0)
+  expect rig.looper.begin_push(rig.paddle, true)
+  rig.wait(100)
+  rig.drag_to(42.0)
+  rig.looper.set_recording(false)
+  rig.wait(4)
+  rig.drag_to(30.0)
+  heights = rig.looper.kept.strokes[0].gesture.hands.map(hand => hand.y)
+  expect heights
+    == [49.0, 48.0, 47.0] + List.filled(97, 46.0) + [45.0, 44.0, 43.0] + List.filled(17, 42.0)
+}
+
+test "a ninth push isn't kept, until there's room" {
+  var rig = recording()
+  for _ in 0..8 { expect rig.push(53.0) and not rig.looper.has_refused }
+  expect not rig.push(89.0) and rig.looper.has_refused and rig.moments().size == 8
+  rig.looper.revise(rig.looper.kept.edited(:remove(2)))
+  expect not rig.looper.has_refused and rig.push(89.0)
+}
+
+test "an edit takes away only the ghost of a stroke that has gone" {
+  var rig = recording()
+  for x in [30.0, 80.0, 130.0] {
+    rig.push(x)
+    rig.wait(61)
+  }
+
+  rig.replay()
+  rig.wait(70)
+  (change, ghosts) = each(
+    (loops.Edit.remove(0), [0].list()),
+    (loops.Edit.remove(1), List<Int>()),
+    (loops.Edit.nudge(1, :earlier), [1].list()),
+    (loops.Edit.set_lap(16), [1].list()),
+    (loops.Edit.clear, List<Int>()),
+  )
+
+  rig.looper.revise(rig.looper.kept.edited(change))
+  rig.wait(1)
+  expect rig.ghosts() == ghosts and ghosts.all(at => rig.looper.ghost(at)?.position.x == 80.0)
+  expect rig.looper.is_playing() == (change != :clear)
+}
+
+test "a drag whose stroke was undone changes no other" {
+  var rig = recording()
+  rig.push(53.0)
+  rig.wait(70)
+  before = copy rig.looper.kept
+  rig.drag_to(46.0)
+  expect rig.looper.begin_push(rig.paddle, true)
+  rig.looper.revise(before)
+  rig.drag_to(30.0)
+  rig.looper.stop()
+  expect rig.looper.kept == before
+}
