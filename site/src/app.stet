@@ -9,6 +9,7 @@ import ./state/keys
 import ./state/speaker
 import ./views/chord_book { ChordBook }
 import ./views/heard { Heard }
+import ./views/loop_controls { LoopControls }
 import ./views/masthead { Masthead }
 import ./views/place_panel { PlacePanel }
 import ./views/stage { Stage }
@@ -37,6 +38,7 @@ view Page() {
         <Wall><Heard/></Wall>
         <Stage/>
       </div>
+      <LoopControls/>
       <Toolbar/>
     </div>
     <aside>

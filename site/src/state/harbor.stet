@@ -8,6 +8,7 @@ import ../rules/pipes { Pipe }
 import ../rules/point { Point }
 import ../rules/sea { ticks_a_second }
 import ./layout
+import ./looping
 import ./progress
 
 // A hidden tab gets no frames, and a slow one mustn't fall ever further behind.
@@ -43,13 +44,22 @@ pub var has_pushed = false
 pub live is_sea_playing = @player is :sea(_)
 
 pub fn let_sea_play(is_on: Bool) {
+  if is_on { looping.stop() }
   @player = if is_on { :sea(0) } else { :nobody }
 }
 
+pub fn calm() { @organ = Organ.calm(@organ.sea.chart) }
+
 // The sea gives way as soon as a person pushes, and takes its waves with it.
 fn take_over() {
-  if @player != :person { @organ = Organ.calm(@organ.sea.chart) }
+  if @player != :person { calm() }
   (@player, @has_pushed) = (:person, true)
+}
+
+// A loop starts on calm water, and its waves are a person's own.
+pub fn make_way_for_loop() {
+  take_over()
+  calm()
 }
 
 // Call this on coming to another place, so that no wave is carried over to it.
@@ -62,6 +72,7 @@ pub fn start_afresh() {
 
 pub fn carry_paddle(place: Point) {
   @paddle.carry_to(place)
+  looping.note_carry()
   @last_drag_tick = @ticks
 }
 
@@ -69,14 +80,17 @@ pub fn turn_paddle(degrees: Int) { @paddle.aim(@paddle.heading.degrees() + F64(d
 
 // A slow screen reports a gentle drag as a few long jumps, which mustn't be taken for flicks.
 pub fn drag_paddle(hand: Point) {
-  if @paddle.is_pulled_by(hand) { take_over() }
+  is_push = @paddle.is_pulled_by(hand)
+  if is_push { take_over() }
   @paddle.drag_to(hand, (@ticks - @last_drag_tick).clamp(1, most_ticks_a_frame))
+  looping.note_drag(@paddle, is_push)
   @last_drag_tick = @ticks
 }
 
 pub fn stroke(end: Point, degrees: F64, manner: Manner) {
   take_over()
   @paddle.stroke(end, degrees, manner)
+  looping.note_stroke(@paddle)
 }
 
 task follow_layout {
@@ -110,6 +124,7 @@ fn tick() {
     @player = :sea(elapsed + 1)
   }
 
+  looping.tick(edit @organ)
   @paddle.tick(edit @organ)
   @organ.tick()
   @ticks += 1

@@ -5,6 +5,7 @@ import ../rules/pipes { Pipe }
 import ../rules/point { Point }
 import ./harbor
 import ./layout
+import ./looping
 import ./speaker
 import ./tracing
 
@@ -14,6 +15,9 @@ pub type Action =
   | push(Manner)
   | remove
   | trace(Pipe)
+  | record
+  | play
+  | calm
   | let_go
   | undo
   | redo
@@ -33,6 +37,9 @@ pub const in_harbor: List<Command<Action>> = [
 ]
 
 pub const anywhere: List<Command<Action>> = [
+  Command { id: :record, label: "Record on or off", keys: "r" },
+  Command { id: :play, label: "Play or stop the loop", keys: "p" },
+  Command { id: :calm, label: "Calm the water", keys: "c" },
   Command { id: :let_go, label: "Let go of the piece, or the trace", keys: "escape" },
   Command { id: :undo, label: "Undo", keys: "mod+z" },
   Command { id: :redo, label: "Redo", keys: "mod+shift+z" },
@@ -62,7 +69,7 @@ pub fn press_anywhere(event: KeyEvent) {
   action = @listener.press(event, anywhere + traces) else return
 
   // These switch something on or off, so a held key would flutter it.
-  if event.repeat and action is :trace(_) | :mute { return }
+  if event.repeat and action is :trace(_) | :record | :play | :mute { return }
   run(action)
 }
 
@@ -77,6 +84,9 @@ fn run(action: Action) {
     :push(manner) => push(manner)
     :remove => layout.remove_selected()
     :trace(pipe) => tracing.choose(pipe)
+    :record => looping.toggle_recording()
+    :play => looping.toggle_playing()
+    :calm => harbor.calm()
     :let_go => if has_piece { layout.select(none) } else { tracing.choose(none) }
     :undo => layout.undo_change()
     :redo => layout.redo_change()

@@ -5,6 +5,7 @@ import ../rules/chords { notes_of }
 import ../rules/places { Place }
 import ../state/harbor
 import ../state/layout
+import ../state/looping
 import ../state/progress
 import ../state/speaker
 import ../state/tracing
@@ -13,6 +14,7 @@ fn go_to(place: Place) {
   if place == progress.place { return }
   progress.arrive_at(place)
   layout.start_afresh()
+  looping.start_afresh()
   harbor.start_afresh()
   tracing.choose(none)
 }

@@ -9,5 +9,9 @@ svg:focus:not(:focus-visible) { outline: none }
 .shaft { stroke: #c98f52; stroke-width: 0.8; stroke-linecap: round }
 .blade { fill: #f0c489; stroke: #6b4420; stroke-width: 0.2; stroke-linejoin: round }
 
+.ghost-paddle { pointer-events: none; opacity: 0.7 }
+.ghost-paddle .shaft { stroke: var(--foam) }
+.ghost-paddle .blade { fill: var(--foam); stroke: var(--line) }
+
 .mooring { fill: none; stroke: #f3ead2; stroke-width: 0.6; stroke-dasharray: 0 2.5; stroke-linecap: round; opacity: 0.55 }
 svg:has(:global(.movable:hover), :global(.knob:hover)) .paddle:not(.dipped) { opacity: 0 }

@@ -1,9 +1,11 @@
 // The harbor from above, and all that a pointer can do in it.
 import ../rules/grid
+import ../rules/paddle
 import ../rules/point { Point }
 import ../state/harbor
 import ../state/keys
 import ../state/layout
+import ../state/looping
 import ../state/progress
 import ./arrow { Arrow }
 import ./caption { Caption }
@@ -49,6 +51,7 @@ fn release(event: PointerEvent) {
   if @grip?.pointer != event.id { return }
   @grip = none
   layout.drop()
+  looping.end_drag()
 }
 
 // The browser has taken the pointer away, so a piece goes back to where it was.
@@ -56,6 +59,7 @@ fn interrupt(event: PointerEvent) {
   if @grip?.pointer != event.id { return }
   @grip = none
   layout.cancel_drag()
+  looping.end_drag()
 }
 
 pub view Stage() {
@@ -83,7 +87,14 @@ pub view Stage() {
         for at, piece in hint.pieces key at { <Ghost piece={piece}/> }
         <Arrow class="hint" stroke={hint.stroke} label="?"/>
       }
-      <Paddle is_dipped={@holds_paddle or harbor.paddle.is_moving()}/>
+      for at in 0..looping.looper.kept.strokes.size {
+        if looping.looper.ghost(at) is some(ghost) { <Paddle class="ghost-paddle" shown={ghost}/> }
+      }
+      <Paddle
+        class="paddle"
+        class.dipped={@holds_paddle or harbor.paddle.is_moving()}
+        shown={harbor.paddle}
+      />
     </svg>
     <Caption is_paddling={@holds_paddle} is_outside_floats={@grip?.began_outside else false}/>
   </div>
@@ -103,14 +114,13 @@ view Buoys() {
   />
 }
 
-view Paddle(is_dipped: Bool) {
-  live place = harbor.paddle.position
-  live degrees = harbor.paddle.heading.degrees()
+view Paddle(shown: paddle.Paddle, ...g) {
+  live place = shown.position
+  live degrees = shown.heading.degrees()
 
   <g
-    class="paddle"
-    class.dipped={is_dipped}
     transform="translate({@place.x.to_fixed(1)} {@place.y.to_fixed(1)}) rotate({@degrees.to_fixed(0)})"
+    ...
   >
     <path class="shaft" d="M 0 0 V 6 M -1.3 6 H 1.3"/>
     <path class="blade" d="M -7 -1.2 Q 0 0.4 7 -1.2 L 6.8 0.2 Q 0 2 -6.8 0.2 Z"/>

@@ -1,0 +1,58 @@
+// This place's loop, and what a player does with it.
+import ../rules/looper { Looper }
+import ../rules/loops { Loop }
+import ../rules/organ { Organ }
+import ../rules/paddle { Paddle }
+import ./harbor
+import ./progress
+import ./speaker
+
+pub var looper = Looper.stopped(progress.setting.mooring, Loop {})
+
+// A drag is one push, from its first movement until it's let go, whether or not that's kept.
+var is_dragging = false
+
+pub live can_stop = @looper.is_playing() or @looper.is_recording
+
+// Call this on coming to another place.
+pub fn start_afresh() { @looper = Looper.stopped(progress.setting.mooring, Loop {}) }
+
+pub fn toggle_playing() {
+  if @can_stop { return stop() }
+  if @looper.kept.is_empty() { return }
+  speaker.wake()
+  harbor.make_way_for_loop()
+  @looper.play()
+}
+
+pub fn toggle_recording() {
+  if not @can_stop { toggle_playing() }
+  @looper.set_recording(not @looper.is_recording)
+  @is_dragging = false
+}
+
+pub fn stop() { @looper.stop() }
+
+// The next three say what a person's paddle has just been set to do.
+pub fn note_stroke(paddle: Paddle) {
+  @is_dragging = false
+  _ = @looper.begin_push(paddle, false)
+}
+
+pub fn note_drag(paddle: Paddle, is_push: Bool) {
+  if @is_dragging { return @looper.follow_drag(paddle) }
+  if not is_push { return }
+  _ = @looper.begin_push(paddle, true)
+  @is_dragging = true
+}
+
+pub fn note_carry() {
+  @is_dragging = false
+  if @looper.is_making() { @looper.lift_paddle() }
+}
+
+pub fn end_drag() { @looper.end_drag() }
+
+pub fn tick(edit organ: Organ) {
+  if @looper.is_playing() { @looper.tick(edit organ) }
+}
