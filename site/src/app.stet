@@ -13,6 +13,7 @@ import ./views/loop_controls { LoopControls }
 import ./views/masthead { Masthead }
 import ./views/place_panel { PlacePanel }
 import ./views/stage { Stage }
+import ./views/strip { Strip }
 import ./views/toolbar { Toolbar }
 import ./views/trace_panel { TracePanel }
 import ./views/wall { Wall }
@@ -38,6 +39,7 @@ view Page() {
         <Wall><Heard/></Wall>
         <Stage/>
       </div>
+      <Strip/>
       <LoopControls/>
       <Toolbar/>
     </div>

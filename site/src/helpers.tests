@@ -40,3 +40,29 @@ pub fn middle_of(tab: BrowserTab, target: Str) -> (F64, F64) {
   scale = 160.0 / harbor.width
   ((box.x + box.width / 2.0 - harbor.x) * scale, (box.y + box.height / 2.0 - harbor.y) * scale)
 }
+
+// Records a swell for F, and one for C 4.2 s later. The playhead is then at 4.9 s.
+pub fn record_f_and_c(tab: BrowserTab) {
+  tab.click("Record")
+  wait(2s)
+  drag(tab, (53.0, 55.0), (53.0, 35.0), 8)
+  wait(3400ms)
+  drag(tab, (89.0, 55.0), (89.0, 35.0), 8)
+  tab.click("Record")
+}
+
+// Each stroke's number and time, as the strip shows them.
+pub fn strokes(tab: BrowserTab) -> List<Text> { tab.texts(css(".strokes button")) }
+
+// The times, in seconds, at which the strip names a chord.
+pub fn chord_times(tab: BrowserTab, symbol: Str) -> List<F64> {
+  tab.texts(css(".names li")).filter_map(name => {
+    (try (try name.strip_prefix("{symbol} at ")).strip_suffix(" s")).to_float()
+  })
+}
+
+// How far along the strip the middle of something is drawn, from 0 to 1.
+pub fn share_of_lap(tab: BrowserTab, selector: Str) -> F64 {
+  (box, lanes) = (tab.bounding_box(css(selector)), tab.bounding_box(css(".lanes")))
+  (box.x + box.width / 2.0 - lanes.x) / lanes.width
+}

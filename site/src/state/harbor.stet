@@ -129,7 +129,9 @@ fn tick() {
   @organ.tick()
   @ticks += 1
   sounding = @organ.sounding()
-  if @ear.hear(sounding) {
+  is_held = @ear.hear(sounding)
+  looping.note_heard(sounding, is_held)
+  if is_held {
     show_heard(sounding)
     if @player == :person { progress.note_heard(sounding) }
   }

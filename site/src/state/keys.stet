@@ -40,7 +40,7 @@ pub const anywhere: List<Command<Action>> = [
   Command { id: :record, label: "Record on or off", keys: "r" },
   Command { id: :play, label: "Play or stop the loop", keys: "p" },
   Command { id: :calm, label: "Calm the water", keys: "c" },
-  Command { id: :let_go, label: "Let go of the piece, or the trace", keys: "escape" },
+  Command { id: :let_go, label: "Let go of the piece, stroke or trace", keys: "escape" },
   Command { id: :undo, label: "Undo", keys: "mod+z" },
   Command { id: :redo, label: "Redo", keys: "mod+shift+z" },
   Command { id: :mute, label: "Sound on or off", keys: "m" },
@@ -87,7 +87,9 @@ fn run(action: Action) {
     :record => looping.toggle_recording()
     :play => looping.toggle_playing()
     :calm => harbor.calm()
-    :let_go => if has_piece { layout.select(none) } else { tracing.choose(none) }
+    :let_go if has_piece => layout.select(none)
+    :let_go if looping.selected is not none => looping.choose(none)
+    :let_go => tracing.choose(none)
     :undo => layout.undo_change()
     :redo => layout.redo_change()
     :mute => speaker.toggle()

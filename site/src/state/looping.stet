@@ -1,13 +1,18 @@
 // This place's loop, and what a player does with it.
+import ../rules/chords { Chord }
 import ../rules/looper { Looper }
 import ../rules/loops { Loop }
 import ../rules/organ { Organ }
 import ../rules/paddle { Paddle }
+import ../rules/pipes { Pipe }
+import ../rules/roll { Roll }
 import ./harbor
 import ./progress
 import ./speaker
 
 pub var looper = Looper.stopped(progress.setting.mooring, Loop {})
+pub var roll = Roll.blank()
+pub var selected: Size? = none
 
 // A drag is one push, from its first movement until it's let go, whether or not that's kept.
 var is_dragging = false
@@ -15,7 +20,15 @@ var is_dragging = false
 pub live can_stop = @looper.is_playing() or @looper.is_recording
 
 // Call this on coming to another place.
-pub fn start_afresh() { @looper = Looper.stopped(progress.setting.mooring, Loop {}) }
+pub fn start_afresh() {
+  @looper = Looper.stopped(progress.setting.mooring, Loop {})
+  (@roll, @selected) = (Roll.blank(), none)
+}
+
+// Choosing the stroke that's already selected lets go of it.
+pub fn choose(chosen: Size?) {
+  @selected = if chosen == @selected { none } else { chosen }
+}
 
 pub fn toggle_playing() {
   if @can_stop { return stop() }
@@ -23,6 +36,7 @@ pub fn toggle_playing() {
   speaker.wake()
   harbor.make_way_for_loop()
   @looper.play()
+  @roll = Roll.blank()
 }
 
 pub fn toggle_recording() {
@@ -55,4 +69,10 @@ pub fn end_drag() { @looper.end_drag() }
 
 pub fn tick(edit organ: Organ) {
   if @looper.is_playing() { @looper.tick(edit organ) }
+}
+
+// Call this after each tick. `is_held` says that these pipes have just lasted long enough to count.
+pub fn note_heard(sounding: [Pipe], is_held: Bool) {
+  playhead = @looper.playhead else return
+  @roll.write(@looper.kept, playhead, sounding, if is_held { Chord.made_by(sounding) } else { none })
 }

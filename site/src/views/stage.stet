@@ -10,6 +10,7 @@ import ../state/progress
 import ./arrow { Arrow }
 import ./caption { Caption }
 import ./rocks { Ghost, Pieces }
+import ./strip { StrokePath }
 import ./trace_panel { TraceMarks }
 import ./wall { Shore }
 import ./water { Water }
@@ -87,6 +88,7 @@ pub view Stage() {
         for at, piece in hint.pieces key at { <Ghost piece={piece}/> }
         <Arrow class="hint" stroke={hint.stroke} label="?"/>
       }
+      <StrokePath/>
       for at in 0..looping.looper.kept.strokes.size {
         if looping.looper.ghost(at) is some(ghost) { <Paddle class="ghost-paddle" shown={ghost}/> }
       }
