@@ -1,5 +1,6 @@
 // The keyboard. Everything that a pointer can do in the harbor can be done from here.
 import widgets/shortcuts { Command, Listener }
+import ../rules/loops { Nudge }
 import ../rules/paddle { Manner }
 import ../rules/pipes { Pipe }
 import ../rules/point { Point }
@@ -7,6 +8,7 @@ import ./harbor
 import ./layout
 import ./looping
 import ./speaker
+import ./steps
 import ./tracing
 
 pub type Action =
@@ -17,6 +19,7 @@ pub type Action =
   | trace(Pipe)
   | record
   | play
+  | nudge(Nudge)
   | calm
   | let_go
   | undo
@@ -39,6 +42,8 @@ pub const in_harbor: List<Command<Action>> = [
 pub const anywhere: List<Command<Action>> = [
   Command { id: :record, label: "Record on or off", keys: "r" },
   Command { id: :play, label: "Play or stop the loop", keys: "p" },
+  Command { id: :nudge(:earlier), label: "Move the stroke earlier", keys: "," },
+  Command { id: :nudge(:later), label: "Move the stroke later", keys: "." },
   Command { id: :calm, label: "Calm the water", keys: "c" },
   Command { id: :let_go, label: "Let go of the piece, stroke or trace", keys: "escape" },
   Command { id: :undo, label: "Undo", keys: "mod+z" },
@@ -86,12 +91,13 @@ fn run(action: Action) {
     :trace(pipe) => tracing.choose(pipe)
     :record => looping.toggle_recording()
     :play => looping.toggle_playing()
+    :nudge(way) => looping.nudge_selected(way)
     :calm => harbor.calm()
     :let_go if has_piece => layout.select(none)
     :let_go if looping.selected is not none => looping.choose(none)
     :let_go => tracing.choose(none)
-    :undo => layout.undo_change()
-    :redo => layout.redo_change()
+    :undo => steps.undo_change()
+    :redo => steps.redo_change()
     :mute => speaker.toggle()
   }
 

@@ -1,9 +1,9 @@
 // Where the reefs and sandbanks lie, and the changes that a player makes to that.
-import extra/undo
 import ../rules/pieces { Kind, Piece }
 import ../rules/point { Point }
 import ./arrangements
 import ./progress
+import ./steps
 
 const most_pieces = 16
 
@@ -11,7 +11,6 @@ live saved = arrangements.slots(on.outside_change: if value == progress.place { 
 
 pub var pieces = @saved.get(progress.place)
 pub var selected: Size? = none
-pub var history = undo.History<List<Piece>>.new(max_steps: 100)
 
 // A piece is slid by any part of it, which is this far from its middle, or turned by its knob.
 type Hold = slide(Point) | turn
@@ -34,8 +33,11 @@ pub live can_remove = @is_free and @selected is not none
 pub fn start_afresh() {
   (@drag, @selected) = (none, none)
   @pieces = @saved.get(progress.place)
-  @history.clear()
+  steps.forget()
 }
+
+// The pieces, as they lay before any drag that's going on.
+pub fn settled() -> List<Piece> { @drag?.before else @pieces }
 
 fn save() { @saved.set(progress.place, @pieces) }
 
@@ -70,7 +72,7 @@ pub fn drag_to(place: Point) {
 pub fn drop() {
   ended = @drag.take() else return
   if ended.before == @pieces { return }
-  @history.record(ended.before)
+  steps.note_pieces(ended.before)
   save()
 }
 
@@ -82,7 +84,8 @@ pub fn cancel_drag() {
 fn change(make_change: fn(edit List<Piece>)) {
   drop()
   var changed = @pieces
-  @history.change(edit changed, make_change)
+  make_change(edit changed)
+  if changed != @pieces { steps.note_pieces(@pieces) }
   @pieces = changed
   save()
 }
@@ -116,14 +119,9 @@ pub fn start_over() {
   change((edit all) => all = given)
 }
 
-pub fn undo_change() {
-  select(none)
-  @history.undo(edit @pieces)
-  save()
-}
-
-pub fn redo_change() {
-  select(none)
-  @history.redo(edit @pieces)
+// This is for Undo and Redo, so it isn't a step.
+pub fn restore(restored: [Piece]) {
+  if restored == @pieces { return }
+  @pieces = restored
   save()
 }

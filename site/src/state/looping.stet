@@ -1,7 +1,7 @@
 // This place's loop, and what a player does with it.
 import ../rules/chords { Chord }
 import ../rules/looper { Looper }
-import ../rules/loops { Loop }
+import ../rules/loops { Edit, Loop, Nudge }
 import ../rules/organ { Organ }
 import ../rules/paddle { Paddle }
 import ../rules/pipes { Pipe }
@@ -9,6 +9,7 @@ import ../rules/roll { Roll }
 import ./harbor
 import ./progress
 import ./speaker
+import ./steps
 
 pub var looper = Looper.stopped(progress.setting.mooring, Loop {})
 pub var roll = Roll.blank()
@@ -50,13 +51,13 @@ pub fn stop() { @looper.stop() }
 // The next three say what a person's paddle has just been set to do.
 pub fn note_stroke(paddle: Paddle) {
   @is_dragging = false
-  _ = @looper.begin_push(paddle, false)
+  begin_push(paddle, is_drag: false)
 }
 
 pub fn note_drag(paddle: Paddle, is_push: Bool) {
   if @is_dragging { return @looper.follow_drag(paddle) }
   if not is_push { return }
-  _ = @looper.begin_push(paddle, true)
+  begin_push(paddle, is_drag: true)
   @is_dragging = true
 }
 
@@ -65,7 +66,38 @@ pub fn note_carry() {
   if @looper.is_making() { @looper.lift_paddle() }
 }
 
+fn begin_push(paddle: Paddle, is_drag: Bool) {
+  if not @looper.begin_push(paddle, is_drag) { return }
+  steps.note_loop(@looper.kept.edited(:remove(@looper.kept.strokes.size - 1)))
+}
+
 pub fn end_drag() { @looper.end_drag() }
+
+pub fn change(chosen: Edit) {
+  changed = @looper.kept.edited(chosen)
+  if changed == @looper.kept { return }
+  steps.note_loop(@looper.kept)
+  restore(changed)
+}
+
+pub fn nudge_selected(way: Nudge) {
+  if @selected is some(at) { change(:nudge(at, way)) }
+}
+
+pub fn remove_selected() {
+  if @selected is some(at) { change(:remove(at)) }
+}
+
+// This is also for Undo and Redo, so it isn't a step.
+pub fn restore(restored: Loop) {
+  if restored == @looper.kept { return }
+  if restored.strokes.size != @looper.kept.strokes.size { @selected = none }
+
+  // What was heard on another length of lap would now be shown at the wrong times.
+  if restored.is_empty() or restored.seconds != @looper.kept.seconds { @roll = Roll.blank() }
+  @looper.end_drag()
+  @looper.revise(restored)
+}
 
 pub fn tick(edit organ: Organ) {
   if @looper.is_playing() { @looper.tick(edit organ) }
@@ -74,5 +106,10 @@ pub fn tick(edit organ: Organ) {
 // Call this after each tick. `is_held` says that these pipes have just lasted long enough to count.
 pub fn note_heard(sounding: [Pipe], is_held: Bool) {
   playhead = @looper.playhead else return
-  @roll.write(@looper.kept, playhead, sounding, if is_held { Chord.made_by(sounding) } else { none })
+  @roll.write(
+    @looper.kept,
+    playhead,
+    sounding,
+    if is_held { Chord.made_by(sounding) } else { none },
+  )
 }

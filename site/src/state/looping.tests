@@ -1,5 +1,5 @@
 import test_tabs { BrowserTab, becomes_true, css, wait }
-import ../helpers { color_at, drag, middle_of, open_harbor, open_study }
+import ../helpers { color_at, drag, middle_of, open_harbor, open_study, strokes }
 
 with test_tabs
 
@@ -58,12 +58,23 @@ test "calming the water removes a swell in any place, and leaves the sea playing
   expect tab.is_checked(sea_switch)
 }
 
-test "my paddle pushes for all of a long drag, and its ghost for the first three seconds" {
-  set_time_limit(120s)
+test "a ninth push makes its wave and isn't kept, and nor is more than three seconds of a drag" {
+  set_time_limit(5m)
   tab = open_harbor()
   tab.click("Record")
+  for _ in 0..8 { drag(tab, (140.0, 85.0), (140.0, 84.0), 1) }
+  expect strokes(tab).size == 8 and not tab.has_text(css(".stage"), "full")
+  drag(tab, (60.0, 68.0), (60.0, 50.0), 8)
+  expect color_at(tab, 60.0, 50.0).g > 120 and strokes(tab).size == 8
+  expect tab.texts(css(".caption"))
+    == ["The loop is full at eight strokes, so that one wasn't kept."]
+  tab.click("Clear the loop")
+  expect not tab.has_text(css(".stage"), "full") and not is_recording(tab)
+
+  tab.click("Calm the water")
+  tab.click("Record")
   drag(tab, (10.0, 85.0), (150.0, 85.0), 50)
-  expect color_at(tab, 144.0, 85.0).g > 100 and ghosts(tab) == 0
+  expect color_at(tab, 144.0, 85.0).g > 100 and ghosts(tab) == 0 and strokes(tab) == ["1 0 s"]
 
   // The lap began at the first movement, 0.1 s into the drag.
   wait(6s)

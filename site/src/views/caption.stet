@@ -1,6 +1,7 @@
 // A line over the water, which says how to begin, or why a stroke is doing nothing.
 import ../rules/grid
 import ../state/harbor
+import ../state/looping
 
 pub view Caption(is_paddling: Bool, is_outside_floats: Bool) {
   live cell = grid.cell_under(harbor.paddle.position)
@@ -12,6 +13,8 @@ pub view Caption(is_paddling: Bool, is_outside_floats: Bool) {
       "This water is walled off from the sea, and lies slack."
     } else if is_paddling and is_outside_floats {
       "The paddle stays inside the floats."
+    } else if looping.looper.has_refused {
+      "The loop is full at eight strokes, so that one wasn't kept."
     } else if not harbor.has_pushed {
       "Drag through the water, toward the pipes"
     }

@@ -1,5 +1,5 @@
 .controls { display: flex; flex-wrap: wrap; justify-content: space-between; gap: 0.4rem; padding-top: 0.4rem }
-[role="group"] { display: flex; align-items: center; gap: 0.3rem }
+[role="group"]:not(.segmented) { display: flex; align-items: center; gap: 0.3rem }
 
 .record :global(svg) { fill: var(--alarm); stroke: none }
 .record[aria-pressed="true"] { background: var(--alarm); color: var(--night) }

@@ -1,5 +1,6 @@
-// The buttons that record and play the loop.
+// The buttons that record, play and edit the loop.
 import icons { Icon }
+import ../rules/loops
 import ../state/harbor
 import ../state/looping
 
@@ -24,5 +25,48 @@ pub view LoopControls() {
       </button>
       <button class="small" on.click={harbor.calm()}>"Calm the water"</button>
     </div>
+    <LapChoice/>
+    <Edits/>
+  </div>
+}
+
+view LapChoice() {
+  <div class="segmented" role="group" aria-label="The lap's length" data-tip="The lap's length">
+    for seconds in loops.laps {
+      <button
+        class="small"
+        aria-label="Lap of {seconds} s"
+        aria-pressed={looping.looper.kept.seconds == seconds}
+        on.click={looping.change(:set_lap(seconds))}
+      >
+        "{seconds} s"
+      </button>
+    }
+  </div>
+}
+
+view Edits() {
+  live has_none = looping.selected is none
+
+  <div role="group" aria-label="Change the strokes">
+    <button class="small" disabled={@has_none} on.click={looping.nudge_selected(:earlier)}>"Earlier"</button>
+    <button class="small" disabled={@has_none} on.click={looping.nudge_selected(:later)}>"Later"</button>
+    <button
+      class="small icon"
+      aria-label="Remove the stroke"
+      data-tip="Remove the stroke"
+      disabled={@has_none}
+      on.click={looping.remove_selected()}
+    >
+      <Icon name={icons.trash_2}/>
+    </button>
+    <button
+      class="small"
+      aria-label="Clear the loop"
+      disabled={looping.looper.kept.is_empty()}
+      on.click={looping.change(:clear)}
+    >
+      "Clear"
+    </button>
   </div>
 }

@@ -3,6 +3,7 @@ import icons { Icon }
 import ../rules/pieces { Kind }
 import ../state/layout
 import ../state/progress
+import ../state/steps
 
 pub view Toolbar() {
   live can_turn = layout.selected_piece?.kind.has_knob() else false
@@ -42,14 +43,14 @@ pub view Toolbar() {
       <Tool
         label="Undo"
         icon={icons.undo_2}
-        is_on={layout.history.can_undo()}
-        on.use={layout.undo_change()}
+        is_on={steps.can_undo}
+        on.use={steps.undo_change()}
       />
       <Tool
         label="Redo"
         icon={icons.redo_2}
-        is_on={layout.history.can_redo()}
-        on.use={layout.redo_change()}
+        is_on={steps.can_redo}
+        on.use={steps.redo_change()}
       />
       <Tool
         label="Start over"

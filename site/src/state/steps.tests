@@ -1,0 +1,96 @@
+import test_tabs { BrowserTab, css, wait }
+import ../helpers { drag, open_harbor, record_f_and_c, share_of_lap, strokes }
+
+with test_tabs
+
+const water = css("#harbor")
+
+fn reef(tab: BrowserTab) -> Text? { tab.attribute(css(".piece.reef"), "transform") }
+fn seen(tab: BrowserTab) -> (Text?, List<Text>) { (reef(tab), strokes(tab)) }
+
+test "strokes are moved, the lap is changed and the loop is cleared, and Undo takes each back" {
+  set_time_limit(3m)
+  tab = open_harbor()
+  record_f_and_c(tab)
+  expect tab.is_disabled("Earlier") and tab.count(css(".names li")) == 1
+  for button in ["Stroke 2, at 4.2 s", "Earlier", "Stroke 1, at 0 s", "Earlier"] {
+    tab.click(button)
+  }
+
+  expect strokes(tab) == ["1 7.5 s", "2 4 s"]
+  tab.click("Lap of 16 s")
+  expect strokes(tab) == ["1 15 s", "2 8 s"] and tab.count(css(".names li")) == 0
+  expect tab.texts(css(".lanes small")) == ["4 s", "8 s", "12 s", "16 s"]
+  expect share_of_lap(tab, ".playhead").is_near(4.9 / 8.0, 0.003)
+  for _ in 0..3 { tab.click("Undo") }
+  expect strokes(tab) == ["1 0 s", "2 4.2 s"] and tab.is_visible("Stop")
+  expect tab.attribute("Lap of 8 s", "aria-pressed") == "true"
+  tab.click("Clear the loop")
+  expect strokes(tab).is_empty() and tab.is_disabled("Play") and tab.count(css(".playhead")) == 0
+  tab.click("Undo")
+  expect strokes(tab) == ["1 0 s", "2 4.2 s"] and tab.is_enabled("Play")
+}
+
+test "strokes and pieces are undone and redone in one order, and Start over leaves the loop alone" {
+  set_time_limit(120s)
+  tab = open_harbor()
+  var states = [seen(tab)].list()
+  tab.press("r")
+  for deed in ["f", "reef", "f", "Start over", "later", "Lap of 4 s", "Remove the stroke"] {
+    match deed {
+      "f" => tab.press_in(water, "f")
+      "reef" => drag(tab, (28.0, 54.0), (60.0, 44.0), 5)
+      "later" => {
+        tab.press_in("Stroke 1, at 0 s", "enter")
+        tab.press(".")
+      }
+      else => tab.click(deed)
+    }
+
+    states.push(seen(tab))
+  }
+
+  expect states[4].0 == states[0].0 and states[4].1 == ["1 0 s", "2 0.5 s"]
+  expect states[7].1 == ["1 0.25 s"]
+  for at in reverse 0..7 {
+    tab.click("Undo")
+    expect seen(tab) == states[at] and states[at] != states[at + 1]
+  }
+
+  expect tab.is_disabled("Undo")
+  for state in states[1..] {
+    tab.click("Redo")
+    expect seen(tab) == state
+  }
+}
+
+test "a push by the keys doesn't end a piece's drag, and each is a step of its own" {
+  tab = open_harbor()
+  tab.click("Record")
+  tab.point_at(water, 28.0, 54.0)
+  tab.pointer_down()
+  tab.point_at(water, 40.0, 54.0)
+  tab.press("f")
+  tab.point_at(water, 60.0, 54.0)
+  tab.pointer_up()
+  expect reef(tab) == "translate(60 54) rotate(55)"
+  tab.click("Undo")
+  expect reef(tab) == "translate(28 54) rotate(55)" and strokes(tab) == ["1 0 s"]
+  tab.click("Undo")
+  expect reef(tab) == "translate(28 54) rotate(55)" and strokes(tab).is_empty()
+}
+
+test "Undo in the middle of a drag takes back its stroke, and the rest of it isn't another" {
+  tab = open_harbor()
+  tab.click("Record")
+  tab.press_in(water, "f")
+  wait(500ms)
+  tab.point_at(water, 80.0, 80.0)
+  tab.pointer_down()
+  tab.point_at(water, 80.0, 70.0)
+  expect strokes(tab).size == 2
+  tab.press("ctrl+z")
+  tab.point_at(water, 80.0, 60.0)
+  tab.pointer_up()
+  expect strokes(tab) == ["1 0 s"]
+}
