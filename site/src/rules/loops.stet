@@ -32,6 +32,22 @@ pub fn Loop.is_inside(self, mooring: Mooring) -> Bool {
   @strokes.all(stroke => stroke.gesture.is_inside(mooring))
 }
 
+// The loop that a place opens with. `stored` is none if it couldn't be read, or broke a limit.
+pub fn Loop.restored(stored: Loop?, mooring: Mooring) -> Loop {
+  claim every stroke in result.strokes {
+    mooring.has(stroke.gesture.start.position)
+      and every hand in stroke.gesture.hands { mooring.has(hand) }
+  }
+
+  claim if stored is some(kept) and kept.is_inside(mooring) {
+    identical(result, kept)
+  } else {
+    result.is_empty() and result.seconds == 8
+  }
+
+  if stored is some(kept) and kept.is_inside(mooring) { kept } else { Loop {} }
+}
+
 pub fn Loop.seconds_at(self, moment: Part) -> F64 { F64(moment * @seconds) / F64(parts) }
 
 pub table Loop.parts_a_tick(self) -> Int {

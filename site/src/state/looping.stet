@@ -8,10 +8,13 @@ import ../rules/pipes { Pipe }
 import ../rules/roll { Roll }
 import ./harbor
 import ./progress
+import ./saved_loops
 import ./speaker
 import ./steps
 
-pub var looper = Looper.stopped(progress.setting.mooring, Loop {})
+live saved = saved_loops.slots(on.outside_change: if value == progress.place { follow_other_tab() })
+
+pub var looper = Looper.stopped(progress.setting.mooring, @saved.get(progress.place))
 pub var roll = Roll.blank()
 pub var selected: Size? = none
 
@@ -20,10 +23,22 @@ var is_dragging = false
 
 pub live can_stop = @looper.is_playing() or @looper.is_recording
 
-// Call this on coming to another place.
+// Call this on coming to another place, after stopping the loop in the one before.
 pub fn start_afresh() {
-  @looper = Looper.stopped(progress.setting.mooring, Loop {})
+  @looper = Looper.stopped(progress.setting.mooring, @saved.get(progress.place))
   (@roll, @selected) = (Roll.blank(), none)
+}
+
+// A drag is saved when it ends, and not at each move.
+fn save() {
+  if @looper.kept != @saved.get(progress.place) { @saved.set(progress.place, @looper.kept) }
+}
+
+fn follow_other_tab() {
+  changed = @saved.get(progress.place)
+  if changed == @looper.kept { return }
+  steps.forget()
+  restore(changed)
 }
 
 // Choosing the stroke that's already selected lets go of it.
@@ -44,14 +59,19 @@ pub fn toggle_recording() {
   if not @can_stop { toggle_playing() }
   @looper.set_recording(not @looper.is_recording)
   @is_dragging = false
+  save()
 }
 
-pub fn stop() { @looper.stop() }
+pub fn stop() {
+  @looper.stop()
+  save()
+}
 
 // The next three say what a person's paddle has just been set to do.
 pub fn note_stroke(paddle: Paddle) {
   @is_dragging = false
   begin_push(paddle, is_drag: false)
+  save()
 }
 
 pub fn note_drag(paddle: Paddle, is_push: Bool) {
@@ -63,7 +83,9 @@ pub fn note_drag(paddle: Paddle, is_push: Bool) {
 
 pub fn note_carry() {
   @is_dragging = false
-  if @looper.is_making() { @looper.lift_paddle() }
+  if not @looper.is_making() { return }
+  @looper.lift_paddle()
+  save()
 }
 
 fn begin_push(paddle: Paddle, is_drag: Bool) {
@@ -71,7 +93,10 @@ fn begin_push(paddle: Paddle, is_drag: Bool) {
   steps.note_loop(@looper.kept.edited(:remove(@looper.kept.strokes.size - 1)))
 }
 
-pub fn end_drag() { @looper.end_drag() }
+pub fn end_drag() {
+  @looper.end_drag()
+  save()
+}
 
 pub fn change(chosen: Edit) {
   changed = @looper.kept.edited(chosen)
@@ -88,7 +113,7 @@ pub fn remove_selected() {
   if @selected is some(at) { change(:remove(at)) }
 }
 
-// This is also for Undo and Redo, so it isn't a step.
+// This is also for Undo, Redo and another tab's changes, so it isn't a step.
 pub fn restore(restored: Loop) {
   if restored == @looper.kept { return }
   if restored.strokes.size != @looper.kept.strokes.size { @selected = none }
@@ -97,6 +122,7 @@ pub fn restore(restored: Loop) {
   if restored.is_empty() or restored.seconds != @looper.kept.seconds { @roll = Roll.blank() }
   @looper.end_drag()
   @looper.revise(restored)
+  save()
 }
 
 pub fn tick(edit organ: Organ) {

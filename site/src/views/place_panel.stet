@@ -12,6 +12,7 @@ import ../state/tracing
 
 fn go_to(place: Place) {
   if place == progress.place { return }
+  looping.stop()
   progress.arrive_at(place)
   layout.start_afresh()
   looping.start_afresh()
