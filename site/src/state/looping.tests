@@ -1,5 +1,7 @@
 import test_tabs { BrowserTab, becomes_true, css, wait }
-import ../helpers { color_at, drag, middle_of, open_harbor, open_study, strokes }
+import ../helpers {
+  chord_times, color_at, drag, middle_of, open_harbor, open_study, record_f_and_c, strokes,
+}
 
 with test_tabs
 
@@ -81,4 +83,142 @@ test "a ninth push makes its wave and isn't kept, and nor is more than three sec
   expect middle_of(tab, css(".ghost-paddle")).0.is_near(88.0, 4.0)
   wait(200ms)
   expect ghosts(tab) == 0
+}
+
+fn names(tab: BrowserTab, symbol: Str, seconds: F64) -> Bool {
+  chord_times(tab, symbol).any(time => time.is_near(seconds, 0.2))
+}
+
+test "strokes for F and A minor that are moved to one moment play F major seventh on each lap" {
+  set_time_limit(5m)
+  tab = open_harbor()
+  tab.click("Record")
+  drag(tab, (53.0, 55.0), (53.0, 35.0), 8)
+  wait(400ms)
+  drag(tab, (71.0, 55.0), (71.0, 35.0), 8)
+  for button in ["Stroke 2, at 1.2 s", "Earlier", "Earlier", "Earlier", "Stop", "Play"] {
+    tab.click(button)
+  }
+
+  expect strokes(tab) == ["1 0 s", "2 0 s"]
+  for _ in 0..3 {
+    wait(500ms)
+    expect ghosts(tab) == 2
+    wait(7500ms)
+    expect names(tab, "Fmaj7", 2.5)
+  }
+
+  for (removed, left) in [("Stroke 1, at 0 s", "Am"), ("Stroke 2, at 0 s", "F")] {
+    for button in [removed, "Remove the stroke", "Stop", "Play"] { tab.click(button) }
+    wait(3s)
+    expect names(tab, left, 2.5) and tab.count(css(".names li")) == 1
+    tab.click("Undo")
+  }
+}
+
+test "a loop can't sound pipes that are walled off, and solves the study once they're open" {
+  set_time_limit(5m)
+  tab = open_harbor()
+  open_study(tab, 2)
+  tab.click("Record")
+  drag(tab, (125.0, 60.0), (125.0, 40.0), 8)
+  for time in [7200ms, 8s, 8s] {
+    wait(time)
+    expect tab.count(css(".lane-b4 rect, .lane-d5 rect")) == 0 and book(tab).is_empty()
+    expect tab.count(css(".lanes rect")) > 0
+  }
+
+  drag(tab, (134.0, 14.0), (60.0, 70.0), 1)
+  expect strokes(tab) == ["1 0 s"] and is_recording(tab)
+  expect becomes_true(4s, () => tab.texts(css(".goal p")) == ["You sounded G4 B4 D5"])
+  expect book(tab) == ["G"] and tab.count(css(".lane-b4 rect")) == 1
+}
+
+test "a loop plays on through a push of my own, and through calming, which takes one chord away" {
+  set_time_limit(5m)
+  tab = open_harbor()
+  record_f_and_c(tab)
+  wait(3s)
+  tab.click(sea_switch)
+  expect tab.count(css(".playhead")) == 0
+  wait(5s)
+  tab.click("Play")
+  expect not tab.is_checked(sea_switch) and tab.count(css(".pipe.sounding")) == 0
+  wait(1s)
+  drag(tab, (140.0, 85.0), (140.0, 84.0), 1)
+  wait(6800ms)
+  expect names(tab, "F", 2.5) and names(tab, "C", 6.7) and strokes(tab).size == 2
+  wait(1600ms)
+  tab.click("Calm the water")
+  wait(6400ms)
+  expect chord_times(tab, "F").is_empty() and names(tab, "C", 6.7) and book(tab) == ["F", "C"]
+}
+
+// The ticks at which each pipe began and ceased to sound in the first 7 s, as the strip draws them.
+fn notes_played(tab: BrowserTab) -> List<(Pipe, Int, Int)> {
+  var notes = List<(Pipe, Int, Int)>()
+  for pipe in Pipe.all {
+    for at in 0..tab.count(css(".lane-{pipe.name} rect")) {
+      bar = css(".lane-{pipe.name} rect:nth-child({at + 1})")
+      from = tab.attribute(bar, "x")?.to_int() else panic("a bar has a place")
+      width = tab.attribute(bar, "width")?.to_int() else panic("a bar has a width")
+      if from < 840 { notes.push((pipe, from / 2, min(from + width, 840) / 2)) }
+    }
+  }
+
+  notes
+}
+
+type Way = curve | flick | swell_key | chop_key | trace_button
+
+// Returns how long that took, from the first movement.
+fn push(tab: BrowserTab, way: Way) -> Duration {
+  tab.point_at(water, 71.0, 36.0)
+  match way {
+    :curve => {
+      tab.point_at(water, 60.0, 62.0)
+      tab.pointer_down()
+      for (x, y) in [
+        (60.0, 58.5), (60.7, 55.0), (62.0, 51.0), (64.2, 47.5), (67.0, 45.0), (71.0, 42.0),
+      ] {
+        tab.point_at(water, x, y)
+        wait(if x == 62.0 { 600ms } else { 100ms })
+      }
+
+      tab.pointer_up()
+      return 1100ms
+    }
+    :flick => {
+      tab.finger_down(water, 71.0, 52.0)
+      tab.finger_move(water, 71.0, 31.0)
+      tab.finger_up()
+    }
+    :swell_key => tab.press_in(water, "space")
+    :chop_key => tab.press_in(water, "f")
+    :trace_button => tab.click(css(".spots button:first-child"))
+  }
+
+  0s
+}
+
+test "however it was made, a push is replayed tick for tick, also after a reload at 60 frames" {
+  set_time_limit(10m)
+  (tab, way) = (open_harbor(), each(Way.all))
+  if way == :trace_button {
+    tab.click("Trace C4")
+    wait(2500ms)
+  }
+
+  tab.click("Record")
+  wait(7100ms - push(tab, way))
+  made = notes_played(tab)
+  expect not made.is_empty() and strokes(tab) == ["1 0 s"]
+  for button in ["Stop", "Play"] { tab.click(button) }
+  wait(7100ms)
+  expect notes_played(tab) == made
+  tab.reload()
+  tab.set_frame_rate(60)
+  tab.click("Play")
+  wait(7100ms)
+  expect notes_played(tab) == made
 }
