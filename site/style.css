@@ -26,8 +26,8 @@ h1, h2 { margin: 0; font-family: var(--font-heading); font-weight: 500 }
 /* The scene is 160 cells by 127, and is as large as the window allows beside the panel,
    with the strip and the buttons below it. */
 main {
-  --panel-width: 20rem;
-  --scene-width: max(30rem, (100dvh - 16.75rem) * 160 / 127);
+  --panel-width: 22rem;
+  --scene-width: max(30rem, (100dvh - 17rem) * 160 / 127);
   display: grid;
   grid-template-columns: minmax(0, var(--scene-width)) var(--panel-width);
   align-content: start;

@@ -1,5 +1,5 @@
-import test_tabs { BrowserTab, becomes_true, css, open_tab, open_tab, wait }
-import ./helpers { color_at, drag, middle_of, open_harbor }
+import test_tabs { BoundingBox, BrowserTab, becomes_true, css, open_tab, open_tab, wait }
+import ./helpers { color_at, drag, middle_of, open_harbor, open_study }
 
 with test_tabs
 
@@ -135,6 +135,31 @@ test "the page fits a small phone, and a laptop's window with no scrolling" {
   tab.resize(340, 720)
   expect not tab.overflows_horizontally(css("html"))
   expect tab.bounding_box(css("#harbor")).width > 320.0
+}
+
+fn bottom(box: BoundingBox) -> F64 { box.y + box.height }
+
+test "in every place, the opening caption is in the water, and clear of the floats and the paddle" {
+  set_time_limit(120s)
+  tab = open_harbor()
+  (width, height) = each((1280, 800), (390, 800), (340, 720))
+  tab.resize(width, height)
+  for number in 0..=6 {
+    open_study(tab, number)
+    expect tab.texts(css(".caption")) == ["Drag through the water, toward the pipes"]
+    (caption, water) = (tab.bounding_box(css(".caption")), tab.bounding_box(css("#harbor")))
+    expect caption.y > water.y + water.height * 4.0 / 96.0
+    for other in [".mooring", ".paddle"] {
+      expect bottom(caption) < tab.bounding_box(css(other)).y - 1.0
+    }
+  }
+}
+
+test "each study's tab says that it's a study" {
+  tab = open_harbor()
+  words = tab.bounding_boxes(css("[role=tab] .study"))
+  expect tab.texts(css("[role=tab] .study")) == List.filled(6, "Study")
+  expect words.all(word => word.width > 25.0)
 }
 
 test "random use breaks nothing" {

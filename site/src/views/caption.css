@@ -1,6 +1,6 @@
 .caption {
   position: absolute;
-  inset: auto 0 6%;
+  inset-inline: 0;
   width: fit-content;
   margin: 0 auto;
   padding: 0.4em 1em;

@@ -1,6 +1,7 @@
 .place { padding-top: 0.4rem }
 .place :global([role="tablist"]) { gap: 0; justify-content: space-between }
-.place :global([role="tab"]) { padding-inline: 0.2rem }
+.place :global([role="tab"]) { flex-direction: column; justify-content: center; gap: 0; height: auto; padding: 0.2rem }
+.study { font-size: 0.75rem; line-height: 1.2; color: inherit }
 .briefing { display: grid; grid-template-rows: auto 1fr auto; gap: 0.5rem; min-height: 11.4rem; padding: 0; margin: 0 }
 
 .number { display: grid; place-items: center; width: 1.5rem; height: 1.5rem; border-radius: 50% }

@@ -56,7 +56,7 @@ view PlaceLabel(place: Place) {
   if place == :open_harbor {
     "Free play"
   } else {
-    <span class="sr-only">"Study "</span>
+    <small class="study">"Study "</small>
     <span class="number" class.solved={@is_solved}>"{Int(place)}"</span>
     if @is_solved { <span class="sr-only">", solved"</span> }
   }

@@ -1,4 +1,5 @@
 // The reefs and sandbanks, as they look from above.
+import ../rules/grid
 import ../rules/pieces { Kind, Piece, buoy_radius, knob_distance }
 import ../rules/point { Point, path_through }
 import ../state/layout
@@ -35,11 +36,24 @@ pub view Pieces() {
   }
 }
 
-// Where a hint says that a piece should go.
-pub view Ghost(piece: Piece) {
-  <g class="ghost-piece" transform={placement(piece)}>
-    <path d={path_through(piece.kind.spine())} stroke-width={2.0 * piece.kind.radius}/>
+// Where a hint says that the pieces should go. They end at the wall, and stay out of its inlets.
+pub view Ghosts(pieces: [Piece]) {
+  <clipPath id="water">
+    <rect x="1" y={grid.wall_rows} width={grid.width - 2} height={grid.shown_rows}/>
+  </clipPath>
+  <g class="ghosts" clip-path="url(#water)">
+    for at, piece in pieces key at {
+      <g class="ghost-piece" transform={placement(piece)}>
+        if piece.kind.is_solid() { <Stones kind={piece.kind}/> } else { <Sand kind={piece.kind}/> }
+      </g>
+    }
   </g>
+}
+
+// A ghost's sand has to be drawn, since it isn't in the water.
+view Sand(kind: Kind) {
+  <path class="sand" d={path_through(kind.spine())} stroke-width={1.5 * kind.radius}/>
+  <Buoy kind={kind}/>
 }
 
 fn placement(piece: Piece) -> Text { "translate({piece.x} {piece.y}) rotate({piece.turn})" }

@@ -1,6 +1,6 @@
 import json
 import test_tabs { BrowserTab, css }
-import ../helpers { open_harbor }
+import ../helpers { open_harbor, open_study }
 import ../rules/chart { Chart }
 import ../rules/grid
 
@@ -50,4 +50,14 @@ test "water is stopped just where stone is drawn, in the inlets and at the edges
       }
     }
   }
+}
+
+test "a hint's ghosts have their pieces' stones, sand and buoy, and are cut off at the wall" {
+  tab = open_harbor()
+  open_study(tab, 6)
+  tab.click("Hint")
+  expect tab.count(css(".ghost-piece .stone")) == tab.count(css(".piece .stone"))
+  expect tab.count(css(".ghost-piece .sand")) == 1 and tab.count(css(".ghost-piece .buoy")) == 1
+  expect tab.attribute(css(".ghosts"), "clip-path") == "url(#water)"
+  expect tab.attribute(css("#water rect"), "y") == "4"
 }

@@ -9,7 +9,7 @@ import ../state/looping
 import ../state/progress
 import ./arrow { Arrow }
 import ./caption { Caption }
-import ./rocks { Ghost, Pieces }
+import ./rocks { Ghosts, Pieces }
 import ./strip { StrokePath }
 import ./trace_panel { TraceMarks }
 import ./wall { Shore }
@@ -64,6 +64,8 @@ fn interrupt(event: PointerEvent) {
 }
 
 pub view Stage() {
+  live hint = if progress.shows_hint { progress.setting.hint } else { none }
+
   <div class="stage">
     <Water/>
     <svg
@@ -81,13 +83,11 @@ pub view Stage() {
       on.lostpointercapture={if event.target_is_self { release(event) }}
     >
       <Buoys/>
+      if @hint is some(hint) { <Ghosts pieces={hint.pieces}/> }
       <Pieces/>
       <Shore/>
       <TraceMarks/>
-      if progress.shows_hint and progress.setting.hint is some(hint) {
-        for at, piece in hint.pieces key at { <Ghost piece={piece}/> }
-        <Arrow class="hint" stroke={hint.stroke} label="?"/>
-      }
+      if @hint is some(hint) { <Arrow class="hint" stroke={hint.stroke} label="?"/> }
       <StrokePath/>
       for at in 0..looping.looper.kept.strokes.size {
         if looping.looper.ghost(at) is some(ghost) { <Paddle class="ghost-paddle" shown={ghost}/> }
