@@ -44,15 +44,18 @@ main {
   main { grid-template-columns: minmax(0, var(--scene-width)); padding-inline: 0.5rem }
 }
 
-/* On an upright phone, the water stays in sight while the panels scroll under it. */
-@media (width < 32rem) and (height > 42rem) {
-  main { display: flex; flex-direction: column; justify-content: start }
-  .instrument { display: contents }
-  .scene { position: sticky; top: 0; z-index: 1 }
-}
-
 aside { display: grid; gap: 0.75rem; align-content: start }
 aside section { display: grid; gap: 0.6rem; align-content: start; padding: 0.85rem 1rem; border-radius: 0.6rem; background: var(--slate) }
 aside header { display: flex; align-items: center; justify-content: space-between; min-height: 2rem }
 aside h2 { font-size: 1.25rem; color: #f6e7c8 }
 aside p { margin: 0; color: var(--mist); line-height: 1.45 }
+
+/* On an upright phone, the water stays in sight while the panels scroll under it. While a pipe is
+   traced, its panel waits at the foot of the screen until it's scrolled to. */
+@media (width < 32rem) and (height > 42rem) {
+  main { display: flex; flex-direction: column; justify-content: start }
+  .instrument, aside { display: contents }
+  .scene { position: sticky; top: 0; z-index: 2 }
+  aside section { margin-top: 0.5rem }
+  .tracing { position: sticky; bottom: 0; z-index: 2; box-shadow: 0 -0.25rem 0.75rem var(--night) }
+}

@@ -155,6 +155,31 @@ test "in every place, the opening caption is in the water, and clear of the floa
   }
 }
 
+test "on a phone, the notes can be read, and the trace's and the loop's buttons are below the water" {
+  set_time_limit(120s)
+  tab = open_harbor()
+  tab.resize(390, 800)
+  expect tab.bounding_boxes(css(".pipe .note")).all(note => note.height >= 15.0)
+  tab.click("Record")
+  tab.press_in(css("#harbor"), "f")
+  tab.click("Trace C4")
+  wait(2500ms)
+  (water, panel) = (tab.bounding_box(css("#harbor")), tab.bounding_box(css(".trace")))
+  for button in tab.bounding_boxes(css(".strokes button, .controls button")) {
+    expect bottom(water) <= button.y and bottom(button) <= panel.y
+  }
+
+  // However far the page is scrolled, the water and the trace's buttons are both in sight.
+  for _ in 0..3 {
+    (scene, buttons) = (tab.bounding_box(css(".scene")), tab.bounding_boxes(css(".spots button")))
+    expect scene.y >= 0.0 and buttons.size == 3
+    expect buttons.all(button => bottom(scene) <= button.y and bottom(button) <= 800.0)
+    tab.scroll_by(css(".trace"), 0.0, 300.0)
+  }
+
+  expect tab.bounding_box(css("h1")).y < -300.0 and not tab.overflows_horizontally(css("html"))
+}
+
 test "each study's tab says that it's a study" {
   tab = open_harbor()
   words = tab.bounding_boxes(css("[role=tab] .study"))

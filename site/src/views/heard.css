@@ -10,4 +10,4 @@
 
 .heard.ringing { opacity: 1; transition: none }
 strong { font-weight: 500; font-style: italic }
-span { font-size: 0.65em; margin-inline-start: 0.5em }
+span { font-size: max(0.65em, 12px); margin-inline-start: 0.5em }

@@ -7,3 +7,9 @@
 
 /* Play and Stop take turns here, and mustn't shift their neighbors. */
 .play { min-width: 4.4rem }
+
+@media (width < 32rem) {
+  button { min-height: 2.1rem }
+  .controls > :first-child { flex: 1 0 100% }
+  .controls > :first-child button { flex: 1 }
+}

@@ -11,8 +11,8 @@
 
 ol, ul, li { margin: 0; padding: 0; list-style: none }
 
-.names { grid-area: names; position: relative }
-.names li { position: absolute; left: clamp(1em, var(--at), 100% - 1em); bottom: 1px; translate: -50%; font: 600 0.8rem / 0.72rem var(--font-heading); color: var(--lamp) }
+.names { grid-area: names; position: relative; z-index: 1 }
+.names li { position: absolute; left: clamp(1em, var(--at), 100% - 1em); bottom: 1px; translate: -50%; font: 600 0.8rem / 0.72rem var(--font-heading); color: var(--lamp); background: var(--slate) }
 .names .raised { bottom: 0.78rem }
 
 /* The lanes are too thin for a name each, so the names zigzag. */
@@ -28,7 +28,7 @@ ol, ul, li { margin: 0; padding: 0; list-style: none }
 }
 
 .lanes svg { position: absolute; z-index: 1; width: 100%; height: 100%; fill: var(--lamp) }
-.lanes small { position: absolute; bottom: 1px; padding-inline-end: 3px; font-size: 0.65rem; line-height: 1; color: var(--mist) }
+.lanes small { position: absolute; top: -1.45rem; padding-inline-end: 3px; padding-bottom: 0.8rem; border-inline-end: 1px solid var(--line); font-size: 0.65rem; line-height: 1; color: var(--mist) }
 .playhead { position: absolute; z-index: 1; inset-block: -2px; width: 2px; margin-left: -1px; background: var(--foam) }
 
 .strokes { grid-area: strokes; position: relative }

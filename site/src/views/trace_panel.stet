@@ -9,7 +9,7 @@ import ../state/tracing
 import ./arrow { Arrow }
 
 pub view TracePanel() {
-  <section class="trace">
+  <section class="trace" class.tracing={tracing.pipe is not none}>
     <header>
       <h2>
         if tracing.pipe is some(pipe) { "Reaching {pipe.note()}" } else { "Trace a pipe" }

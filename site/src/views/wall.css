@@ -48,3 +48,14 @@
 .plaque { fill: none }
 .wanted .plaque { fill: #17364a }
 .wanted .note { fill: var(--lamp) }
+
+/* On a phone the plinth is deeper, so that the notes' names can be large enough to read. */
+@container (width < 32rem) {
+  .wall { border-bottom: 2.5cqw solid #d3bf9b }
+  .note { font-size: 6.6px; translate: 0 2.6px }
+  .note tspan { font-size: 5.4px }
+  .plaque { scale: 1.7; transform-origin: 0 23.8px }
+  .gauge, .warning { translate: 0 3.8px }
+  .warning { font-size: 2.7px }
+  .pipe[aria-pressed="true"] { box-shadow: 0 2.5cqw #ffc56b }
+}

@@ -105,7 +105,7 @@ view Gauge(pipe: Pipe) {
   notch = 4.0
   filled = (notch * harbor.organ.column(pipe).rise() / pipe.threshold).clamp(0.0, 3.0 * notch)
 
-  <g transform="translate(-6 28.6)">
+  <g class="gauge" transform="translate(-6 28.6)">
     <rect class="track" width={3.0 * notch} height="0.9"/>
     <rect class="rise" width={filled.round_to(2)} height="0.9"/>
     <path class="notch" d="M {notch} -0.4 v 1.7"/>
