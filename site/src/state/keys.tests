@@ -1,5 +1,5 @@
 import test_tabs { BrowserTab, becomes_true, css, role, wait }
-import ../helpers { open_harbor }
+import ../helpers { open_harbor, strokes }
 
 with test_tabs
 
@@ -48,9 +48,23 @@ test "a number traces a pipe, Escape lets go of it, and the help opens and close
   tab.press("escape")
   expect tab.is_visible("Trace a pipe")
   tab.click("How to play")
-  expect tab.has_text(role(:dialog), "Push a swell")
+  for words in ["Push a swell", "While Record is on", "Play or stop the loop", "Earlier or Later"] {
+    expect tab.has_text(role(:dialog), words)
+  }
+
   tab.press("escape")
   expect tab.count(role(:dialog)) == 0
+}
+
+test "a loop is recorded, edited and stopped by the keys alone" {
+  tab = open_harbor()
+  tab.focus(css("#harbor"))
+  for key in ["r", "space"] { tab.press(key) }
+  wait(1200ms)
+  for key in ["f", "r"] + List.filled(4, "tab") + ["enter", ",", ",", "."] { tab.press(key) }
+  expect strokes(tab) == ["1 0 s", "2 1 s"] and tab.is_visible("Stop")
+  tab.press("p")
+  expect tab.is_visible("Play")
 }
 
 test "F is a quick flick, and Space a slow push" {

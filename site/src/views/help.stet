@@ -33,8 +33,22 @@ pub view Help(on.close) {
           "are for one push on calm water."
         </p>
         <p>
+          <strong>"Loop. "</strong>
+          "While Record is on, each push is kept, and a ghost paddle repeats it on every lap. A loop "
+          "holds eight strokes, of up to 3 seconds each, and each place has its own. Play starts it "
+          "on calm water, and you can go on pushing, tracing and steering. Calm the water clears "
+          "the waves, and stops nothing."
+        </p>
+        <p>
+          <strong>"Edit. "</strong>
+          "The strip shows the lap, which is 4, 8 or 16 seconds, and what sounded in it. Select a "
+          "stroke there to see its path, to remove it, or to move it Earlier or Later by sixteenths "
+          "of the lap. Undo takes back any stroke or edit."
+        </p>
+        <p>
           <strong>"By keyboard. "</strong>
-          "Tab into the harbor to work the paddle, and on to a piece to move that."
+          "Tab into the harbor to work the paddle, and on to a piece to move that. The strokes come "
+          "next, and Enter selects one."
         </p>
       </div>
       <shortcuts.Sheet commands={listed_keys}/>
