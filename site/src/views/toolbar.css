@@ -2,5 +2,5 @@
 [role="group"] { display: flex; flex-wrap: wrap; align-items: center; gap: 0.35rem }
 
 @media (width < 32rem) {
-  [aria-label="Add a piece"] button { gap: 0.2rem; padding-inline: 0.45rem }
+  [aria-label="Add a piece"] button { gap: 0.2rem; padding-inline: 0.45rem; font-size: 0.875rem }
 }
