@@ -145,6 +145,22 @@ fn Looper.origin_of(self, stroke: KeptStroke, at: Int) -> Int? {
 pub fn Looper.tick(edit self, edit organ: Organ) {
   claim never uses Organ.stir except [Paddle.push]
   claim identical(@kept, old @kept)
+
+  // It moves no stone, and reaches the pipes only by way of the water.
+  claim organ.is_only_stirred_from(old organ)
+
+  // A ghost sets out just when its stroke is due, and then takes one step of it at each tick.
+  claim if old @playhead is some(playhead) {
+    every at, stroke in @kept.strokes {
+      is_next_turn(
+        @turns[at],
+        (old @turns)[at],
+        stroke.gesture,
+        @kept.is_due(stroke.moment, playhead),
+      )
+    }
+  }
+
   claim if old @playhead is some(playhead) {
     @playhead == @kept.after(playhead)
   } else {
@@ -187,4 +203,14 @@ fn next_turn(
   }
 
   if ghost.tick(gesture, edit organ) { :pushing(ghost) } else { :waiting }
+}
+
+spec fn is_next_turn(turn: Turn, before: Turn, gesture: Gesture, is_due: Bool) -> Bool {
+  steps = if turn is :pushing(ghost) { Int(ghost.ticks) } else { 0 }
+  match before {
+    :sitting_out => turn is :waiting
+    _ if is_due => steps == min(gesture.hands.size, 1)
+    :waiting => turn is :waiting
+    :pushing(was) => steps == if was.ticks < gesture.hands.size { was.ticks + 1 } else { 0 }
+  }
 }

@@ -1,6 +1,8 @@
 import ./chart { Chart }
+import ./grid
 import ./helpers { anywhere }
 import ./paddle { Manner }
+import ./pieces { Piece }
 import ./point { Point }
 
 // A looper and a person's paddle on one water, with Record on.
@@ -161,4 +163,47 @@ test "a drag whose stroke was undone changes no other" {
   rig.drag_to(30.0)
   rig.looper.stop()
   expect rig.looper.kept == before
+}
+
+// A hand that goes round these places over and over, with a tick for each.
+type Scribble = List<(u8, u8)> where 1 <= it.size <= 4
+type Score = List<(Part, Scribble)> where 1 <= it.size <= 3
+
+fn scribbled(scribble: Scribble, ticks: Size) -> Gesture {
+  places = scribble.map(((x, y)) => anywhere.nearest(Point { x: F64(x), y: F64(y) / 2.0 }))
+  hands = List.filled_by(ticks, tick => places[tick % places.size])
+  Gesture { start: paddle.Stance { position: anywhere.middle() }, hands }
+}
+
+// The water stays low on every lap, and never gets behind a wall.
+fn expect_bounded(strokes: loops.Strokes, laps: Int) {
+  wall = [30, 80, 130].map(x => Piece { kind: :breakwater, x, y: 20 })
+  var organ = Organ.calm(Chart(wall + [Piece { kind: :sandbank, x: 80, y: 60 }]))
+  var looper = Looper.stopped(anywhere, Loop { seconds: 4, strokes })
+  looper.play()
+  for tick in 0..240 * laps {
+    looper.tick(edit organ)
+    organ.tick()
+    expect organ.sounding().is_empty() and organ.sea.level[grid.cell_at(80, 10)] == 0.0
+    if tick % 20 == 0 { expect organ.sea.level.all(level => level.abs() < 3.0) }
+  }
+}
+
+test "no loop of scribbles makes the water run away" (score: Score) {
+  set_time_limit(120s)
+  expect_bounded(score.map(((moment, it)) => KeptStroke { moment, gesture: scribbled(it, 8) }), 2)
+}
+
+test "eight of the longest swells, in step with each other, leave the water low after forty laps" {
+  set_time_limit(5m)
+  strokes = List.filled_by(8, at => {
+    hands =
+      List.filled_by(180, tick => Point { x: 17.0 + 18.0 * F64(at), y: 90.0 - 0.33 * F64(tick) })
+    KeptStroke {
+      moment: 0,
+      gesture: Gesture { start: paddle.Stance { position: hands[0] }, hands },
+    }
+  })
+
+  expect_bounded(strokes, 40)
 }

@@ -83,3 +83,8 @@ pub fn Organ.stir(edit self, cell: Cell, height: F64, heading: Point, share: F64
 
   @sea.stir(cell, height, heading, share)
 }
+
+// Nothing but the water's levels and flows has changed.
+pub spec fn Organ.is_only_stirred_from(self, before: Organ) -> Bool {
+  identical(@sea.chart, before.sea.chart) and identical(@columns, before.columns)
+}

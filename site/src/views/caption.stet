@@ -8,7 +8,7 @@ import ../state/progress
 // The caption stands on this row, in open water between the wall and the floats.
 table foot(place: Place) -> Int {
   :burning_glass or :octave => 53
-  else => 28
+  else                      => 28
 }
 
 pub view Caption(is_paddling: Bool, is_outside_floats: Bool) {
@@ -16,7 +16,11 @@ pub view Caption(is_paddling: Bool, is_outside_floats: Bool) {
   live is_walled_off =
     not harbor.organ.sea.chart.reached[@cell] and not harbor.organ.sea.chart.solid[@cell]
 
-  <p class="caption" role="status" style.bottom="{100 - 100 * foot(progress.place) / grid.shown_rows}%">
+  <p
+    class="caption"
+    role="status"
+    style.bottom="{100 - 100 * foot(progress.place) / grid.shown_rows}%"
+  >
     if @is_walled_off {
       "This water is walled off from the sea, and lies slack."
     } else if is_paddling and is_outside_floats {

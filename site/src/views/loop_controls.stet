@@ -49,8 +49,12 @@ view Edits() {
   live has_none = looping.selected is none
 
   <div role="group" aria-label="Change the strokes">
-    <button class="small" disabled={@has_none} on.click={looping.nudge_selected(:earlier)}>"Earlier"</button>
-    <button class="small" disabled={@has_none} on.click={looping.nudge_selected(:later)}>"Later"</button>
+    <button class="small" disabled={@has_none} on.click={looping.nudge_selected(:earlier)}>
+      "Earlier"
+    </button>
+    <button class="small" disabled={@has_none} on.click={looping.nudge_selected(:later)}>
+      "Later"
+    </button>
     <button
       class="small icon"
       aria-label="Remove the stroke"

@@ -40,18 +40,8 @@ pub view Toolbar() {
         is_on={layout.can_remove}
         on.use={layout.remove_selected()}
       />
-      <Tool
-        label="Undo"
-        icon={icons.undo_2}
-        is_on={steps.can_undo}
-        on.use={steps.undo_change()}
-      />
-      <Tool
-        label="Redo"
-        icon={icons.redo_2}
-        is_on={steps.can_redo}
-        on.use={steps.redo_change()}
-      />
+      <Tool label="Undo" icon={icons.undo_2} is_on={steps.can_undo} on.use={steps.undo_change()}/>
+      <Tool label="Redo" icon={icons.redo_2} is_on={steps.can_redo} on.use={steps.redo_change()}/>
       <Tool
         label="Start over"
         icon={icons.eraser}
