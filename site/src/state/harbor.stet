@@ -43,6 +43,9 @@ var player: Player = if Window.matches_media("(prefers-reduced-motion: reduce)")
 pub var has_pushed = false
 pub live is_sea_playing = @player is :sea(_)
 
+// A loop never plays along with the sea, so its chords always count.
+tested claim not looping.looper.is_playing() or @player == :person
+
 pub fn let_sea_play(is_on: Bool) {
   if is_on { looping.stop() }
   @player = if is_on { :sea(0) } else { :nobody }
