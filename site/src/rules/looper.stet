@@ -9,7 +9,10 @@ type Turn = sitting_out | waiting | pushing(Ghost)
 
 // The newest stroke, while a person's paddle is still making it. The loop has it from the start, as
 // it will be if the hand does no more, so it can be shown, edited and undone at any time.
-data Making { ticks: Size = 0, follows_drag: Bool }
+data Making { ticks: Size = 0, stage: Stage }
+
+// Once a stroke is recorded, the paddle may still be gliding to its end.
+type Stage = dragging | stroking | recorded
 
 pub type Looper {
   pub readonly mooring: Mooring,
@@ -59,14 +62,14 @@ pub fn Looper.play(edit self) {
 pub fn Looper.stop(edit self) {
   claim @playhead is none and not @is_recording
 
-  @lift_paddle()
+  if @making?.stage != :recorded { @lift_paddle() }
   self = Looper.stopped(@mooring, @kept)
 }
 
 pub fn Looper.set_recording(edit self, is_on: Bool) {
   if is_on and not @is_playing() { @play() }
   @is_recording = is_on
-  @end_drag()
+  if edit @making is some(making) { making.stage = :recorded }
 }
 
 // Call this as a person's paddle sets out on a push. Returns whether that's kept.
@@ -83,7 +86,7 @@ pub fn Looper.begin_push(edit self, paddle: Paddle, is_drag: Bool) -> Bool {
   moment = @playhead else 0
   @kept.strokes.push(KeptStroke { moment, gesture: Gesture.ahead_of(paddle) })
   @turns.push(:sitting_out)
-  (@playhead, @making) = (moment, Making { follows_drag: is_drag })
+  (@playhead, @making) = (moment, Making { stage: if is_drag { :dragging } else { :stroking } })
   true
 }
 
@@ -92,14 +95,14 @@ pub fn Looper.follow_drag(edit self, paddle: Paddle) {
   require paddle.mooring == @mooring
 
   making = @making else return
-  if not making.follows_drag { return }
+  if making.stage != :dragging { return }
   edit newest = @kept.strokes[@kept.strokes.size - 1]
   newest.gesture = newest.gesture.redirected(making.ticks, paddle)
 }
 
 // No more of the drag is kept, though the paddle still glides up to where the hand was.
 pub fn Looper.end_drag(edit self) {
-  if edit @making is some(making) { making.follows_drag = false }
+  if edit @making is some(making) and making.stage == :dragging { making.stage = :recorded }
 }
 
 // Keeps a stroke that's being made just as far as it has got.
@@ -175,7 +178,7 @@ pub fn Looper.tick(edit self, edit organ: Organ) {
 
   @playhead = @kept.after(playhead)
   making = @making else return
-  length = if making.follows_drag {
+  length = if making.stage == :dragging {
     longest_ticks
   } else {
     @kept.strokes[@kept.strokes.size - 1].gesture.hands.size

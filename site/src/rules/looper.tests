@@ -207,3 +207,18 @@ test "eight of the longest swells, in step with each other, leave the water low 
 
   expect_bounded(strokes, 40)
 }
+
+test "Stop doesn't shorten a drag that was let go, or a push that Record was turned off for" {
+  var rig = recording()
+  is_drag = each(true, false)
+  rig.paddle.drag_to(Point { x: 80.0, y: 30.0 }, 6)
+  expect rig.looper.begin_push(rig.paddle, is_drag)
+  rig.wait(2)
+  if is_drag { rig.looper.end_drag() } else { rig.looper.set_recording(false) }
+  rig.looper.stop()
+  rig.wait(38)
+  made = copy rig.organ.sea.level
+  rig.replay()
+  rig.wait(40)
+  expect rig.organ.sea.level == made
+}
