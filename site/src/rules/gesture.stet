@@ -34,6 +34,14 @@ pub fn Gesture.cut_short(self, ticks: Size) -> Gesture {
   Gesture { start: @start, hands: @hands.first_items(ticks).list() }
 }
 
+// The same push, this many cells further to the right.
+pub fn Gesture.slid(self, cells: F64) -> Gesture {
+  Gesture {
+    start: Stance { ..@start, position: Point { ..@start.position, x: @start.position.x + cells } },
+    hands: @hands.map(hand => Point { ..hand, x: hand.x + cells }),
+  }
+}
+
 pub fn Gesture.is_inside(self, mooring: Mooring) -> Bool {
   mooring.has(@start.position) and @hands.all(hand => mooring.has(hand))
 }

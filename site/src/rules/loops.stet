@@ -2,6 +2,7 @@
 import json { Json }
 import ./gesture { Gesture }
 import ./paddle { Mooring }
+import ./pipes
 import ./sea { ticks_a_second }
 
 pub const most_strokes = 8
@@ -97,11 +98,18 @@ pub fn Nudge.applied_to(self, moment: Part) -> Part {
   }
 }
 
-pub type Edit = nudge(Size, Nudge) | remove(Size) | clear | set_lap(Lap)
+// One pipe to the left or the right.
+pub type Shift = lower | higher
+
+fn Shift.cells(self) -> F64 {
+  F64(if self == :higher { pipes.spacing } else { -pipes.spacing })
+}
+
+pub type Edit = nudge(Size, Nudge) | shift(Size, Shift) | remove(Size) | clear | set_lap(Lap)
 
 pub fn Loop.edited(self, change: Edit) -> Loop {
-  // No edit changes a stroke's path or its pace.
-  claim every stroke in result.strokes {
+  // No other edit changes a stroke's path or its pace.
+  claim change is :shift(_, _) or every stroke in result.strokes {
     any was in @strokes { identical(stroke.gesture, was.gesture) }
   }
 
@@ -112,10 +120,17 @@ pub fn Loop.edited(self, change: Edit) -> Loop {
   var changed = self
   match change {
     :nudge(at, way) => changed.strokes[at].moment = way.applied_to(@strokes[at].moment)
+    :shift(at, way) => changed.strokes[at].gesture = @strokes[at].gesture.slid(way.cells())
     :remove(at) => _ = changed.strokes.remove(at)
     :clear => changed.strokes = []
     :set_lap(seconds) => changed.seconds = seconds
   }
 
   changed
+}
+
+// Returns none if the edit would take a stroke past the floats. Squeezing it in would bend it.
+pub fn Loop.edited_inside(self, change: Edit, mooring: Mooring) -> Loop? {
+  changed = @edited(change)
+  if changed.is_inside(mooring) { changed } else { none }
 }

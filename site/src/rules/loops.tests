@@ -1,4 +1,5 @@
 import ./paddle { Stance }
+import ./places { Place }
 import ./point { Point }
 
 fn stroke_at(moment: Part) -> KeptStroke {
@@ -28,6 +29,43 @@ test "each edit changes just what it names" {
   expect times(kept) == [15.0, 8.0]
   expect times(kept.edited(:remove(0))) == [8.0] and times(kept.edited(:remove(1))) == [15.0]
   expect kept.edited(:clear) == Loop { seconds: 16 }
+}
+
+// A stroke that starts at the first of these places across, and goes toward the wall by the others.
+fn stroke_through(across: [F64], moment: Part = 0) -> KeptStroke {
+  path = List.filled_by(across.size, at => Point { x: across[at], y: 60.0 - F64(at) })
+  start = Stance { position: path[0], choppiness: 0.25, phase: 1.5 }
+  KeptStroke { moment, gesture: Gesture { start, hands: path[1..].list() } }
+}
+
+test "Lower and Higher move the whole of one stroke by 18 cells, and nothing else" {
+  other = stroke_through([53.0, 53.0])
+  kept = Loop {
+    seconds: 4,
+    strokes: [other, stroke_through([50.0, 52.5, 70.0], moment: 504), other],
+  }
+
+  (way, across) = each((Shift.lower, [32.0, 34.5, 52.0]), (Shift.higher, [68.0, 70.5, 88.0]))
+  expect kept.edited(:shift(1, way))
+    == Loop { seconds: 4, strokes: [other, stroke_through(across, moment: 504), other] }
+}
+
+fn can_shift(across: [F64], way: Shift) -> Bool {
+  kept = Loop { strokes: [stroke_through(across)] }
+  kept.edited_inside(:shift(0, way), Place.bank_shot.setting().mooring) is not none
+}
+
+// Study 4's floats run from 104 to 157.
+test "a stroke may be moved right up to the floats, but no part of it past them" {
+  expect can_shift([122.0, 139.0], :lower) and can_shift([122.0, 139.0], :higher)
+  expect can_shift([130.0], :higher) and not can_shift([140.0], :higher)
+  for at in 0..3 {
+    var across = [130.0, 130.0, 130.0]
+    across[at] = 121.999
+    expect not can_shift(across, :lower) and can_shift(across, :higher)
+    across[at] = 139.001
+    expect can_shift(across, :lower) and not can_shift(across, :higher)
+  }
 }
 
 test "a lap takes its seconds, and a stroke is due at its fraction of each" {
