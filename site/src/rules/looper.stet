@@ -113,7 +113,7 @@ pub fn Looper.lift_paddle(edit self) {
 }
 
 // Goes on with a loop that was changed by an edit, by Undo or in another tab. A ghost that's in the
-// water finishes its stroke, unless that has gone.
+// water finishes its stroke, unless that has gone or has a new path.
 pub fn Looper.revise(edit self, revised: Loop) {
   require revised.is_inside(@mooring)
 
@@ -122,6 +122,18 @@ pub fn Looper.revise(edit self, revised: Loop) {
 
   if revised.is_empty() != @kept.is_empty() {
     self = Looper.stopped(@mooring, revised)
+    return
+  }
+
+  // If no stroke has come or gone, each has kept its number, even if it's now just like another.
+  if revised.strokes.size == @kept.strokes.size {
+    for at, stroke in revised.strokes {
+      if stroke.gesture == @kept.strokes[at].gesture { continue }
+      if @turns[at] is :pushing(_) { @turns[at] = :waiting }
+      if at == revised.strokes.size - 1 { @making = none }
+    }
+
+    @kept = revised
     return
   }
 

@@ -129,7 +129,7 @@ test "a ninth push isn't kept, until there's room" {
   expect not rig.looper.has_refused and rig.push(89.0)
 }
 
-test "an edit takes away only the ghost of a stroke that has gone" {
+test "an edit takes away only the ghost of a stroke that has gone, or gone to another pipe" {
   var rig = recording()
   for x in [30.0, 80.0, 130.0] {
     rig.push(x)
@@ -142,6 +142,8 @@ test "an edit takes away only the ghost of a stroke that has gone" {
     (loops.Edit.remove(0), [0].list()),
     (loops.Edit.remove(1), List<Int>()),
     (loops.Edit.nudge(1, :earlier), [1].list()),
+    (loops.Edit.shift(0, :higher), [1].list()),
+    (loops.Edit.shift(1, :higher), List<Int>()),
     (loops.Edit.set_lap(16), [1].list()),
     (loops.Edit.clear, List<Int>()),
   )
@@ -150,6 +152,42 @@ test "an edit takes away only the ghost of a stroke that has gone" {
   rig.wait(1)
   expect rig.ghosts() == ghosts and ghosts.all(at => rig.looper.ghost(at)?.position.x == 80.0)
   expect rig.looper.is_playing() == (change != :clear)
+}
+
+test "a stroke that's moved onto its twin loses its ghost, and doesn't take the twin's" {
+  var rig = recording(seconds: 4)
+  rig.push(53.0)
+  first = copy rig.looper.kept.strokes[0]
+  rig.looper.revise(Loop { seconds: 4, strokes: [first, first] }.edited(:shift(1, :higher)))
+  rig.replay()
+  rig.wait(10)
+  (moved, way, x) = each((0, loops.Shift.higher, 71.0), (1, loops.Shift.lower, 53.0))
+  rig.looper.revise(rig.looper.kept.edited(:shift(moved, way)))
+  expect rig.looper.kept.strokes[0] == rig.looper.kept.strokes[1]
+  for _ in 10..240 {
+    expect rig.looper.ghost(moved) is none
+    rig.wait(1)
+  }
+
+  rig.wait(1)
+  expect rig.ghosts() == [0, 1] and rig.looper.ghost(moved)?.position.x == x
+}
+
+test "a stroke that's moved while it's being made stays whole, and first repeats a lap later" {
+  var rig = recording(seconds: 4)
+  rig.push(53.0)
+  ticks = each(0, 20)
+  rig.wait(ticks)
+  moved = rig.looper.kept.edited(:shift(0, :higher))
+  rig.looper.revise(moved)
+  rig.looper.lift_paddle()
+  for _ in ticks..240 {
+    rig.wait(1)
+    expect rig.ghosts().is_empty()
+  }
+
+  rig.wait(1)
+  expect rig.looper.ghost(0)?.position.x == 71.0 and rig.looper.kept == moved
 }
 
 test "a drag whose stroke was undone changes no other" {
