@@ -139,6 +139,16 @@ test "the page fits a small phone, and a laptop's window with no scrolling" {
 
 fn bottom(box: BoundingBox) -> F64 { box.y + box.height }
 
+test "on a laptop, the loop's buttons take one row, and How to play needs no scrolling" {
+  tab = open_harbor()
+  buttons = tab.bounding_boxes(css(".controls button"))
+  expect buttons.size == 12 and buttons.all(button => button.y < bottom(buttons[0]))
+  tab.click("How to play")
+  dialog = tab.bounding_box(css("dialog"))
+  expect dialog.y >= 0.0 and bottom(dialog) <= 800.0
+  expect bottom(tab.bounding_box(css("dialog .columns"))) + 24.0 <= bottom(dialog)
+}
+
 test "in every place, the opening caption is in the water, and clear of the floats and the paddle" {
   set_time_limit(120s)
   tab = open_harbor()

@@ -66,3 +66,10 @@ pub fn share_of_lap(tab: BrowserTab, selector: Str) -> F64 {
   (box, lanes) = (tab.bounding_box(css(selector)), tab.bounding_box(css(".lanes")))
   (box.x + box.width / 2.0 - lanes.x) / lanes.width
 }
+
+// Where the selected stroke's path begins and ends, in cells.
+pub fn path_ends(tab: BrowserTab) -> Text {
+  path = tab.attribute(css(".stroke-path .outline"), "d") else panic("a stroke is selected")
+  places = path[2..].utf8_lossy().split_text(" L ")
+  "{places[0]} to {places[places.size - 1]}"
+}

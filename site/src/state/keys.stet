@@ -1,6 +1,6 @@
 // The keyboard. Everything that a pointer can do in the harbor can be done from here.
 import widgets/shortcuts { Command, Listener }
-import ../rules/loops { Nudge }
+import ../rules/loops { Nudge, Shift }
 import ../rules/paddle { Manner }
 import ../rules/pipes { Pipe }
 import ../rules/point { Point }
@@ -20,6 +20,7 @@ pub type Action =
   | record
   | play
   | nudge(Nudge)
+  | shift(Shift)
   | calm
   | let_go
   | undo
@@ -44,6 +45,8 @@ pub const anywhere: List<Command<Action>> = [
   Command { id: :play, label: "Play or stop the loop", keys: "p" },
   Command { id: :nudge(:earlier), label: "Move the stroke earlier", keys: "," },
   Command { id: :nudge(:later), label: "Move the stroke later", keys: "." },
+  Command { id: :shift(:lower), label: "Move the stroke a pipe lower", keys: "[" },
+  Command { id: :shift(:higher), label: "Move the stroke a pipe higher", keys: "]" },
   Command { id: :calm, label: "Calm the water", keys: "c" },
   Command { id: :let_go, label: "Let go of the piece, stroke or trace", keys: "escape" },
   Command { id: :undo, label: "Undo", keys: "mod+z" },
@@ -92,6 +95,7 @@ fn run(action: Action) {
     :record => looping.toggle_recording()
     :play => looping.toggle_playing()
     :nudge(way) => looping.nudge_selected(way)
+    :shift(way) => looping.shift_selected(way)
     :calm => harbor.calm()
     :let_go if has_piece => layout.select(none)
     :let_go if looping.selected is not none => looping.choose(none)

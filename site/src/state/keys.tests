@@ -48,7 +48,15 @@ test "a number traces a pipe, Escape lets go of it, and the help opens and close
   tab.press("escape")
   expect tab.is_visible("Trace a pipe")
   tab.click("How to play")
-  for words in ["Push a swell", "While Record is on", "Play or stop the loop", "Earlier or Later"] {
+  for words in [
+    "Push a swell",
+    "While Record is on",
+    "Play or stop the loop",
+    "Earlier or Later",
+    "Lower and Higher",
+    "a pipe lower",
+    "a pipe higher",
+  ] {
     expect tab.has_text(role(:dialog), words)
   }
 

@@ -1,7 +1,7 @@
 // This place's loop, and what a player does with it.
 import ../rules/chords { Chord }
 import ../rules/looper { Looper }
-import ../rules/loops { Edit, Loop, Nudge }
+import ../rules/loops { Edit, Loop, Nudge, Shift }
 import ../rules/organ { Organ }
 import ../rules/paddle { Paddle }
 import ../rules/pipes { Pipe }
@@ -18,6 +18,9 @@ pub var looper = Looper.stopped(progress.setting.mooring, @saved.get(progress.pl
 pub var roll = Roll.blank()
 pub var selected: Size? = none
 
+// The way that the floats have just kept the selected stroke from going.
+pub var refused_shift: Shift? = none
+
 // A drag is one push, from its first movement until it's let go, whether or not that's kept.
 var is_dragging = false
 
@@ -26,7 +29,7 @@ pub live can_stop = @looper.is_playing() or @looper.is_recording
 // Call this on coming to another place, after stopping the loop in the one before.
 pub fn start_afresh() {
   @looper = Looper.stopped(progress.setting.mooring, @saved.get(progress.place))
-  (@roll, @selected) = (Roll.blank(), none)
+  (@roll, @selected, @refused_shift) = (Roll.blank(), none, none)
 }
 
 // A drag is saved when it ends, and not at each move.
@@ -44,6 +47,7 @@ fn follow_other_tab() {
 // Choosing the stroke that's already selected lets go of it.
 pub fn choose(chosen: Size?) {
   @selected = if chosen == @selected { none } else { chosen }
+  @refused_shift = none
 }
 
 pub fn toggle_playing() {
@@ -89,6 +93,7 @@ pub fn note_carry() {
 }
 
 fn begin_push(paddle: Paddle, is_drag: Bool) {
+  @refused_shift = none
   if not @looper.begin_push(paddle, is_drag) { return }
   steps.note_loop(@looper.kept.edited(:remove(@looper.kept.strokes.size - 1)))
 }
@@ -99,7 +104,11 @@ pub fn end_drag() {
 }
 
 pub fn change(chosen: Edit) {
-  changed = @looper.kept.edited(chosen)
+  changed = @looper.kept.edited_inside(chosen, @looper.mooring) else {
+    if chosen is :shift(_, way) { @refused_shift = way }
+    return
+  }
+
   if changed == @looper.kept { return }
   steps.note_loop(@looper.kept)
   restore(changed)
@@ -107,6 +116,10 @@ pub fn change(chosen: Edit) {
 
 pub fn nudge_selected(way: Nudge) {
   if @selected is some(at) { change(:nudge(at, way)) }
+}
+
+pub fn shift_selected(way: Shift) {
+  if @selected is some(at) { change(:shift(at, way)) }
 }
 
 pub fn remove_selected() {
@@ -117,6 +130,7 @@ pub fn remove_selected() {
 pub fn restore(restored: Loop) {
   if restored == @looper.kept { return }
   if restored.strokes.size != @looper.kept.strokes.size { @selected = none }
+  @refused_shift = none
 
   // What was heard on another length of lap would now be shown at the wrong times.
   if restored.is_empty() or restored.seconds != @looper.kept.seconds { @roll = Roll.blank() }

@@ -1,6 +1,7 @@
 import test_tabs { BrowserTab, becomes_true, css, wait }
 import ../helpers {
-  chord_times, color_at, drag, middle_of, open_harbor, open_study, record_f_and_c, strokes,
+  chord_times, color_at, drag, middle_of, open_harbor, open_study, path_ends, record_f_and_c,
+  strokes,
 }
 
 with test_tabs
@@ -221,4 +222,94 @@ test "however it was made, a push is replayed tick for tick, also after a reload
   tab.click("Play")
   wait(7100ms)
   expect notes_played(tab) == made
+}
+
+fn saved_loop(tab: BrowserTab) -> Text? { tab.stored(:local, "loop/open_harbor") }
+
+test "strokes that are moved to other pipes play those chords, and Undo brings them back exactly" {
+  set_time_limit(5m)
+  tab = open_harbor()
+  record_f_and_c(tab)
+  wait(500ms)
+  for button in ["Stop", "Stroke 1, at 0 s"] { tab.click(button) }
+  recorded = saved_loop(tab)
+  tab.click("Higher")
+  expect path_ends(tab) == "71.00 55.00 to 71.00 35.00" and strokes(tab) == ["1 0 s", "2 4.2 s"]
+  expect tab.attribute("Stroke 1, at 0 s", "aria-pressed") == "true"
+  tab.click("Play")
+  wait(7500ms)
+  expect names(tab, "Am", 2.5) and names(tab, "C", 6.7)
+
+  for button in ["Stop", "Stroke 2, at 4.2 s"] { tab.click(button) }
+  for _ in 0..2 { tab.press("[") }
+  tab.click("Play")
+  wait(7500ms)
+  expect names(tab, "Am", 2.5) and names(tab, "F", 6.7)
+
+  for _ in 0..3 { tab.click("Undo") }
+  expect saved_loop(tab) == recorded and path_ends(tab) == "89.00 55.00 to 89.00 35.00"
+  for _ in 0..3 { tab.click("Redo") }
+  tab.reload()
+  tab.click("Stroke 1, at 0 s")
+  expect path_ends(tab) == "71.00 55.00 to 71.00 35.00"
+  tab.click("Stroke 2, at 4.2 s")
+  for button in ["Earlier", "Later", "Lap of 4 s"] {
+    tab.click(button)
+    expect path_ends(tab) == "53.00 55.00 to 53.00 35.00"
+  }
+}
+
+test "a stroke that's moved in a study solves it, and leaves free play's loop empty" {
+  set_time_limit(3m)
+  tab = open_harbor()
+  open_study(tab, 1)
+  tab.click("Record")
+  drag(tab, (71.0, 55.0), (71.0, 35.0), 8)
+  wait(4s)
+  expect book(tab) == ["Am"] and tab.count(css(".goal.met")) == 0
+  for button in ["Stop", "Stroke 1, at 0 s", "Higher", "Play"] { tab.click(button) }
+  wait(3s)
+  expect names(tab, "C", 2.5) and tab.count(css(".goal.met")) == 1
+  open_study(tab, 0)
+  expect strokes(tab).is_empty()
+}
+
+test "with no stroke selected, Lower and Higher do nothing" {
+  tab = open_harbor()
+  tab.click("Record")
+  drag(tab, (53.0, 55.0), (53.0, 35.0), 8)
+  wait(500ms)
+  tab.click("Stop")
+  recorded = saved_loop(tab)
+  expect tab.is_disabled("Lower") and tab.is_disabled("Higher") and recorded is not none
+  for key in ["[", "]"] {
+    tab.press(key)
+    expect saved_loop(tab) == recorded
+  }
+
+  tab.click("Undo")
+  expect strokes(tab).is_empty()
+}
+
+test "a move past this place's floats is refused, says why, and isn't a step of Undo" {
+  set_time_limit(120s)
+  tab = open_harbor()
+  open_study(tab, 4)
+  tab.click("Record")
+  drag(tab, (130.0, 58.0), (135.0, 48.0), 2)
+  tab.click("Stroke 1, at 0 s")
+  (button, key, refusal, moved) = each(
+    ("Lower", "[", "Any lower", "112.00 58.00 to 117.00 48.00"),
+    ("Higher", "]", "Any higher", "148.00 58.00 to 153.00 48.00"),
+  )
+
+  tab.click(button)
+  expect path_ends(tab) == moved and not tab.has_text(css(".stage"), "floats")
+  tab.click(button)
+  tab.press(key)
+  expect path_ends(tab) == moved
+  expect tab.texts(css(".caption")) == ["{refusal}, and the stroke would leave the floats."]
+  tab.click("Undo")
+  expect path_ends(tab) == "130.00 58.00 to 135.00 48.00"
+  expect not tab.has_text(css(".stage"), "floats")
 }

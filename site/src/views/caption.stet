@@ -21,7 +21,9 @@ pub view Caption(is_paddling: Bool, is_outside_floats: Bool) {
     role="status"
     style.bottom="{100 - 100 * foot(progress.place) / grid.shown_rows}%"
   >
-    if @is_walled_off {
+    if not is_paddling and looping.refused_shift is some(way) {
+      "Any {way.name}, and the stroke would leave the floats."
+    } else if @is_walled_off {
       "This water is walled off from the sea, and lies slack."
     } else if is_paddling and is_outside_floats {
       "The paddle stays inside the floats."

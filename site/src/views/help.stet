@@ -43,7 +43,8 @@ pub view Help(on.close) {
           <strong>"Edit. "</strong>
           "The strip shows the lap, which is 4, 8 or 16 seconds, and what sounded in it. Select a "
           "stroke there to see its path, to remove it, or to move it Earlier or Later by sixteenths "
-          "of the lap. Undo takes back any stroke or edit."
+          "of the lap. Lower and Higher move it one pipe to the left or the right, if it then fits "
+          "inside the floats. Undo takes back any stroke or edit."
         </p>
         <p>
           <strong>"By keyboard. "</strong>

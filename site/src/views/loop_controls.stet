@@ -55,6 +55,12 @@ view Edits() {
     <button class="small" disabled={@has_none} on.click={looping.nudge_selected(:later)}>
       "Later"
     </button>
+    <button class="small" disabled={@has_none} on.click={looping.shift_selected(:lower)}>
+      "Lower"
+    </button>
+    <button class="small" disabled={@has_none} on.click={looping.shift_selected(:higher)}>
+      "Higher"
+    </button>
     <button
       class="small icon"
       aria-label="Remove the stroke"
