@@ -1,7 +1,7 @@
 import test_tabs { BrowserTab, becomes_true, css, wait }
 import ../helpers {
   chord_times, color_at, drag, middle_of, open_harbor, open_study, path_ends, record_f_and_c,
-  strokes,
+  share_of_lap, strokes,
 }
 
 with test_tabs
@@ -170,19 +170,24 @@ fn notes_played(tab: BrowserTab) -> List<(Pipe, Int, Int)> {
   notes
 }
 
-type Way = curve | flick | swell_key | chop_key | trace_button
+type Way = slant | curve | flick | swell_key | chop_key | trace_button
 
-// Returns how long that took, from the first movement.
-fn push(tab: BrowserTab, way: Way) -> Duration {
-  tab.point_at(water, 71.0, 36.0)
+// Returns how long that took, from the first movement. A push by hand or key is made `across`
+// cells further to the right.
+fn push(tab: BrowserTab, way: Way, across: F64 = 0.0) -> Duration {
+  tab.point_at(water, 71.0 + across, 36.0)
   match way {
+    :slant => {
+      drag(tab, (50.0 + across, 60.0), (70.0 + across, 38.0), 10)
+      return 900ms
+    }
     :curve => {
-      tab.point_at(water, 60.0, 62.0)
+      tab.point_at(water, 60.0 + across, 62.0)
       tab.pointer_down()
       for (x, y) in [
         (60.0, 58.5), (60.7, 55.0), (62.0, 51.0), (64.2, 47.5), (67.0, 45.0), (71.0, 42.0),
       ] {
-        tab.point_at(water, x, y)
+        tab.point_at(water, x + across, y)
         wait(if x == 62.0 { 600ms } else { 100ms })
       }
 
@@ -190,8 +195,8 @@ fn push(tab: BrowserTab, way: Way) -> Duration {
       return 1100ms
     }
     :flick => {
-      tab.finger_down(water, 71.0, 52.0)
-      tab.finger_move(water, 71.0, 31.0)
+      tab.finger_down(water, 71.0 + across, 52.0)
+      tab.finger_move(water, 71.0 + across, 31.0)
       tab.finger_up()
     }
     :swell_key => tab.press_in(water, "space")
@@ -312,4 +317,68 @@ test "a move past this place's floats is refused, says why, and isn't a step of 
   tab.click("Undo")
   expect path_ends(tab) == "130.00 58.00 to 135.00 48.00"
   expect not tab.has_text(css(".stage"), "floats")
+}
+
+// Leaves the loop playing, 0.7 s into its first lap, with its one stroke selected.
+fn loop_f(tab: BrowserTab) {
+  tab.click("Record")
+  drag(tab, (53.0, 55.0), (53.0, 35.0), 8)
+  for button in ["Record", "Stroke 1, at 0 s"] { tab.click(button) }
+}
+
+// Call this as a lap ends. It looks at the start of the next, when the ghost has hardly moved.
+fn expect_ghost_sets_out_from_71(tab: BrowserTab) {
+  expect ghosts(tab) == 0
+  tab.set_frame_rate(60)
+  expect becomes_true(200ms, () => ghosts(tab) == 1)
+  expect share_of_lap(tab, ".playhead") < 0.015
+  place = tab.attribute(css(".ghost-paddle"), "transform") else panic("a ghost has a place")
+  expect place.starts_with("translate(71.0 54.")
+  tab.set_frame_rate(10)
+}
+
+test "a stroke that's moved while the loop plays has its new chord on the next lap" {
+  set_time_limit(3m)
+  tab = open_harbor()
+  loop_f(tab)
+  wait(4300ms)
+  tab.press("]")
+  expect share_of_lap(tab, ".playhead").is_near(5.0 / 8.0, 0.003) and book(tab) == ["F"]
+  wait(3s)
+  expect_ghost_sets_out_from_71(tab)
+  wait(3s)
+  expect names(tab, "Am", 2.5) and book(tab) == ["F", "Am"]
+}
+
+test "a move lifts the stroke's ghost out at once, until its moment comes round" {
+  set_time_limit(3m)
+  tab = open_harbor()
+  loop_f(tab)
+  wait(7700ms)
+  expect ghosts(tab) == 1
+  tab.click("Higher")
+  expect share_of_lap(tab, ".playhead").is_near(0.4 / 8.0, 0.003)
+  for _ in 0..76 {
+    expect ghosts(tab) == 0
+    wait(100ms)
+  }
+
+  expect_ghost_sets_out_from_71(tab)
+}
+
+test "however it was made, a moved stroke sounds as the same push does from there" {
+  set_time_limit(10m)
+  (tab, way) = (open_harbor(), each(Way.slant, Way.curve, Way.flick, Way.swell_key))
+  tab.click("Record")
+  wait(7100ms - push(tab, way, across: 18.0))
+  made = notes_played(tab)
+  for button in ["Clear the loop", "Record"] { tab.click(button) }
+  wait(1500ms - push(tab, way))
+  for button in ["Stop", "Stroke 1, at 0 s", "Higher", "Play"] { tab.click(button) }
+  wait(7100ms)
+  played = notes_played(tab)
+  expect not made.is_empty() and played.map(note => note.0) == made.map(note => note.0)
+  for at, (_, from, to) in played {
+    expect (from - made[at].1).abs() <= 1 and (to - made[at].2).abs() <= 1
+  }
 }

@@ -1,5 +1,5 @@
 import test_tabs { BrowserTab, css, wait }
-import ../helpers { drag, open_harbor, open_study, record_f_and_c, strokes }
+import ../helpers { drag, open_harbor, open_study, path_ends, record_f_and_c, strokes }
 
 with test_tabs
 
@@ -120,6 +120,25 @@ test "a loop plays on through another tab's edit, which Undo can't erase, and st
   expect other.attribute(css(".stroke-path .outline"), "d")?.ends_with("90.00 60.00") == true
   other.click("Clear the loop")
   expect strokes(tab).is_empty() and tab.is_disabled("Play")
+}
+
+test "a move in the largest stored loop shows in another tab, and lifts just that ghost there" {
+  set_time_limit(3m)
+  (tab, other) = (open_harbor(), open_harbor())
+  for it in [tab, other] {
+    it.store(:local, "loop/bank_shot", stored(moment: 0, from_x: "139"))
+    open_study(it, 4)
+    it.click("Stroke 8, at 0 s")
+  }
+
+  tab.click("Play")
+  wait(200ms)
+  expect tab.count(css(".ghost-paddle")) == 8
+  other.click("Higher")
+  expect path_ends(tab) == "157.00 62.00 to 122.00 42.00" and tab.is_visible("Stop")
+  expect tab.count(css(".ghost-paddle")) == 7
+  tab.click("Stroke 7, at 0 s")
+  expect path_ends(tab) == "139.00 62.00 to 104.00 42.00"
 }
 
 test "a stroke that's half made on leaving is kept where it was made, as far as it got" {
