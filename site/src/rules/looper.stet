@@ -120,6 +120,17 @@ pub fn Looper.revise(edit self, revised: Loop) {
   claim identical(@kept, revised)
   claim if not revised.is_empty() { @playhead == old @playhead }
 
+  // A stroke with a new path has no ghost in the water, and the other ghosts go on as they were.
+  claim if revised.strokes.size == old @kept.strokes.size {
+    every at, stroke in revised.strokes {
+      if stroke.gesture == (old @kept).strokes[at].gesture {
+        identical(@turns[at], (old @turns)[at])
+      } else {
+        @ghost(at) is none
+      }
+    }
+  }
+
   if revised.is_empty() != @kept.is_empty() {
     self = Looper.stopped(@mooring, revised)
     return

@@ -3,6 +3,7 @@ import json { Json }
 import ./gesture { Gesture }
 import ./paddle { Mooring }
 import ./pipes
+import ./point { Point }
 import ./sea { ticks_a_second }
 
 pub const most_strokes = 8
@@ -108,9 +109,27 @@ fn Shift.cells(self) -> F64 {
 pub type Edit = nudge(Size, Nudge) | shift(Size, Shift) | remove(Size) | clear | set_lap(Lap)
 
 pub fn Loop.edited(self, change: Edit) -> Loop {
+  // Lower and Higher move one stroke, which keeps its number, and change nothing else.
+  claim if change is :shift(moved, way) {
+    result.seconds == @seconds
+      and result.strokes.size == @strokes.size
+      and every at, was in @strokes {
+        if at == moved {
+          is_shifted(result.strokes[at], was, way)
+        } else {
+          identical(result.strokes[at], was)
+        }
+      }
+  }
+
   // No other edit changes a stroke's path or its pace.
   claim change is :shift(_, _) or every stroke in result.strokes {
     any was in @strokes { identical(stroke.gesture, was.gesture) }
+  }
+
+  claim if change is :nudge(_, _) {
+    result.strokes.size == @strokes.size
+      and every at, was in @strokes { identical(result.strokes[at].gesture, was.gesture) }
   }
 
   claim if change is :set_lap(seconds) {
@@ -129,8 +148,38 @@ pub fn Loop.edited(self, change: Edit) -> Loop {
   changed
 }
 
+spec fn one_pipe_along(place: Point, way: Shift) -> Point {
+  Point { x: place.x + if way == :higher { 18.0 } else { -18.0 }, y: place.y }
+}
+
+// At every tick, the hand is one pipe along from where it was at that tick.
+spec fn is_shifted(stroke: KeptStroke, was: KeptStroke, way: Shift) -> Bool {
+  (now, before) = (stroke.gesture, was.gesture)
+  stroke.moment == was.moment
+    and identical(now.start.position, one_pipe_along(before.start.position, way))
+    and identical(now.start.choppiness, before.start.choppiness)
+    and identical(now.start.phase, before.start.phase)
+    and now.hands.size == before.hands.size
+    and every tick, hand in before.hands { identical(now.hands[tick], one_pipe_along(hand, way)) }
+}
+
 // Returns none if the edit would take a stroke past the floats. Squeezing it in would bend it.
 pub fn Loop.edited_inside(self, change: Edit, mooring: Mooring) -> Loop? {
+  claim if result is some(fitted) {
+    identical(fitted, @edited(change)) and fitted.is_inside(mooring)
+  }
+
+  // Nothing is refused but a move for which there's no room.
+  claim if @is_inside(mooring) {
+    (result is not none)
+      == if change is :shift(at, way) {
+        mooring.has(one_pipe_along(@strokes[at].gesture.start.position, way))
+          and every hand in @strokes[at].gesture.hands { mooring.has(one_pipe_along(hand, way)) }
+      } else {
+        true
+      }
+  }
+
   changed = @edited(change)
   if changed.is_inside(mooring) { changed } else { none }
 }
