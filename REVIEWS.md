@@ -51,3 +51,62 @@ the built page in Chromium, in free play with nothing saved. Places are in cells
   as well as the search's best, at 203% against 371%.
 
 I judged the pipes by their lights and the strip, and didn't listen to the sound.
+
+## 2027-01-09, of edfc775
+
+A second review of the same code, which looked where the one above didn't. I found two small bugs, and
+a study that can be solved without doing what it asks. All were seen in the built page in Chromium, at
+1280 by 800. Places are in cells. The two bugs above haven't been fixed, and I didn't try them again.
+
+### Bugs
+
+**1. Where two pieces meet, a drag on one can move nothing and select the other.**
+- Input: in free play, have just two reefs, both level, the older at (80, 50) and the newer at
+  (80, 54). With the mouse, press the older one's stone at (80, 51.5), and drag to (100, 36.5).
+- Right: the older reef goes to (100, 35), as it does from (80, 50). "How to play" says to drag a reef
+  to move it. Even if the press were taken for the newer reef, that one should move.
+- Seen: neither moves, however far the drag goes. The newer reef is selected, so Delete then removes
+  it. It happens in a band 2 or 3 pixels wide, under the newer reef's pale edge. At 390 by 800, a
+  finger's tap there selects the older reef as it lands, and the newer as it lifts.
+- A knob that lies over another piece does the same. With reefs at (80, 60) and (80, 49), select the
+  first, and drag from the rim of its knob, at (82.4, 49). Nothing turns, and the second is selected.
+
+**2. Undoing a piece's step can bring back the part of a stroke that Stop cut off.**
+- Input: in free play with nothing saved, click the water at (71, 36), press R, and press Space. Press
+  "Add a reef" 0.2 s later, and P 0.2 s after that. The stroke is saved as far as it got, which is 22
+  ticks. Press Undo once.
+- Right: the reef goes, and the stroke stays as it is. README.md says that Stop keeps a half recorded
+  stroke as far as it got, and that each stroke and each piece's change is a step of its own.
+- Seen: the reef goes, and the saved stroke grows to the whole push, of 61 ticks, which was never made.
+  It's rare, since both presses have to come within the push's three quarters of a second.
+
+### For the owner to decide
+
+- **Study 3 is solved by one plain swell, with the boulder left where it is.** Its text says "The pipe
+  between these two always joins in. Stop its mouth." Open it, and drag from (71, 55) to (71, 35) in
+  0.8 s, or click (71, 32) and press Space. A minor sounds, C4 stops 8 ticks before A3 and E4 do, and
+  the page says "You sounded A3 E4" and saves the study as solved. That keeps README.md's rule of 8
+  ticks, but skips the puzzle. Of 42 gentle drags straight at C4, 9 did it, all of them ending at
+  row 35 or nearer the wall. Studies 4, 5 and 6 held against 312, 234 and 390 single swells.
+- **Ctrl+Z can move the focus from the strip to the harbor.** Tabbing to the strokes passes the
+  pieces, and leaves the last one selected. Select a stroke, press ], and undo that, and the focus is
+  back on the harbor.
+- **Undo turns Record off if it fills an empty loop.** Clear a loop, press Record, and Undo. The
+  strokes come back with Record off, which README.md doesn't list among the things that end recording.
+
+### What else I tried, and found sound
+
+- The sound itself, measured on its way to the speakers in real time. It began and ended with the
+  pipes' lights, also after 200 presses of M. It stopped on calming the water, leaving the place and
+  hiding the tab in mid-chord, and came back with the tab.
+- Sixty random harbors, set beside a flood fill of my own. All 480 pipes were reported rightly, 33 of
+  them as unreachable. In those harbors, 58 presses of a trace's button sounded the pipe just when its
+  figure was over 100%, though only one figure wasn't.
+- Two tabs taking turns at 5,175 random moves, with keys, Undo and changes of place in mid-drag. There
+  was no error, and tabs in the same place showed the same pieces and strokes after each turn.
+- One frame that stalls for 50 to 400 ms in a gentle drag, which still earned its chord.
+- Five hours of the water's time after one push, on a fast clock. The frames got no slower.
+- Storage that's blocked, a stored book that was cut short, and keys with Caps Lock on or behind "How
+  to play".
+- Eight windows from 320 by 568 to 1280 by 800, with eight strokes and a trace. Every button could be
+  reached, though at 320 the places' tabs have to be scrolled sideways.
