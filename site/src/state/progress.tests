@@ -68,3 +68,44 @@ test "a study's pipes don't solve it while another sounds with them" {
   expect becomes_true(4s, () => tab.texts(css(".heard")) == ["A minor A3 C4 E4"])
   expect goal(tab) == "Sound A3 E4 together, and no others."
 }
+
+fn is_c4_reachable(tab: BrowserTab) -> Bool { tab.texts(css(".unreachable .note")) != ["C4"] }
+
+test "study 3 isn't solved by a C4 that dies away first, but only once its mouth is stopped" {
+  set_time_limit(3m)
+  tab = open_harbor()
+  open_study(tab, 3)
+  drag(tab, (71.0, 55.0), (71.0, 35.0), 8)
+  wait(5s)
+  expect tab.texts(css(".found strong")) == ["Am"] and tab.count(css(".goal.met, .solved")) == 0
+  tab.reload()
+  tab.set_frame_rate(10)
+  open_study(tab, 3)
+  expect tab.count(css(".goal.met, .solved")) == 0
+
+  drag(tab, (115.0, 50.0), (71.0, 12.0), 1)
+  tab.click("Calm the water")
+  drag(tab, (71.0, 60.0), (71.0, 40.0), 8)
+  wait(5s)
+  expect is_c4_reachable(tab) and tab.count(css(".goal.met, .solved")) == 0
+
+  drag(tab, (71.0, 12.0), (71.0, 6.0), 1)
+  tab.click("Calm the water")
+  drag(tab, (71.0, 55.0), (71.0, 35.0), 8)
+  expect becomes_true(3s, () => goal(tab) == "You sounded A3 E4")
+  expect not is_c4_reachable(tab) and tab.texts(css(".solved")) == ["3"]
+}
+
+test "six laps of a swell don't solve study 3, and the first lap with C4 stopped does" {
+  set_time_limit(3m)
+  tab = open_harbor()
+  open_study(tab, 3)
+  for button in ["Lap of 4 s", "Record"] { tab.click(button) }
+  drag(tab, (71.0, 58.0), (71.0, 38.0), 8)
+  wait(24s)
+  expect tab.texts(css(".found strong")).has("Am") and tab.count(css(".goal.met, .solved")) == 0
+  tab.click("Stop")
+  drag(tab, (115.0, 50.0), (71.0, 6.0), 1)
+  tab.click("Play")
+  expect becomes_true(4s, () => goal(tab) == "You sounded A3 E4")
+}
