@@ -1,6 +1,7 @@
 // The places to play in, which are the open harbor and six studies. A study asks for some pipes to
 // sound together, with no others.
 import json { Json }
+import ./chart { Chart }
 import ./paddle { Mooring, Stroke }
 import ./pieces { Kind, Piece }
 import ./pipes { Pipe }
@@ -89,6 +90,18 @@ pub fn Place.setting(self) -> Setting {
       },
     }
   }
+}
+
+// Whether these pipes solve the study, if they count while the harbor is as this chart has it.
+pub fn Place.is_solved_by(self, heard: [Pipe], chart: Chart) -> Bool {
+  // No push solves study 3 while the sea can reach C4.
+  claim if self == :missing_third {
+    result == (heard == [Pipe.a3, Pipe.e4] and not chart.can_reach(:c4))
+  } else {
+    result == (heard == @setting().goal)
+  }
+
+  heard == @setting().goal
 }
 
 // The open harbor may have any pieces. A study has just its own, with its breakwaters in place.

@@ -1,15 +1,15 @@
-import ./chart { Chart }
 import ./chords { Ear }
 import ./organ { Organ }
 import ./paddle { Paddle }
 
-fn is_solved_by(setting: Setting, pieces: [Piece], push: Stroke) -> Bool {
-  var organ = Organ.calm(Chart(pieces)), paddle = Paddle(setting.mooring), ear = Ear()
+fn swell_solves(study: Place, pieces: [Piece], push: Stroke) -> Bool {
+  var organ = Organ.calm(Chart(pieces)), paddle = Paddle(study.setting().mooring), ear = Ear()
   paddle.stroke(push.end(), push.degrees, :swell)
   for _ in 0..600 {
     paddle.tick(edit organ)
     organ.tick()
-    if ear.hear(organ.sounding()) and organ.sounding() == setting.goal { return true }
+    heard = organ.sounding()
+    if ear.hear(heard) and study.is_solved_by(heard, organ.sea.chart) { return true }
   }
 
   false
@@ -17,7 +17,8 @@ fn is_solved_by(setting: Setting, pieces: [Piece], push: Stroke) -> Bool {
 
 test "each study's hint solves it, even for a hand that's a cell or two off" {
   set_time_limit(120s)
-  setting = each(Place.all[1..]).setting()
+  study = each(Place.all[1..])
+  setting = study.setting()
   hint = setting.hint else panic("a study has a hint")
   fixed = setting.pieces.filter(it => not it.kind.is_movable())
   expect hint.pieces.map(it => it.kind) == setting.pieces[fixed.size..].map(it => it.kind)
@@ -25,13 +26,14 @@ test "each study's hint solves it, even for a hand that's a cell or two off" {
 
   slip = each(Point {}, Point { x: 1.5, y: 1.0 }, Point { x: -1.5, y: -1.0 })
   push = Stroke { ..hint.stroke, middle: hint.stroke.middle + slip }
-  expect is_solved_by(setting, fixed + hint.pieces, push)
+  expect swell_solves(study, fixed + hint.pieces, push)
 }
 
 test "after the first study, the hint's stroke isn't enough until the pieces are moved" {
-  setting = each(Place.all[2..]).setting()
+  study = each(Place.all[2..])
+  setting = study.setting()
   hint = setting.hint else panic("a study has a hint")
-  expect not is_solved_by(setting, setting.pieces, hint.stroke)
+  expect not swell_solves(study, setting.pieces, hint.stroke)
 }
 
 test "a study opens with a piece that was moved, unless that's a breakwater or of another kind" (

@@ -136,7 +136,7 @@ fn tick() {
   looping.note_heard(sounding, is_held)
   if is_held {
     show_heard(sounding)
-    if @player == :person { progress.note_heard(sounding) }
+    if @player == :person { progress.note_heard(sounding, @organ.sea.chart) }
   }
 }
 

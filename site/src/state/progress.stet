@@ -1,6 +1,7 @@
 // Where the player is, and what they've achieved, which the browser keeps between visits.
 import json { Json }
 import storage
+import ../rules/chart { Chart }
 import ../rules/chords { Chord }
 import ../rules/pipes { Pipe }
 import ../rules/places { Place }
@@ -27,12 +28,12 @@ pub fn arrive_at(next: Place) {
 pub fn toggle_hint() { @shows_hint = not @shows_hint }
 
 // Call this when some pipes have sounded together for long enough to count.
-pub fn note_heard(pipes: [Pipe]) {
+pub fn note_heard(pipes: [Pipe], chart: Chart) {
   if Chord.made_by(pipes) is some(chord) and not @chords.has(chord) {
     @saved.change(it => it.chords.push(chord))
   }
 
-  if pipes != @setting.goal { return }
+  if not @place.is_solved_by(pipes, chart) { return }
   (@has_just_solved, @shows_hint) = (true, false)
   study = @place
   @saved.change(it => if not it.solved.has(study) { it.solved.push(study) })
