@@ -24,6 +24,8 @@ pub fn Place.next(self) -> Place? { Place.all.get(Int(self) + 1) }
 pub data Setting {
   brief: Text,
   goal: List<Pipe> = [],
+  // This pipe has to be unreachable, since merely falling silent first isn't the puzzle.
+  stopped: Pipe? = none,
   mooring: Mooring = past_the_floats,
   pieces: List<Piece> = [],
   hint: Hint? = none,
@@ -52,8 +54,9 @@ pub fn Place.setting(self) -> Setting {
       hint: Hint { pieces: [piece(:crescent, 60, 70, 0)], stroke: stroke(125, 55, 0) },
     }
     :missing_third => Setting {
-      brief: "The pipe between these two always joins in. Stop its mouth.",
+      brief: "The pipe between these two likes to join in. Stop its mouth.",
       goal: [:a3, :e4],
+      stopped: :c4,
       pieces: [piece(:boulder, 115, 50, 0)],
       hint: Hint { pieces: [piece(:boulder, 71, 6, 0)], stroke: stroke(71, 50, 0) },
     }
@@ -101,7 +104,9 @@ pub fn Place.is_solved_by(self, heard: [Pipe], chart: Chart) -> Bool {
     result == (heard == @setting().goal)
   }
 
-  heard == @setting().goal
+  setting = @setting()
+  if setting.stopped is some(pipe) and chart.can_reach(pipe) { return false }
+  heard == setting.goal
 }
 
 // The open harbor may have any pieces. A study has just its own, with its breakwaters in place.

@@ -66,7 +66,7 @@ test "a study's pipes don't solve it while another sounds with them" {
   open_study(tab, 3)
   drag(tab, (71.0, 75.0), (71.0, 55.0), 8)
   expect becomes_true(4s, () => tab.texts(css(".heard")) == ["A minor A3 C4 E4"])
-  expect goal(tab) == "Sound A3 E4 together, and no others."
+  expect goal(tab) == "Sound A3 E4 together, and no others, with C4 unreachable."
 }
 
 fn is_c4_reachable(tab: BrowserTab) -> Bool { tab.texts(css(".unreachable .note")) != ["C4"] }
@@ -108,4 +108,16 @@ test "six laps of a swell don't solve study 3, and the first lap with C4 stopped
   drag(tab, (115.0, 50.0), (71.0, 6.0), 1)
   tab.click("Play")
   expect becomes_true(4s, () => goal(tab) == "You sounded A3 E4")
+}
+
+test "study 3 stays solved if it was saved so, whatever happens there next" {
+  set_time_limit(120s)
+  tab = open_harbor()
+  tab.store(:local, "achievements", `{"solved":["missing_third"],"chords":[]}`)
+  open_study(tab, 3)
+  drag(tab, (71.0, 55.0), (71.0, 35.0), 8)
+  wait(4s)
+  expect tab.count(css(".goal.met")) == 0
+  tab.reload()
+  expect tab.texts(css(".solved")) == ["3"] and tab.texts(css(".found strong")) == ["Am"]
 }

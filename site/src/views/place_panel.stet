@@ -90,6 +90,8 @@ view Goal() {
     <p role="status">
       if progress.has_just_solved {
         <Icon name={icons.check}/>"You sounded " <strong>{@notes}</strong>
+      } else if progress.setting.stopped is some(pipe) {
+        "Sound " <strong>{@notes}</strong> " together, and no others, with {pipe.note()} unreachable."
       } else {
         "Sound " <strong>{@notes}</strong> " together, and no others."
       }
