@@ -1,5 +1,6 @@
+import json
 import test_tabs { BrowserTab, css, wait }
-import ../helpers { drag, open_harbor, record_f_and_c, share_of_lap, strokes }
+import ../helpers { drag, open_harbor, path_ends, record_f_and_c, share_of_lap, strokes }
 
 with test_tabs
 
@@ -93,4 +94,28 @@ test "Undo in the middle of a drag takes back its stroke, and the rest of it isn
   tab.point_at(water, 80.0, 60.0)
   tab.pointer_up()
   expect strokes(tab) == ["1 0 s"]
+}
+
+fn saved_loop(tab: BrowserTab) -> Loop {
+  text = tab.stored(:local, "loop/open_harbor") else return Loop {}
+  json.try_decode<Loop>(text) else panic("a saved loop can be read")
+}
+
+test "undoing a reef that was added during a push leaves the stroke as Stop cut it" {
+  tab = open_harbor()
+  drag(tab, (71.0, 36.0), (71.0, 36.0), 0)
+  for key in ["r", "space"] { tab.press(key) }
+  wait(200ms)
+  tab.click("Add a reef")
+  wait(200ms)
+  tab.press("p")
+  cut = saved_loop(tab)
+  for (button, reefs) in [("Undo", 1), ("Redo", 2)] {
+    tab.click(button)
+    expect tab.count(css(".piece.reef")) == reefs and saved_loop(tab) == cut
+  }
+
+  tab.reload()
+  tab.click("Stroke 1, at 0 s")
+  expect path_ends(tab) == "71.00 54.00 to 71.00 44.40" and saved_loop(tab) == cut
 }
