@@ -119,3 +119,64 @@ test "undoing a reef that was added during a push leaves the stroke as Stop cut 
   tab.click("Stroke 1, at 0 s")
   expect path_ends(tab) == "71.00 54.00 to 71.00 44.40" and saved_loop(tab) == cut
 }
+
+data Saved { pieces: Text?, kept: Loop }
+
+fn saved(tab: BrowserTab) -> Saved {
+  Saved { pieces: tab.stored(:local, "harbor"), kept: saved_loop(tab) }
+}
+
+// As it would be if its newest stroke had ended as the other's did.
+fn Saved.cut_like(self, other: Saved) -> Saved {
+  var cut = self
+  newest = other.kept.strokes.last() else panic("a push was recorded")
+  cut.kept.strokes[@kept.strokes.size - 1].gesture = newest.gesture
+  cut
+}
+
+// Each button, with what has to be selected for it.
+const steps_in_a_push: List<(Text, Text)> = [
+  ("Stroke 1, at 0 s", "Add a boulder"),
+  ("Reef", "Turn left"),
+  ("Reef", "Start over"),
+  ("Reef", "Lap of 4 s"),
+  ("Stroke 1, at 0 s", "Later"),
+  ("Stroke 2, at 0.5 s", "Earlier"),
+  ("Stroke 1, at 0 s", "Higher"),
+  ("Stroke 1, at 0 s", "Remove the stroke"),
+]
+
+test "whatever step is taken in a push that's then cut short, Undo and Redo change that alone" {
+  set_time_limit(5m)
+  (tab, (selected, button)) = (open_harbor(), each(steps_in_a_push))
+  tab.press_in("Reef", "right")
+  drag(tab, (71.0, 36.0), (71.0, 36.0), 0)
+  for key in ["r", "f"] { tab.press(key) }
+  wait(500ms)
+  tab.press("space")
+  wait(200ms)
+  before = saved(tab)
+  tab.click(selected)
+  tab.click(button)
+  after = saved(tab)
+  wait(200ms)
+
+  // Stop cuts it while the step stands, or the pointer does while the step is undone.
+  is_undone = each(false, true)
+  if is_undone {
+    tab.click("Undo")
+    drag(tab, (140.0, 85.0), (140.0, 85.0), 0)
+  } else {
+    tab.click("Stop")
+  }
+
+  cut = saved(tab)
+  expect before != after and before.cut_like(cut) != before
+  if not is_undone { tab.click("Undo") }
+  for _ in 0..2 {
+    expect saved(tab) == before.cut_like(cut)
+    tab.click("Redo")
+    expect saved(tab) == after.cut_like(cut)
+    tab.click("Undo")
+  }
+}
