@@ -183,3 +183,54 @@ pub fn Loop.edited_inside(self, change: Edit, mooring: Mooring) -> Loop? {
   changed = @edited(change)
   if changed.is_inside(mooring) { changed } else { none }
 }
+
+// What one step changes: a stroke's moment or its path, whether one stroke or all of them are
+// there, or the lap.
+pub type Detail = moment(Size) | path(Size) | stroke(Size) | strokes | lap
+
+pub fn Edit.detail(self) -> Detail {
+  match self {
+    :nudge(at, _) => :moment(at)
+    :shift(at, _) => :path(at)
+    :remove(at) => :stroke(at)
+    :clear => :strokes
+    :set_lap(_) => :lap
+  }
+}
+
+// Takes just this detail from the loop on the other side of a step, for Undo or Redo. The two may
+// differ in more, since a push can be cut short after any number of later steps.
+pub fn Loop.with_detail_of(self, other: Loop, detail: Detail) -> Loop {
+  // A step that wasn't about a stroke's path, or its being there, leaves that path as it is now.
+  claim detail == :strokes or every at, stroke in @strokes {
+    if detail != :path(at) and detail != :stroke(at) {
+      any after in result.strokes { identical(after.gesture, stroke.gesture) }
+    }
+  }
+
+  var changed = self
+  match detail {
+    :moment(at) => changed.strokes[at].moment = other.strokes[at].moment
+    :path(at) => changed.strokes[at].gesture = other.strokes[at].gesture
+    :stroke(at) if other.strokes.size < @strokes.size => _ = changed.strokes.remove(at)
+    :stroke(at) => changed.strokes.insert(at, other.strokes[at])
+    :strokes => changed.strokes = other.strokes
+    :lap => changed.seconds = other.seconds
+  }
+
+  changed
+}
+
+// Undo gives back exactly the loop before an edit, and Redo the one after it.
+pub proof fn is_taken_back(before: Loop, change: Edit) {
+  require match change {
+    :nudge(at, _) | :shift(at, _) | :remove(at) => at < before.strokes.size
+    else => true
+  }
+
+  claim identical(before.edited(change).with_detail_of(before, change.detail()), before)
+  claim identical(
+    before.with_detail_of(before.edited(change), change.detail()),
+    before.edited(change),
+  )
+}

@@ -36,9 +36,6 @@ pub fn start_afresh() {
   steps.forget()
 }
 
-// The pieces, as they lay before any drag that's going on.
-pub fn settled() -> List<Piece> { @drag?.before else @pieces }
-
 fn save() { @saved.set(progress.place, @pieces) }
 
 pub fn select(at: Size?) {

@@ -95,7 +95,8 @@ pub fn note_carry() {
 fn begin_push(paddle: Paddle, is_drag: Bool) {
   @refused_shift = none
   if not @looper.begin_push(paddle, is_drag) { return }
-  steps.note_loop(@looper.kept.edited(:remove(@looper.kept.strokes.size - 1)))
+  newest = @looper.kept.strokes.size - 1
+  steps.note_loop(@looper.kept.edited(:remove(newest)), :stroke(newest))
 }
 
 pub fn end_drag() {
@@ -110,7 +111,7 @@ pub fn change(chosen: Edit) {
   }
 
   if changed == @looper.kept { return }
-  steps.note_loop(@looper.kept)
+  steps.note_loop(@looper.kept, chosen.detail())
   restore(changed)
 }
 

@@ -1,37 +1,58 @@
 // Undo and Redo, which go through the changes to a place's pieces and to its loop in one order.
 import extra/undo
-import ../rules/loops { Loop }
+import ../rules/loops { Detail, Loop }
 import ../rules/pieces { Piece }
 import ./layout
 import ./looping
 
-data Work { pieces: List<Piece>, kept: Loop }
+// What a step changed. Undo and Redo bring back this, and leave the rest as it is.
+type Subject = pieces | kept(Detail)
+
+// `latest` is the subject of the step that led here.
+data Work { pieces: List<Piece>, kept: Loop, latest: Subject? }
 
 var history = undo.History<Work>.new(max_steps: 100)
+var latest: Subject? = none
 
 pub live can_undo = @history.can_undo()
 pub live can_redo = @history.can_redo()
 
-// A stroke mustn't grow after a later step, or undoing that step would shorten it.
+fn present() -> Work {
+  Work { pieces: layout.pieces, kept: looping.looper.kept, latest: @latest }
+}
+
+// Like any edit, this ends the stroke of a drag on the water.
 pub fn note_pieces(before: [Piece]) {
   looping.end_drag()
-  @history.record(Work { pieces: before, kept: looping.looper.kept })
+  record(Work { ..present(), pieces: before }, :pieces)
 }
 
-// A piece may be in the middle of a drag, which will be a step of its own when it's dropped.
-pub fn note_loop(take before: Loop) {
-  @history.record(Work { pieces: layout.settled(), kept: before })
+pub fn note_loop(take before: Loop, detail: Detail) {
+  record(Work { ..present(), kept: before }, :kept(detail))
 }
 
-pub fn forget() { @history.clear() }
+fn record(take before: Work, subject: Subject) {
+  @history.record(before)
+  @latest = subject
+}
+
+pub fn forget() {
+  @history.clear()
+  @latest = none
+}
 
 pub fn undo_change() { travel(is_back: true) }
 pub fn redo_change() { travel(is_back: false) }
 
 fn travel(is_back: Bool) {
   layout.select(none)
-  var work = Work { pieces: layout.pieces, kept: looping.looper.kept }
-  if is_back { @history.undo(edit work) } else { @history.redo(edit work) }
-  layout.restore(work.pieces)
-  looping.restore(work.kept)
+  var work = present()
+  has_moved = if is_back { @history.undo(edit work) } else { @history.redo(edit work) }
+  if not has_moved { return }
+  subject = if is_back { @latest } else { work.latest }
+  @latest = work.latest
+  match subject else panic("a step has a subject") {
+    :pieces => layout.restore(work.pieces)
+    :kept(detail) => looping.restore(looping.looper.kept.with_detail_of(work.kept, detail))
+  }
 }

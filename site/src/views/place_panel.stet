@@ -91,7 +91,9 @@ view Goal() {
       if progress.has_just_solved {
         <Icon name={icons.check}/>"You sounded " <strong>{@notes}</strong>
       } else if progress.setting.stopped is some(pipe) {
-        "Sound " <strong>{@notes}</strong> " together, and no others, with {pipe.note()} unreachable."
+        "Sound "
+        <strong>{@notes}</strong>
+        " together, and no others, with {pipe.note()} unreachable."
       } else {
         "Sound " <strong>{@notes}</strong> " together, and no others."
       }
