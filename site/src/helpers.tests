@@ -51,6 +51,14 @@ pub fn record_f_and_c(tab: BrowserTab) {
   tab.click("Record")
 }
 
+// Records a swell for A minor at 0 s, and stops once the paddle is at rest.
+pub fn record_a_minor(tab: BrowserTab) {
+  tab.click("Record")
+  drag(tab, (71.0, 55.0), (71.0, 35.0), 8)
+  wait(500ms)
+  tab.click("Stop")
+}
+
 // Each stroke's number and time, as the strip shows them.
 pub fn strokes(tab: BrowserTab) -> List<Text> { tab.texts(css(".strokes button")) }
 

@@ -1,6 +1,8 @@
 import json
 import test_tabs { BrowserTab, css, wait }
-import ../helpers { drag, open_harbor, path_ends, record_f_and_c, share_of_lap, strokes }
+import ../helpers {
+  drag, open_harbor, path_ends, record_a_minor, record_f_and_c, share_of_lap, strokes,
+}
 
 with test_tabs
 
@@ -179,4 +181,45 @@ test "whatever step is taken in a push that's then cut short, Undo and Redo chan
     expect saved(tab) == after.cut_like(cut)
     tab.click("Undo")
   }
+}
+
+fn hold(tab: BrowserTab, key: Str, repeats: Int) {
+  tab.key_down(key)
+  for _ in 0..repeats { tab.key_repeat(key) }
+  tab.key_up(key)
+}
+
+test "a long hold of an arrow is one step, so a loop that was cleared before it can come back" {
+  set_time_limit(3m)
+  tab = open_harbor()
+  record_a_minor(tab)
+  tab.click("Clear the loop")
+  tab.click("Reef")
+  hold(tab, "right", 109)
+  moved = (some("translate(138 54) rotate(55)"), List<Text>())
+  expect seen(tab) == moved
+  tab.click("Undo")
+  expect reef(tab) == "translate(28 54) rotate(55)" and strokes(tab).is_empty()
+  tab.click("Undo")
+  expect strokes(tab) == ["1 0 s"]
+  for _ in 0..2 { tab.click("Redo") }
+  expect seen(tab) == moved
+  tab.reload()
+  expect seen(tab) == moved
+
+  tab.click("Reef")
+  for _ in 0..3 { tab.press("left") }
+  tab.click("Undo")
+  expect reef(tab) == "translate(136 54) rotate(55)"
+}
+
+test "a hold of the key for Later is one step" {
+  set_time_limit(120s)
+  tab = open_harbor()
+  record_a_minor(tab)
+  tab.click("Stroke 1, at 0 s")
+  hold(tab, ".", 4)
+  expect strokes(tab) == ["1 2.5 s"]
+  tab.click("Undo")
+  expect strokes(tab) == ["1 0 s"]
 }
