@@ -1,8 +1,9 @@
 import json
 import test_tabs { BrowserTab, css, wait }
 import ../helpers {
-  drag, open_harbor, path_ends, record_a_minor, record_f_and_c, share_of_lap, strokes,
+  drag, middle_of, open_harbor, path_ends, record_a_minor, record_f_and_c, share_of_lap, strokes,
 }
+import ./keys
 
 with test_tabs
 
@@ -222,4 +223,123 @@ test "a hold of the key for Later is one step" {
   expect strokes(tab) == ["1 2.5 s"]
   tab.click("Undo")
   expect strokes(tab) == ["1 0 s"]
+}
+
+// Leaves a stroke and the reef selected, with the focus on the reef, and nothing to undo.
+fn ready_to_move() -> BrowserTab {
+  tab = open_harbor()
+  tab.press_in("Reef", "right")
+  drag(tab, (17.0, 80.0), (17.0, 80.0), 0)
+  for key in ["r", "f"] { tab.press(key) }
+  wait(400ms)
+  tab.reload()
+  tab.set_frame_rate(10)
+  tab.click("Stroke 1, at 0 s")
+  tab.focus("Reef")
+  tab
+}
+
+// Undo has to go back through just these states, from the last, and Redo forward again.
+fn expect_steps(tab: BrowserTab, states: [Saved]) {
+  for at in reverse 1..states.size {
+    expect saved(tab) == states[at] and states[at] != states[at - 1]
+    tab.click("Undo")
+  }
+
+  expect saved(tab) == states[0] and tab.is_disabled("Undo")
+  for state in states[1..] {
+    tab.click("Redo")
+    expect saved(tab) == state
+  }
+
+  expect tab.is_disabled("Redo")
+}
+
+test "each hold of any key that moves something is one step, and so is each of Enter on a button" {
+  set_time_limit(10m)
+  tab = ready_to_move()
+  by_key = (keys.in_harbor + keys.anywhere)
+    .filter(command => command.id is :move(_) | :turn(_) | :nudge(_) | :shift(_))
+    .map(command => ("Reef", Text(command.keys)))
+  buttons = ["Turn left", "Turn right", "Earlier", "Later", "Lower", "Higher"]
+
+  // This gives Lower room.
+  var states = [saved(tab)].list()
+  for _ in 0..6 {
+    tab.click("Higher")
+    states.push(saved(tab))
+  }
+
+  for (focused, key) in by_key + buttons.map(button => (button, "enter")) {
+    tab.focus(focused)
+    for repeats in [2, 1] {
+      hold(tab, key, repeats)
+      states.push(saved(tab))
+    }
+  }
+
+  expect_steps(tab, states)
+}
+
+test "any other step ends a hold's step, and what isn't a step doesn't" {
+  set_time_limit(10m)
+  (tab, held) = (ready_to_move(), each("right", "."))
+  var states = [saved(tab)].list()
+  for deed in ["m", "[", "down", "]", "f", "Lap of 4 s", "drag"] {
+    if deed == "f" { tab.press("r") }
+    tab.click("Reef")
+    tab.key_down(held)
+    tab.key_repeat(held)
+
+    // The stroke has no room to go lower.
+    is_step = deed != "m" and deed != "["
+    if is_step { states.push(saved(tab)) }
+    match deed {
+      "Lap of 4 s" => tab.click(deed)
+      "drag" => drag(tab, middle_of(tab, "Reef"), (60.0, 44.0), 1)
+      else => tab.press(deed)
+    }
+
+    if is_step { states.push(saved(tab)) }
+    tab.focus("Reef")
+    for _ in 0..2 { tab.key_repeat(held) }
+    tab.key_up(held)
+    states.push(saved(tab))
+    if deed == "f" { wait(400ms) }
+  }
+
+  expect_steps(tab, states)
+}
+
+test "a hold that goes on to another piece, or goes on after Undo, is a new step from there" {
+  set_time_limit(120s)
+  tab = ready_to_move()
+  var states = [saved(tab)].list()
+  tab.key_down("right")
+  for piece in ["Reef", "Sandbank"] {
+    tab.click(piece)
+    for _ in 0..2 { tab.key_repeat("right") }
+    states.push(saved(tab))
+  }
+
+  tab.key_up("right")
+  tab.key_down(".")
+  tab.key_repeat(".")
+  tab.click("Undo")
+  for _ in 0..3 { tab.key_repeat(".") }
+  expect strokes(tab) == ["1 1.5 s"] and tab.is_disabled("Redo")
+  expect_steps(tab, states + [saved(tab)])
+}
+
+test "like a drag, a hold that ends where it began is no step" {
+  set_time_limit(120s)
+  tab = ready_to_move()
+  var states = [saved(tab)].list()
+  for repeats in [0, 15, 17] {
+    hold(tab, ".", repeats)
+    if repeats != 15 { states.push(saved(tab)) }
+  }
+
+  expect strokes(tab) == ["1 1.5 s"]
+  expect_steps(tab, states)
 }
