@@ -27,7 +27,7 @@ claim never uses Sea.stir except [Organ.stir]
 claim never uses Sea.pour except [Trace.advance]
 
 view Page() {
-  <main class="dark" on.keydown={keys.press_anywhere(event)}>
+  <main class="dark" on.keydown={keys.press_anywhere(event)} on.keyup={keys.lift_anywhere(event)}>
     <Masthead/>
     <div class="instrument">
       // A mouse may start sound as it presses, and a finger only as it lifts.

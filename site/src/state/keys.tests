@@ -56,6 +56,7 @@ test "a number traces a pipe, Escape lets go of it, and the help opens and close
     "Lower and Higher",
     "a pipe lower",
     "a pipe higher",
+    "up to 100 steps",
   ] {
     expect tab.has_text(role(:dialog), words)
   }

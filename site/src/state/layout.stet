@@ -78,12 +78,12 @@ pub fn cancel_drag() {
 }
 
 // Any other change ends a drag first, so that a drag never holds a piece that has gone.
-fn change(make_change: fn(edit List<Piece>)) {
+fn change(make_change: fn(edit List<Piece>), held_key: Text? = none) {
   drop()
   var changed = @pieces
   make_change(edit changed)
-  if changed != @pieces { steps.note_pieces(@pieces) }
-  @pieces = changed
+  before = replace(edit @pieces, changed)
+  if before != @pieces { steps.note_pieces(before, held_key: held_key) }
   save()
 }
 
@@ -100,14 +100,14 @@ pub fn remove_selected() {
   change((edit all) => all.remove(at))
 }
 
-pub fn move_selected(step: Point) {
+pub fn move_selected(step: Point, held_key: Text?) {
   at = @selected else return
-  change((edit all) => all[at] = all[at].moved_to(all[at].position() + step))
+  change((edit all) => all[at] = all[at].moved_to(all[at].position() + step), held_key: held_key)
 }
 
-pub fn turn_selected(degrees: Int) {
+pub fn turn_selected(degrees: Int, held_key: Text? = none) {
   at = @selected else return
-  change((edit all) => all[at] = all[at].turned_to(all[at].turn + degrees))
+  change((edit all) => all[at] = all[at].turned_to(all[at].turn + degrees), held_key: held_key)
 }
 
 pub fn start_over() {

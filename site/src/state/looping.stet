@@ -104,23 +104,24 @@ pub fn end_drag() {
   save()
 }
 
-pub fn change(chosen: Edit) {
+pub fn change(chosen: Edit, held_key: Text? = none) {
   changed = @looper.kept.edited_inside(chosen, @looper.mooring) else {
     if chosen is :shift(_, way) { @refused_shift = way }
     return
   }
 
   if changed == @looper.kept { return }
-  steps.note_loop(@looper.kept, chosen.detail())
+  before = copy @looper.kept
   restore(changed)
+  steps.note_loop(before, chosen.detail(), held_key: held_key)
 }
 
-pub fn nudge_selected(way: Nudge) {
-  if @selected is some(at) { change(:nudge(at, way)) }
+pub fn nudge_selected(way: Nudge, held_key: Text? = none) {
+  if @selected is some(at) { change(:nudge(at, way), held_key: held_key) }
 }
 
-pub fn shift_selected(way: Shift) {
-  if @selected is some(at) { change(:shift(at, way)) }
+pub fn shift_selected(way: Shift, held_key: Text? = none) {
+  if @selected is some(at) { change(:shift(at, way), held_key: held_key) }
 }
 
 pub fn remove_selected() {

@@ -214,12 +214,13 @@ test "a long hold of an arrow is one step, so a loop that was cleared before it 
   expect reef(tab) == "translate(136 54) rotate(55)"
 }
 
-test "a hold of the key for Later is one step" {
+test "a hold of the key for Later, or of Enter on its button, is one step" {
   set_time_limit(120s)
   tab = open_harbor()
   record_a_minor(tab)
   tab.click("Stroke 1, at 0 s")
-  hold(tab, ".", 4)
+  tab.focus("Later")
+  hold(tab, each(".", "enter"), 4)
   expect strokes(tab) == ["1 2.5 s"]
   tab.click("Undo")
   expect strokes(tab) == ["1 0 s"]
@@ -342,4 +343,13 @@ test "like a drag, a hold that ends where it began is no step" {
 
   expect strokes(tab) == ["1 1.5 s"]
   expect_steps(tab, states)
+}
+
+test "Undo keeps a hundred steps" {
+  set_time_limit(5m)
+  tab = open_harbor()
+  tab.focus("Reef")
+  for _ in 0..101 { tab.press("right") }
+  for _ in 0..101 { tab.press("ctrl+z") }
+  expect reef(tab) == "translate(29 54) rotate(55)" and tab.is_disabled("Undo")
 }

@@ -2,6 +2,7 @@
 import widgets/dialog
 import widgets/shortcuts
 import ../state/keys
+import ../state/steps
 
 const listed_keys = keys.in_harbor + keys.anywhere
 
@@ -44,7 +45,8 @@ pub view Help(on.close) {
           "The strip shows the lap, which is 4, 8 or 16 seconds, and what sounded in it. Select a "
           "stroke there to see its path, to remove it, or to move it Earlier or Later by sixteenths "
           "of the lap. Lower and Higher move it one pipe to the left or the right, if it then fits "
-          "inside the floats. Undo takes back any stroke or edit."
+          "inside the floats. Undo takes back any stroke or edit, up to {steps.most_steps} steps. A "
+          "drag or a held key is one step."
         </p>
         <p>
           <strong>"By keyboard. "</strong>

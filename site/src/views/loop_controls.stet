@@ -2,6 +2,7 @@
 import icons { Icon }
 import ../rules/loops
 import ../state/harbor
+import ../state/keys
 import ../state/looping
 
 pub view LoopControls() {
@@ -49,18 +50,26 @@ view Edits() {
   live has_none = looping.selected is none
 
   <div role="group" aria-label="Change the strokes">
-    <button class="small" disabled={@has_none} on.click={looping.nudge_selected(:earlier)}>
-      "Earlier"
-    </button>
-    <button class="small" disabled={@has_none} on.click={looping.nudge_selected(:later)}>
-      "Later"
-    </button>
-    <button class="small" disabled={@has_none} on.click={looping.shift_selected(:lower)}>
-      "Lower"
-    </button>
-    <button class="small" disabled={@has_none} on.click={looping.shift_selected(:higher)}>
-      "Higher"
-    </button>
+    for (way, label) in [(loops.Nudge.earlier, "Earlier"), (loops.Nudge.later, "Later")] key label {
+      <button
+        class="small"
+        disabled={@has_none}
+        on.click={looping.nudge_selected(way)}
+        on.keydown={keys.press_on_button(event, :nudge(way))}
+      >
+        {label}
+      </button>
+    }
+    for (way, label) in [(loops.Shift.lower, "Lower"), (loops.Shift.higher, "Higher")] key label {
+      <button
+        class="small"
+        disabled={@has_none}
+        on.click={looping.shift_selected(way)}
+        on.keydown={keys.press_on_button(event, :shift(way))}
+      >
+        {label}
+      </button>
+    }
     <button
       class="small icon"
       aria-label="Remove the stroke"

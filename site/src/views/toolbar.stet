@@ -1,6 +1,7 @@
 // The buttons that add, turn and remove pieces.
 import icons { Icon }
 import ../rules/pieces { Kind }
+import ../state/keys
 import ../state/layout
 import ../state/progress
 import ../state/steps
@@ -27,12 +28,14 @@ pub view Toolbar() {
         icon={icons.rotate_ccw}
         is_on={@can_turn}
         on.use={layout.turn_selected(-15)}
+        on.keydown={keys.press_on_button(event, :turn(-15))}
       />
       <Tool
         label="Turn right"
         icon={icons.rotate_cw}
         is_on={@can_turn}
         on.use={layout.turn_selected(15)}
+        on.keydown={keys.press_on_button(event, :turn(15))}
       />
       <Tool
         label="Remove"
@@ -52,13 +55,14 @@ pub view Toolbar() {
   </div>
 }
 
-view Tool(label: Str, icon: icons.Drawing, is_on: Bool, on.use) {
+view Tool(label: Str, icon: icons.Drawing, is_on: Bool, on.use, ...button) {
   <button
     class="ghost icon"
     aria-label={label}
     data-tip={label}
     disabled={not is_on}
     on.click={on.use()}
+    ...
   >
     <Icon name={icon}/>
   </button>
