@@ -1,7 +1,7 @@
 import test_tabs { BrowserTab, becomes_true, css, wait }
 import ../helpers {
-  chord_times, color_at, drag, middle_of, open_harbor, open_study, path_ends, record_f_and_c,
-  share_of_lap, strokes,
+  chord_times, color_at, drag, middle_of, open_harbor, open_study, path_ends, record_a_minor,
+  record_f_and_c, share_of_lap, strokes,
 }
 
 with test_tabs
@@ -380,5 +380,62 @@ test "however it was made, a moved stroke sounds as the same push does from ther
   expect not made.is_empty() and played.map(note => note.0) == made.map(note => note.0)
   for at, (_, from, to) in played {
     expect (from - made[at].1).abs() <= 1 and (to - made[at].2).abs() <= 1
+  }
+}
+
+// How far out from the wall the only ghost is, if there's one.
+fn ghost_row(tab: BrowserTab) -> F64? {
+  if ghosts(tab) == 0 { return none }
+  place = tab.attribute(css(".ghost-paddle"), "transform") else panic("a ghost has a place")
+  place.cut(')').0.cut(' ').1?.to_float()
+}
+
+test "a ghost finishes through Later, sits that turn out, and sets out at the new moment next lap" {
+  set_time_limit(3m)
+  tab = open_harbor()
+  record_a_minor(tab)
+  for button in ["Stroke 1, at 0 s", "Play"] { tab.click(button) }
+  wait(300ms)
+  tab.click("Later")
+  var rows = List<F64>()
+  while ghost_row(tab) is some(row) {
+    rows.push(row)
+    wait(100ms)
+  }
+
+  expect rows == rows.sorted().reversed() and rows.last() == 35.0
+  expect not becomes_true(7700ms - 100ms * rows.size, () => ghosts(tab) > 0)
+  expect names(tab, "Am", 2.5)
+  expect becomes_true(1s, () => ghosts(tab) == 1)
+  expect (8.0 * share_of_lap(tab, ".playhead")).is_near(0.6, 0.05)
+  wait(3s)
+  expect names(tab, "Am", 3.0) and not names(tab, "Am", 2.5)
+}
+
+test "a stroke that comes back, by Undo or from another tab, doesn't take its twin's ghost" {
+  set_time_limit(5m)
+  tab = open_harbor()
+  drag(tab, (71.0, 36.0), (71.0, 36.0), 0)
+  for key in ["r", "space"] { tab.press(key) }
+  wait(2s)
+  tab.press("space")
+  wait(1500ms)
+  tab.click("Stop")
+  editor = if each(false, true) { open_harbor() } else { tab }
+  for button in ["Stroke 1, at 0 s", "Remove the stroke"] { editor.click(button) }
+  tab.click("Play")
+  wait(7100ms)
+  undisturbed = notes_played(tab)
+
+  for button in ["Stop", "Play"] { tab.click(button) }
+  wait(2100ms)
+  editor.click("Undo")
+  expect strokes(tab) == ["1 0 s", "2 2 s"] and ghosts(tab) == 1
+  wait(5s)
+  expect notes_played(tab) == undisturbed and names(tab, "Am", 4.4)
+  expect tab.count(css(".lane-d3 rect, .lane-d5 rect")) == 0
+  for (time, count) in [(900ms, 0), (100ms, 1), (1900ms, 0), (100ms, 1)] {
+    wait(time)
+    expect ghosts(tab) == count
   }
 }
