@@ -175,7 +175,8 @@ pub fn Looper.tick(edit self, edit organ: Organ) {
   // It moves no stone, and reaches the pipes only by way of the water.
   claim organ.is_only_stirred_from(old organ)
 
-  // A ghost sets out just when its stroke is due, and then takes one step of it at each tick.
+  // A ghost sets out just when its stroke is due, and then takes one step of it at each tick, to
+  // the end, even if it's due again on the way.
   claim if old @playhead is some(playhead) {
     every at, stroke in @kept.strokes {
       is_next_turn(
@@ -235,8 +236,7 @@ spec fn is_next_turn(turn: Turn, before: Turn, gesture: Gesture, is_due: Bool) -
   steps = if turn is :pushing(ghost) { Int(ghost.ticks) } else { 0 }
   match before {
     :sitting_out => turn is :waiting
-    _ if is_due => steps == min(gesture.hands.size, 1)
-    :waiting => turn is :waiting
+    :waiting => if is_due { steps == min(gesture.hands.size, 1) } else { turn is :waiting }
     :pushing(was) => steps == if was.ticks < gesture.hands.size { was.ticks + 1 } else { 0 }
   }
 }

@@ -260,3 +260,88 @@ test "Stop doesn't shorten a drag that was let go, or a push that Record was tur
   rig.wait(40)
   expect rig.organ.sea.level == made
 }
+
+// A plain model of the ghosts, in which each stroke has a name that it keeps through any edit.
+data Named { name: Int, stroke: KeptStroke }
+data Model { strokes: List<Named>, steps_taken: Map<Int, Int> = Map(), ticks: Int = 0 }
+
+fn Model.kept(self) -> Loop { Loop { seconds: 4, strokes: @strokes.map(it => it.stroke) } }
+
+fn Model.go_on_with(edit self, revised: [Named]) {
+  for was in @strokes {
+    is_same = revised.any(it => it.name == was.name and it.stroke.gesture == was.stroke.gesture)
+    if not is_same { _ = @steps_taken.swap_remove(was.name) }
+  }
+
+  @strokes = revised
+}
+
+fn Model.tick(edit self) {
+  for it in @strokes {
+    match @steps_taken.get(it.name) {
+      none => if @ticks % 240 == it.stroke.moment / 4 { @steps_taken[it.name] = 1 }
+      some(100) => _ = @steps_taken.swap_remove(it.name)
+      some(steps) => @steps_taken[it.name] = steps + 1
+    }
+  }
+
+  @ticks += 1
+}
+
+type Which = Int where 0 <= it < 4
+type Pause = Int where 0 <= it <= 30
+type Deed = nudge(Which, loops.Nudge) | shift(Which, loops.Shift) | remove(Which) | undo
+type Session = List<(Pause, Deed)> where 8 <= it.size <= 16
+
+fn has_twins(strokes: [Named]) -> Bool {
+  strokes.any(one => strokes.count(other => other.stroke == one.stroke) > 1)
+}
+
+// Strokes that stay in one place for 100 ticks, so that one edit can make two of them alike.
+const near_twins: List<Named> = List.filled_by(4, name => {
+  (moment, x) = [(0, 53.0), (60, 53.0), (60, 71.0), (120, 53.0)][name]
+  place = Point { x, y: 50.0 }
+  gesture = Gesture { start: paddle.Stance { position: place }, hands: List.filled(100, place) }
+  Named { name, stroke: KeptStroke { moment, gesture } }
+})
+
+test "through any edits, a ghost sets out at its own stroke's moment, and goes to the end" (
+  session: Session,
+) {
+  set_time_limit(5m)
+  var model = Model { strokes: near_twins }, past = List<List<Named>>()
+  var looper = Looper.stopped(anywhere, model.kept()), organ = Organ.calm(Chart([]))
+  looper.play()
+  for (pause, deed) in session + [(30, Deed.undo)] {
+    for _ in 0..pause {
+      looper.tick(edit organ)
+      model.tick()
+      expect looper.turns.map(turn => if turn is :pushing(ghost) { Int(ghost.ticks) } else { 0 })
+        == model.strokes.map(it => model.steps_taken.get(it.name) else 0)
+    }
+
+    count = model.strokes.size
+    change: loops.Edit? = match deed {
+      :nudge(at, way) => :nudge(at % count, way)
+      :shift(at, way) => :shift(at % count, way)
+      :remove(at) if count > 1 => :remove(at % count)
+      else => none
+    }
+
+    var revised = copy model.strokes
+    if change is some(chosen) {
+      edited = model.kept().edited_inside(chosen, anywhere) else continue
+      if chosen is :remove(at) { _ = revised.remove(at) }
+      for at, stroke in edited.strokes { revised[at].stroke = stroke }
+
+      // A loop by itself doesn't say which of two strokes that are exactly alike has come or gone.
+      if has_twins(revised) { continue }
+      past.push(model.strokes)
+    } else {
+      revised = past.pop() else continue
+    }
+
+    model.go_on_with(revised)
+    looper.revise(model.kept())
+  }
+}
