@@ -1,11 +1,15 @@
 // Records pushes into a place's loop, and plays them back with a ghost paddle for each.
 import ./gesture { Gesture, Ghost, longest_ticks }
-import ./loops { KeptStroke, Loop, Part }
+import ./loops { Detail, KeptStroke, Lap, Loop, Part }
 import ./organ { Organ }
 import ./paddle { Mooring, Paddle }
+import ./sea { ticks_a_second }
 
 // What a stroke's ghost is doing. It sits out the tick in which a person begins that stroke.
 type Turn = sitting_out | waiting | pushing(Ghost)
+
+// Unless the loop is edited, a ghost is out of the water before its stroke is due again.
+claim every seconds: Lap { longest_ticks < seconds * ticks_a_second }
 
 // The newest stroke, while a person's paddle is still making it. The loop has it from the start, as
 // it will be if the hand does no more, so it can be shown, edited and undone at any time.
@@ -113,8 +117,9 @@ pub fn Looper.lift_paddle(edit self) {
 }
 
 // Goes on with a loop that was changed by an edit, by Undo or in another tab. A ghost that's in the
-// water finishes its stroke, unless that has gone or has a new path.
-pub fn Looper.revise(edit self, revised: Loop) {
+// water finishes its stroke, unless that has gone or has a new path. Another tab can't say which
+// `detail` it changed.
+pub fn Looper.revise(edit self, revised: Loop, detail: Detail? = none) {
   require revised.is_inside(@mooring)
 
   claim identical(@kept, revised)
@@ -128,6 +133,22 @@ pub fn Looper.revise(edit self, revised: Loop) {
       } else {
         @ghost(at) is none
       }
+    }
+  }
+
+  // A stroke takes its own ghost away, and comes back with none, whatever the others are like.
+  claim if detail is some(:stroke(changed)) and not revised.is_empty() {
+    spec was = old @turns
+    if revised.strokes.size == was.size - 1 {
+      every at, turn in @turns {
+        identical(turn, was[if at < changed { at } else { at + 1 }])
+      }
+    } else if revised.strokes.size == was.size + 1 and changed <= was.size {
+      @ghost(changed) is none and every at, turn in was {
+        identical(turn, @turns[if at < changed { at } else { at + 1 }])
+      }
+    } else {
+      true
     }
   }
 
@@ -148,7 +169,13 @@ pub fn Looper.revise(edit self, revised: Loop) {
     return
   }
 
-  origins = List.filled_by(revised.strokes.size, at => @origin_of(revised.strokes[at], at))
+  origins = if detail is some(:stroke(changed)) {
+    has_gone = revised.strokes.size < @kept.strokes.size
+    List.filled_by(revised.strokes.size, at => origin_beside(changed, has_gone, at))
+  } else {
+    likely_origins(revised.strokes, @kept.strokes)
+  }
+
   keeps_newest = origins.last() == some(some(@kept.strokes.size - 1))
   self = Looper {
     ..self,
@@ -159,11 +186,33 @@ pub fn Looper.revise(edit self, revised: Loop) {
   }
 }
 
-// Where a stroke was before a revision. Either its moment or its number may have changed.
-fn Looper.origin_of(self, stroke: KeptStroke, at: Int) -> Int? {
-  if @kept.strokes.get(at) == stroke { return at }
-  if @kept.strokes.find(stroke) is some(was_at) { return was_at }
-  if @kept.strokes.get(at)?.gesture == stroke.gesture { at } else { none }
+// The number that a stroke had before another came or went, or none for the one that came.
+fn origin_beside(changed: Int, has_gone: Bool, at: Int) -> Int? {
+  if at < changed { return at }
+  if has_gone { return at + 1 }
+  if at == changed { none } else { at - 1 }
+}
+
+// The same for each stroke, going by looks alone. None of the earlier strokes is used twice, and
+// one that has kept its moment is matched before one that has only kept its path.
+fn likely_origins(strokes: [KeptStroke], before: [KeptStroke]) -> List<Int?> {
+  claim result.size == strokes.size
+
+  var origins = List<Int?>.filled(strokes.size, none)
+  for may_be_moved in [false, true] {
+    for was_at, was in before {
+      if origins.has(was_at) { continue }
+      for at, stroke in strokes {
+        is_alike = stroke.gesture == was.gesture and (may_be_moved or stroke.moment == was.moment)
+        if is_alike and origins[at] is none {
+          origins[at] = was_at
+          break
+        }
+      }
+    }
+  }
+
+  origins
 }
 
 // Call this just before a person's paddle has its own tick. The ghosts push in the order that they
@@ -224,7 +273,7 @@ fn next_turn(
 ) -> Turn {
   var ghost = match turn {
     :sitting_out => return :waiting
-    _ if is_due => Ghost(gesture, mooring)
+    :waiting if is_due => Ghost(gesture, mooring)
     :waiting => return :waiting
     :pushing(under_way) => under_way
   }

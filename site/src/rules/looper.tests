@@ -307,9 +307,10 @@ const near_twins: List<Named> = List.filled_by(4, name => {
 
 test "through any edits, a ghost sets out at its own stroke's moment, and goes to the end" (
   session: Session,
+  is_from_another_tab: Bool,
 ) {
   set_time_limit(5m)
-  var model = Model { strokes: near_twins }, past = List<List<Named>>()
+  var model = Model { strokes: near_twins }, past = List<(List<Named>, loops.Edit)>()
   var looper = Looper.stopped(anywhere, model.kept()), organ = Organ.calm(Chart([]))
   looper.play()
   for (pause, deed) in session + [(30, Deed.undo)] {
@@ -328,20 +329,38 @@ test "through any edits, a ghost sets out at its own stroke's moment, and goes t
       else => none
     }
 
-    var revised = copy model.strokes
-    if change is some(chosen) {
+    (revised, made) = if change is some(chosen) {
       edited = model.kept().edited_inside(chosen, anywhere) else continue
-      if chosen is :remove(at) { _ = revised.remove(at) }
-      for at, stroke in edited.strokes { revised[at].stroke = stroke }
+      var strokes = model.strokes
+      if chosen is :remove(at) { _ = strokes.remove(at) }
+      for at, stroke in edited.strokes { strokes[at].stroke = stroke }
 
       // A loop by itself doesn't say which of two strokes that are exactly alike has come or gone.
-      if has_twins(revised) { continue }
-      past.push(model.strokes)
+      if is_from_another_tab and has_twins(strokes) { continue }
+      past.push((model.strokes, chosen))
+      (strokes, chosen)
     } else {
-      revised = past.pop() else continue
+      past.pop() else continue
     }
 
     model.go_on_with(revised)
-    looper.revise(model.kept())
+    looper.revise(model.kept(), detail: if is_from_another_tab { none } else { made.detail() })
   }
+}
+
+test "another tab's strokes share out no ghost, even if they're exactly alike or several changed" {
+  (first, later, other) = (near_twins[0].stroke, near_twins[1].stroke, near_twins[2].stroke)
+  var rig = recording()
+  rig.looper.revise(Loop { strokes: [first, other] })
+  rig.replay()
+  rig.wait(10)
+  (strokes, ghosts) = each(
+    ([first, first, other].list(), [0].list()),
+    ([other, later, first].list(), [2].list()),
+    ([later].list(), [0].list()),
+    ([other].list(), List<Int>()),
+  )
+
+  rig.looper.revise(Loop { strokes })
+  expect rig.ghosts() == ghosts
 }

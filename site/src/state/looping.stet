@@ -1,7 +1,7 @@
 // This place's loop, and what a player does with it.
 import ../rules/chords { Chord }
 import ../rules/looper { Looper }
-import ../rules/loops { Edit, Loop, Nudge, Shift }
+import ../rules/loops { Detail, Edit, Loop, Nudge, Shift }
 import ../rules/organ { Organ }
 import ../rules/paddle { Paddle }
 import ../rules/pipes { Pipe }
@@ -41,7 +41,7 @@ fn follow_other_tab() {
   changed = @saved.get(progress.place)
   if changed == @looper.kept { return }
   steps.forget()
-  restore(changed)
+  restore(changed, none)
 }
 
 // Choosing the stroke that's already selected lets go of it.
@@ -112,7 +112,7 @@ pub fn change(chosen: Edit, held_key: Text? = none) {
 
   if changed == @looper.kept { return }
   before = copy @looper.kept
-  restore(changed)
+  restore(changed, chosen.detail())
   steps.note_loop(before, chosen.detail(), held_key: held_key)
 }
 
@@ -129,7 +129,7 @@ pub fn remove_selected() {
 }
 
 // This is also for Undo, Redo and another tab's changes, so it isn't a step.
-pub fn restore(restored: Loop) {
+pub fn restore(restored: Loop, detail: Detail?) {
   if restored == @looper.kept { return }
   if restored.strokes.size != @looper.kept.strokes.size { @selected = none }
   @refused_shift = none
@@ -137,7 +137,7 @@ pub fn restore(restored: Loop) {
   // What was heard on another length of lap would now be shown at the wrong times.
   if restored.is_empty() or restored.seconds != @looper.kept.seconds { @roll = Roll.blank() }
   @looper.end_drag()
-  @looper.revise(restored)
+  @looper.revise(restored, detail: detail)
   save()
 }
 

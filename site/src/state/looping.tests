@@ -439,3 +439,24 @@ test "a stroke that comes back, by Undo or from another tab, doesn't take its tw
     expect ghosts(tab) == count
   }
 }
+
+test "of two strokes that are exactly alike, the one that comes back is the one with no ghost" {
+  set_time_limit(3m)
+  tab = open_harbor()
+  drag(tab, (71.0, 36.0), (71.0, 36.0), 0)
+  for key in ["r", "space"] { tab.press(key) }
+  wait(8s)
+  tab.press("space")
+  wait(1500ms)
+  for button in ["Stop", "Play"] { tab.click(button) }
+  wait(200ms)
+  expect strokes(tab) == ["1 0 s", "2 0 s"] and ghosts(tab) == 2
+  (removed, twin) = each((1, 2), (2, 1))
+  for button in ["Stroke {removed}, at 0 s", "Remove the stroke", "Undo", "Redo", "Undo"] {
+    tab.click(button)
+  }
+
+  expect ghosts(tab) == 1
+  for button in ["Stroke {twin}, at 0 s", "Remove the stroke"] { tab.click(button) }
+  expect ghosts(tab) == 0
+}
