@@ -1,3 +1,4 @@
+import json
 import test_tabs { BrowserTab, becomes_true, css, wait }
 import ../helpers { color_at, drag, open_harbor }
 
@@ -157,4 +158,45 @@ test "on a phone, a finger on a sandbank's buoy picks it up, and not the reef be
   tab.finger_up()
   expect reef(tab) == "translate(60 66) rotate(0)"
   expect tab.attribute(css(".sandbank"), "transform") == "translate(100 40) rotate(0)"
+}
+
+fn lay(tab: BrowserTab, pieces: [Piece]) {
+  tab.store(:local, "harbor", `{"pieces":` + json.encode(pieces.list()) + "}")
+}
+
+fn level_reef(y: pieces.Out) -> Piece { Piece { kind: :reef, x: 80, y } }
+
+// Where each piece is, with a star if it's selected.
+fn shown(tab: BrowserTab) -> List<Text> {
+  List.filled_by(tab.count(css(".piece")), at => {
+    piece = css(":nth-child({at + 1} of .piece)")
+    place = tab.attribute(piece, "transform") else panic("a piece has a place")
+    if tab.attribute(piece, "aria-pressed") == "true" { "{place} *" } else { place }
+  })
+}
+
+test "a reef that's pressed close beside another is dragged by the mouse" {
+  tab = open_harbor()
+  lay(tab, [level_reef(50), level_reef(54)])
+  drag(tab, (80.0, 51.5), (100.0, 36.5), 2)
+  expect shown(tab) == ["translate(100 35) rotate(0) *", "translate(80 54) rotate(0)"]
+  tab.press("delete")
+  expect shown(tab) == ["translate(80 54) rotate(0)"]
+}
+
+test "a reef that's tapped close beside another stays selected" {
+  tab = open_harbor()
+  tab.resize(390, 800)
+  lay(tab, [level_reef(50), level_reef(54)])
+  tab.finger_down(harbor, 80.0, 51.5)
+  tab.finger_up()
+  expect shown(tab) == ["translate(80 50) rotate(0) *", "translate(80 54) rotate(0)"]
+}
+
+test "a knob's rim turns its own reef, even over another" {
+  tab = open_harbor()
+  lay(tab, [level_reef(60), level_reef(49)])
+  drag(tab, (80.0, 60.0), (80.0, 60.0), 0)
+  drag(tab, (82.4, 49.0), (110.0, 60.0), 2)
+  expect shown(tab) == ["translate(80 60) rotate(90) *", "translate(80 49) rotate(0)"]
 }
