@@ -200,3 +200,57 @@ test "a knob's rim turns its own reef, even over another" {
   drag(tab, (82.4, 49.0), (110.0, 60.0), 2)
   expect shown(tab) == ["translate(80 60) rotate(90) *", "translate(80 49) rotate(0)"]
 }
+
+// The pale edge of each piece lies over the stone of the one before it.
+const heap: List<Piece> = [
+  Piece { kind: :sandbank, x: 80, y: 43 },
+  Piece { kind: :reef, x: 80, y: 47 },
+  Piece { kind: :crescent, x: 80, y: 51, turn: 180 },
+  Piece { kind: :boulder, x: 80, y: 58 },
+]
+
+test "all through a heap of pieces, what a press takes hold of keeps the selection and the focus" {
+  set_time_limit(10m)
+  (tab, way) = (open_harbor(), each("mouse", "tap", "finger"))
+  if way != "mouse" { tab.resize(390, 800) }
+  lay(tab, heap)
+
+  // The presses go down through the heap, and the last one just misses it.
+  for (y, held) in [
+    (43.0, 0), (44.5, 0), (47.0, 1), (48.5, 1), (51.0, 2), (52.7, 2), (58.0, 3), (63.3, 3),
+  ] {
+    if way == "mouse" {
+      tab.point_at(harbor, 80.0, y)
+      tab.pointer_down()
+    } else {
+      tab.finger_down(harbor, 80.0, y)
+    }
+
+    match way {
+      "mouse" => tab.point_at(harbor, 100.0, y)
+      "finger" => tab.finger_move(harbor, 100.0, y)
+      else => {}
+    }
+
+    if way == "mouse" { tab.pointer_up() } else { tab.finger_up() }
+    for at, seen in shown(tab) {
+      x = if at == held and way != "tap" { 100 } else { 80 }
+      expect seen.starts_with("translate({x} {heap[at].y})") and seen.ends_with("*") == (at == held)
+      expect tab.is_focused(css(":nth-child({at + 1} of .piece)")) == (at == held)
+    }
+
+    tab.press("escape")
+    if tab.is_enabled("Undo") { tab.click("Undo") }
+  }
+}
+
+// A browser may do this when a finger rests for a while.
+test "a drag keeps its piece if another is given the focus on the way" {
+  tab = open_harbor()
+  lay(tab, [level_reef(50), level_reef(54)])
+  tab.finger_down(harbor, 80.0, 51.5)
+  tab.focus(css(":nth-child(2 of .piece)"))
+  tab.finger_move(harbor, 100.0, 36.5)
+  tab.finger_up()
+  expect shown(tab) == ["translate(100 35) rotate(0) *", "translate(80 54) rotate(0)"]
+}
