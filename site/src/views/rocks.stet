@@ -1,13 +1,33 @@
 // The reefs and sandbanks, as they look from above.
+import browser
 import ../rules/grid
 import ../rules/pieces { Kind, Piece, buoy_radius, knob_distance }
 import ../rules/point { Point, path_through }
 import ../state/layout
 
-pub view Pieces() {
+// The focus selects a piece, so it mustn't be left on another. Window.focus might scroll the harbor
+// from under the pointer.
+pub fn focus_selected() {
+  id = if layout.selected is some(at) { "piece-{at}" } else { "harbor" }
+  if document.get_element_by_id(id) is some(element) {
+    element.focus(focus_visible: false, prevent_scroll: true)
+  }
+}
+
+// A browser gives the focus to the piece that's drawn under a press, which near an edge or under a
+// knob isn't the one that the press took. For a tap, it does so after the finger has lifted.
+fn keep_focus_off(at: Size, event: PointerEvent) {
+  if event.button != 0 or layout.selected == at { return }
+  event.prevent_default()
+  focus_selected()
+}
+
+// `is_pressed` says that a pointer is down in the harbor, and has chosen what's selected.
+pub view Pieces(is_pressed: Bool) {
   for at, piece in layout.pieces key at {
     if piece.kind.is_movable() {
       <g
+        id="piece-{at}"
         class="piece movable {piece.kind.name}"
         class.selected={layout.selected == at}
         transform={placement(piece)}
@@ -15,7 +35,8 @@ pub view Pieces() {
         tabindex="0"
         aria-label={piece.kind.label}
         aria-pressed={layout.selected == at}
-        on.focus={layout.select(at)}
+        on.mousedown={keep_focus_off(at, event)}
+        on.focus={if is_pressed { focus_selected() } else { layout.select(at) }}
       >
         if piece.kind.is_solid() { <Stones kind={piece.kind}/> } else { <Buoy kind={piece.kind}/> }
       </g>

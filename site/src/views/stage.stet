@@ -33,10 +33,14 @@ fn press(event: PointerEvent) {
   release(event)
   if event.button != 0 or @grip is not none { return }
   slack = cells_a_pixel(event) * if event.touch { 10.0 } else { 3.0 }
+  was_selected = layout.selected
   has_piece = layout.grab(place_of(event), slack)
   began_outside = not progress.setting.mooring.has(place_of(event))
   @grip = Grip { pointer: event.id, has_paddle: not has_piece, began_outside }
   if not has_piece { harbor.carry_paddle(place_of(event)) }
+
+  // A finger's drag doesn't move the focus by itself.
+  if event.touch and layout.selected != was_selected { rocks.focus_selected() }
 }
 
 fn move(event: PointerEvent) {
@@ -84,7 +88,7 @@ pub view Stage() {
     >
       <Buoys/>
       if @hint is some(hint) { <Ghosts pieces={hint.pieces}/> }
-      <Pieces/>
+      <Pieces is_pressed={@grip is not none}/>
       <Shore/>
       <TraceMarks/>
       if @hint is some(hint) { <Arrow class="hint" stroke={hint.stroke} label="?"/> }
