@@ -202,9 +202,15 @@ pub fn Edit.detail(self) -> Detail {
 // differ in more, since a push can be cut short after any number of later steps.
 pub fn Loop.with_detail_of(self, other: Loop, detail: Detail) -> Loop {
   // A step that wasn't about a stroke's path, or its being there, leaves that path as it is now.
-  claim detail == :strokes or every at, stroke in @strokes {
-    if detail != :path(at) and detail != :stroke(at) {
-      any after in result.strokes { identical(after.gesture, stroke.gesture) }
+  claim every at, stroke in @strokes {
+    match detail {
+      :strokes => true
+      :stroke(other_at) if at >= other_at => if other.strokes.size < @strokes.size {
+        at == other_at or identical(result.strokes[at - 1], stroke)
+      } else {
+        identical(result.strokes[at + 1], stroke)
+      }
+      else => detail == :path(at) or identical(result.strokes[at].gesture, stroke.gesture)
     }
   }
 
