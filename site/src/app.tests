@@ -1,13 +1,13 @@
 import test_tabs { BoundingBox, BrowserTab, becomes_true, css, open_tab, open_tab, wait }
-import ./helpers { color_at, drag, middle_of, open_harbor, open_study }
+import ./helpers { color_at, drag, is_sounding, middle_of, open_harbor, open_study, water }
 
 with test_tabs
 
 test "a drag raises a crest in front of the paddle, and hovering doesn't" {
   tab = open_harbor()
-  tab.point_at(css("#harbor"), 60.0, 70.0)
+  tab.point_at(water, 60.0, 70.0)
   wait(100ms)
-  tab.point_at(css("#harbor"), 60.0, 50.0)
+  tab.point_at(water, 60.0, 50.0)
   wait(500ms)
   expect 60 < color_at(tab, 60.0, 50.0).g < 72
   drag(tab, (60.0, 68.0), (60.0, 50.0), 8)
@@ -19,7 +19,7 @@ test "a swell lights the three pipes that it's aimed at, names their chord, and 
   tab = open_harbor()
   expect tab.texts(css(".pipe .note")) == ["D3", "F3", "A3", "C4", "E4", "G4", "B4", "D5"]
   drag(tab, (89.0, 62.0), (89.0, 42.0), 8)
-  expect tab.count(css(".pipe.sounding")) == 0
+  expect not is_sounding(tab)
   expect becomes_true(3s, () => tab.texts(css(".pipe.sounding .note")) == ["C4", "E4", "G4"])
 
   // A gauge is past its notch, at 4, just when its pipe sounds.
@@ -34,7 +34,7 @@ test "a swell lights the three pipes that it's aimed at, names their chord, and 
   expect share_filled(tab, 5) > 0.7 and share_filled(tab, 1).is_near(0.45, 0.02)
   expect tab.texts(css(".heard")) == ["C major C4 E4 G4"]
   wait(6s)
-  expect tab.count(css(".pipe.sounding")) == 0
+  expect not is_sounding(tab)
 }
 
 fn share_filled(tab: BrowserTab, pipe_number: Int) -> F64 {
@@ -95,14 +95,14 @@ test "the sea plays at first, earns no chords, and gives way to a push" {
 
 test "a stroke that can do nothing says why" {
   tab = open_harbor()
-  tab.point_at(css("#harbor"), 80.0, 15.0)
+  tab.point_at(water, 80.0, 15.0)
   tab.pointer_down()
   expect tab.texts(css(".caption")) == ["The paddle stays inside the floats."]
   tab.pointer_up()
 
   wall = [30, 80, 130].map(x => `{"kind":"breakwater","x":` + "{x}" + `,"y":60,"turn":0}`)
   tab.store(:local, "harbor", `{"pieces":[` + wall.join(",") + "]}")
-  tab.point_at(css("#harbor"), 80.0, 45.0)
+  tab.point_at(water, 80.0, 45.0)
   tab.pointer_down()
   expect tab.texts(css(".caption")) == ["This water is walled off from the sea, and lies slack."]
   expect tab.count(css(".unreachable")) == 8
@@ -110,16 +110,16 @@ test "a stroke that can do nothing says why" {
 
 test "however it's pushed, slack water is explained, and open water isn't" {
   set_time_limit(120s)
-  (tab, harbor) = (open_harbor(), css("#harbor"))
+  tab = open_harbor()
   wall = [30, 80, 130].map(x => `{"kind":"breakwater","x":` + "{x}" + `,"y":60,"turn":0}`)
   tab.store(:local, "harbor", `{"pieces":[` + wall.join(",") + "]}")
   way = each("mouse", "finger", "space", "f")
   for (y, is_slack) in [(45.0, true), (70.0, false)] {
-    tab.point_at(harbor, 80.0, y)
+    tab.point_at(water, 80.0, y)
     match way {
       "mouse" => tab.pointer_down()
-      "finger" => tab.finger_down(harbor, 80.0, y)
-      else => tab.press_in(harbor, way)
+      "finger" => tab.finger_down(water, 80.0, y)
+      else => tab.press_in(water, way)
     }
 
     wait(1500ms)
@@ -134,7 +134,7 @@ test "the page fits a small phone, and a laptop's window with no scrolling" {
   expect tab.bounding_box(css("main")).height <= 800.0
   tab.resize(340, 720)
   expect not tab.overflows_horizontally(css("html"))
-  expect tab.bounding_box(css("#harbor")).width > 320.0
+  expect tab.bounding_box(water).width > 320.0
 }
 
 fn bottom(box: BoundingBox) -> F64 { box.y + box.height }
@@ -157,8 +157,8 @@ test "in every place, the opening caption is in the water, and clear of the floa
   for number in 0..=6 {
     open_study(tab, number)
     expect tab.texts(css(".caption")) == ["Drag through the water, toward the pipes"]
-    (caption, water) = (tab.bounding_box(css(".caption")), tab.bounding_box(css("#harbor")))
-    expect caption.y > water.y + water.height * 4.0 / 96.0
+    (caption, picture) = (tab.bounding_box(css(".caption")), tab.bounding_box(water))
+    expect caption.y > picture.y + picture.height * 4.0 / 96.0
     for other in [".mooring", ".paddle"] {
       expect bottom(caption) < tab.bounding_box(css(other)).y - 1.0
     }
@@ -171,12 +171,12 @@ test "on a phone, the notes can be read, and the trace's and the loop's buttons 
   tab.resize(390, 800)
   expect tab.bounding_boxes(css(".pipe .note")).all(note => note.height >= 15.0)
   tab.click("Record")
-  tab.press_in(css("#harbor"), "f")
+  tab.press_in(water, "f")
   tab.click("Trace C4")
   wait(2500ms)
-  (water, panel) = (tab.bounding_box(css("#harbor")), tab.bounding_box(css(".trace")))
+  (picture, panel) = (tab.bounding_box(water), tab.bounding_box(css(".trace")))
   for button in tab.bounding_boxes(css(".strokes button, .controls button")) {
-    expect bottom(water) <= button.y and bottom(button) <= panel.y
+    expect bottom(picture) <= button.y and bottom(button) <= panel.y
   }
 
   // However far the page is scrolled, the water and the trace's buttons are both in sight.

@@ -1,5 +1,9 @@
 import test_tabs { BrowserTab, TestColor, css, open_blank_tab, wait }
 
+// The harbor's picture. The name `harbor` is taken, by the module.
+pub const water = css("#harbor")
+pub const sea_switch = "Let the sea play"
+
 // Opens the page on calm water, as it is for someone who has asked for less motion. Ten frames a
 // second is the fewest at which the water keeps time, and the quickest to test.
 pub fn open_harbor() -> BrowserTab {
@@ -17,16 +21,33 @@ pub fn open_study(tab: BrowserTab, number: Int) {
 
 // Drags across the harbor in a straight line, a frame at a time. Places are in cells.
 pub fn drag(tab: BrowserTab, from: (F64, F64), to: (F64, F64), frames: Int) {
-  tab.point_at(css("#harbor"), from.0, from.1)
+  tab.point_at(water, from.0, from.1)
   tab.pointer_down()
   for frame in 1..=frames {
     wait(100ms)
     share = F64(frame) / F64(frames)
-    tab.point_at(css("#harbor"), from.0 + (to.0 - from.0) * share, from.1 + (to.1 - from.1) * share)
+    tab.point_at(water, from.0 + (to.0 - from.0) * share, from.1 + (to.1 - from.1) * share)
   }
 
   tab.pointer_up()
 }
+
+pub fn click_at(tab: BrowserTab, x: F64, y: F64) {
+  tab.point_at(water, x, y)
+  tab.pointer_down()
+  tab.pointer_up()
+}
+
+// Where something is drawn in the harbor, and how far it's turned.
+pub fn placing(tab: BrowserTab, selector: Str) -> Text? {
+  tab.attribute(css(selector), "transform")
+}
+
+pub fn reef(tab: BrowserTab) -> Text? { placing(tab, ".piece.reef") }
+pub fn book(tab: BrowserTab) -> List<Text> { tab.texts(css(".found strong")) }
+pub fn ghosts(tab: BrowserTab) -> Int { tab.count(css(".ghost-paddle")) }
+pub fn is_sounding(tab: BrowserTab) -> Bool { tab.count(css(".pipe.sounding")) > 0 }
+pub fn is_recording(tab: BrowserTab) -> Bool { tab.attribute("Record", "aria-pressed") == "true" }
 
 // The color of the water at a place, in cells.
 pub fn color_at(tab: BrowserTab, x: F64, y: F64) -> TestColor {
@@ -36,7 +57,7 @@ pub fn color_at(tab: BrowserTab, x: F64, y: F64) -> TestColor {
 
 // Where the middle of something is drawn in the harbor, in cells.
 pub fn middle_of(tab: BrowserTab, target: Str) -> (F64, F64) {
-  (box, harbor) = (tab.bounding_box(target), tab.bounding_box(css("#harbor")))
+  (box, harbor) = (tab.bounding_box(target), tab.bounding_box(water))
   scale = 160.0 / harbor.width
   ((box.x + box.width / 2.0 - harbor.x) * scale, (box.y + box.height / 2.0 - harbor.y) * scale)
 }
@@ -81,3 +102,6 @@ pub fn path_ends(tab: BrowserTab) -> Text {
   places = path[2..].utf8_lossy().split_text(" L ")
   "{places[0]} to {places[places.size - 1]}"
 }
+
+// The open harbor's loop, as the browser has it.
+pub fn stored_loop_text(tab: BrowserTab) -> Text? { tab.stored(:local, "loop/open_harbor") }

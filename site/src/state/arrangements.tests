@@ -1,17 +1,13 @@
 import test_tabs { BrowserTab, css }
-import ../helpers { drag, open_harbor, open_study }
+import ../helpers { book, drag, open_harbor, open_study, placing, reef, water }
 
 with test_tabs
 
-const harbor = css("#harbor")
-
-fn placing(tab: BrowserTab, selector: Str) -> Text? { tab.attribute(css(selector), "transform") }
-
-fn shown(tab: BrowserTab) -> List<Text?> {
+fn drawn_placings(tab: BrowserTab) -> List<Text?> {
   List.filled_by(tab.count(css(".piece")), at => placing(tab, ":nth-child({at + 1} of .piece)"))
 }
 
-fn placings(pieces: [Piece]) -> List<Text?> {
+fn placings_of(pieces: [Piece]) -> List<Text?> {
   pieces.map(it => some("translate({it.x} {it.y}) rotate({it.turn})"))
 }
 
@@ -21,12 +17,12 @@ test "a study keeps its pieces through a visit elsewhere and a reload, until it'
   open_study(tab, 4)
   drag(tab, (34.0, 76.0), (72.0, 55.0), 1)
   tab.click("Free play")
-  expect shown(tab) == ["translate(28 54) rotate(55)", "translate(124 54) rotate(0)"]
+  expect drawn_placings(tab) == ["translate(28 54) rotate(55)", "translate(124 54) rotate(0)"]
   open_study(tab, 4)
-  expect placing(tab, ".reef") == "translate(72 55) rotate(0)" and tab.is_disabled("Undo")
+  expect reef(tab) == "translate(72 55) rotate(0)" and tab.is_disabled("Undo")
   tab.reload()
   open_study(tab, 4)
-  expect placing(tab, ".reef") == "translate(72 55) rotate(0)"
+  expect reef(tab) == "translate(72 55) rotate(0)"
 
   open_study(tab, 3)
   drag(tab, (115.0, 50.0), (71.0, 6.0), 1)
@@ -34,7 +30,7 @@ test "a study keeps its pieces through a visit elsewhere and a reload, until it'
   tab.click("Start over")
   tab.reload()
   open_study(tab, 4)
-  expect placing(tab, ".reef") == "translate(34 76) rotate(0)"
+  expect reef(tab) == "translate(34 76) rotate(0)"
   open_study(tab, 3)
   expect placing(tab, ".boulder") == "translate(71 6) rotate(0)"
 }
@@ -46,7 +42,7 @@ test "Start over can be undone, and that's kept too" {
   for button in ["Turn right", "Start over", "Undo"] { tab.click(button) }
   tab.reload()
   open_study(tab, 4)
-  expect placing(tab, ".reef") == "translate(72 55) rotate(15)"
+  expect reef(tab) == "translate(72 55) rotate(15)"
 }
 
 test "what was saved before studies kept their pieces still opens, and a solved one keeps them" {
@@ -56,10 +52,10 @@ test "what was saved before studies kept their pieces still opens, and a solved 
   open_study(tab, 4)
   drag(tab, (34.0, 76.0), (72.0, 55.0), 1)
   tab.reload()
-  expect shown(tab) == ["translate(70 70) rotate(10)"]
-  expect tab.texts(css(".solved")) == ["4"] and tab.texts(css(".found strong")) == ["Am"]
+  expect drawn_placings(tab) == ["translate(70 70) rotate(10)"]
+  expect tab.texts(css(".solved")) == ["4"] and book(tab) == ["Am"]
   open_study(tab, 4)
-  expect placing(tab, ".reef") == "translate(72 55) rotate(0)"
+  expect reef(tab) == "translate(72 55) rotate(0)"
 }
 
 test "a study whose stored pieces are damaged or not its own starts afresh, and no other does" {
@@ -67,27 +63,27 @@ test "a study whose stored pieces are damaged or not its own starts afresh, and 
   tab = open_harbor()
   open_study(tab, 3)
   drag(tab, (115.0, 50.0), (71.0, 6.0), 1)
-  (wall, reef) = (`{"kind":"breakwater","x":128,"y":36}`, `{"kind":"reef","x":72,"y":55}`)
+  (wall, moved) = (`{"kind":"breakwater","x":128,"y":36}`, `{"kind":"reef","x":72,"y":55}`)
   is_reloaded = each(false, true)
   for stored in [
-    reef,
-    "{wall},{reef},{reef}",
-    "{wall.replace("36", "37")},{reef}",
-    "{wall},{reef.replace("72", "9000")}",
+    moved,
+    "{wall},{moved},{moved}",
+    "{wall.replace("36", "37")},{moved}",
+    "{wall},{moved.replace("72", "9000")}",
     "{wall},",
   ] {
     open_study(tab, 4)
-    tab.store(:local, "study/bank_shot", `{"pieces":[` + "{wall},{reef}]}")
-    expect placing(tab, ".reef") == "translate(72 55) rotate(0)"
+    tab.store(:local, "study/bank_shot", `{"pieces":[` + "{wall},{moved}]}")
+    expect reef(tab) == "translate(72 55) rotate(0)"
     tab.store(:local, "study/bank_shot", `{"pieces":[` + "{stored}]}", is_heard: not is_reloaded)
     if is_reloaded {
       tab.reload()
       open_study(tab, 4)
     }
 
-    expect shown(tab) == ["translate(128 36) rotate(0)", "translate(34 76) rotate(0)"]
+    expect drawn_placings(tab) == ["translate(128 36) rotate(0)", "translate(34 76) rotate(0)"]
     open_study(tab, 3)
-    expect shown(tab) == ["translate(71 6) rotate(0)"]
+    expect drawn_placings(tab) == ["translate(71 6) rotate(0)"]
   }
 }
 
@@ -97,7 +93,7 @@ test "no study takes up the open harbor's pieces, even if they're stored for it"
   for study in Place.all[1..] {
     tab.store(:local, "study/{study.name}", json.encode(as_given(:open_harbor)))
     open_study(tab, Int(study))
-    expect shown(tab) == placings(study.setting().pieces)
+    expect drawn_placings(tab) == placings_of(study.setting().pieces)
   }
 }
 
@@ -111,10 +107,10 @@ test "a change in any place shows there in another tab, and in no other place" {
     open_study(other, changed)
     tab.press_in(css(":nth-child({at + 1} of .piece)"), "right")
     expected[changed][at].x += 1
-    expect shown(other) == placings(expected[changed])
+    expect drawn_placings(other) == placings_of(expected[changed])
     for number, pieces in expected {
       open_study(other, number)
-      expect shown(other) == placings(pieces)
+      expect drawn_placings(other) == placings_of(pieces)
     }
   }
 }
@@ -124,21 +120,21 @@ test "two tabs work in different studies at once, and neither loses its drag or 
   open_study(tab, 4)
   open_study(other, 3)
   tab.press_in(css(".reef"), "e")
-  tab.point_at(harbor, 34.0, 76.0)
+  tab.point_at(water, 34.0, 76.0)
   tab.pointer_down()
-  tab.point_at(harbor, 50.0, 60.0)
+  tab.point_at(water, 50.0, 60.0)
   other.press_in(css(".boulder"), "up")
-  tab.point_at(harbor, 72.0, 55.0)
+  tab.point_at(water, 72.0, 55.0)
   tab.pointer_up()
   expect other.is_enabled("Undo")
   open_study(other, 4)
-  expect placing(other, ".reef") == "translate(72 55) rotate(5)"
+  expect reef(other) == "translate(72 55) rotate(5)"
   for _ in 0..2 { tab.click("Undo") }
-  expect placing(other, ".reef") == "translate(34 76) rotate(0)"
+  expect reef(other) == "translate(34 76) rotate(0)"
 
   // Redo would erase the other tab's work in the same study.
   other.press_in(css(".reef"), "up")
-  expect placing(tab, ".reef") == "translate(34 75) rotate(0)" and tab.is_disabled("Redo")
+  expect reef(tab) == "translate(34 75) rotate(0)" and tab.is_disabled("Redo")
   open_study(tab, 3)
   expect placing(tab, ".boulder") == "translate(115 49) rotate(0)"
 }
@@ -147,15 +143,15 @@ test "neither a drag nor Undo follows the player to the next study" {
   tab = open_harbor()
   open_study(tab, 4)
   tab.press_in(css(".reef"), "e")
-  tab.finger_down(harbor, 34.0, 76.0)
-  tab.finger_move(harbor, 50.0, 60.0)
+  tab.finger_down(water, 34.0, 76.0)
+  tab.finger_move(water, 50.0, 60.0)
   open_study(tab, 6)
-  tab.finger_move(harbor, 72.0, 55.0)
+  tab.finger_move(water, 72.0, 55.0)
   tab.finger_up()
   tab.press("ctrl+z")
-  expect shown(tab) == placings(Place.octave.setting().pieces)
+  expect drawn_placings(tab) == placings_of(Place.octave.setting().pieces)
   open_study(tab, 4)
-  expect placing(tab, ".reef") == "translate(34 76) rotate(5)"
+  expect reef(tab) == "translate(34 76) rotate(5)"
 }
 
 test "with no room to save, a place's pieces last for the visit" {
@@ -166,5 +162,5 @@ test "with no room to save, a place's pieces last for the visit" {
   tab.press_in(css(".reef"), "up")
   open_study(tab, 3)
   open_study(tab, number)
-  expect placing(tab, ".reef") == moved
+  expect reef(tab) == moved
 }

@@ -1,10 +1,7 @@
 import test_tabs { BrowserTab, becomes_true, css, open_tab, wait }
-import ../helpers { drag, open_harbor }
+import ../helpers { book, drag, is_sounding, open_harbor, sea_switch, water }
 
 with test_tabs
-
-const harbor = css("#harbor")
-const sea_switch = "Let the sea play"
 
 // Opens the page as most people first see it, and lets the sea play for this long. It has a browser
 // of its own, so that it shares neither a book nor reduced motion with `open_harbor`.
@@ -15,9 +12,6 @@ fn open_at_sea(time: Duration) -> BrowserTab {
   wait(time)
   tab
 }
-
-fn book(tab: BrowserTab) -> List<Text> { tab.texts(css(".found strong")) }
-fn is_sounding(tab: BrowserTab) -> Bool { tab.count(css(".pipe.sounding")) > 0 }
 
 test "a first push of one cell sounds nothing, and earns none of the sea's chords" {
   set_time_limit(5m)
@@ -93,12 +87,12 @@ fn push(tab: BrowserTab, way: Way) {
   match way {
     :mouse => drag(tab, (89.0, 55.0), (89.0, 35.0), 8)
     :finger => {
-      tab.finger_down(harbor, 89.0, 55.0)
-      tab.finger_move(harbor, 89.0, 35.0)
+      tab.finger_down(water, 89.0, 55.0)
+      tab.finger_move(water, 89.0, 35.0)
       tab.finger_up()
     }
-    :swell_key => tab.press_in(harbor, "space")
-    :chop_key => tab.press_in(harbor, "f")
+    :swell_key => tab.press_in(water, "space")
+    :chop_key => tab.press_in(water, "f")
     :trace_button => tab.click(css(".spots button:first-child"))
   }
 }
@@ -142,25 +136,25 @@ test "what isn't a push leaves the sea playing, and its chord sounding" {
   before = columns(tab)
   for deed in ["hover", "press", "tap", "pull at the floats", "aim", "move a piece", "trace"] {
     match deed {
-      "hover" => for y in [70.0, 50.0] { tab.point_at(harbor, 80.0, y) }
+      "hover" => for y in [70.0, 50.0] { tab.point_at(water, 80.0, y) }
       // A browser also reports a move when only the pressure or the buttons have changed.
       "press" => {
         tab.pointer_down()
-        tab.point_at(harbor, 80.0, 50.0)
+        tab.point_at(water, 80.0, 50.0)
         tab.pointer_up()
       }
       "tap" => {
-        tab.finger_down(harbor, 80.0, 60.0)
-        tab.finger_move(harbor, 80.0, 60.0)
+        tab.finger_down(water, 80.0, 60.0)
+        tab.finger_move(water, 80.0, 60.0)
         tab.finger_up()
       }
       "pull at the floats" => {
-        tab.finger_down(harbor, 80.0, 25.0)
-        tab.finger_move(harbor, 80.0, 10.0)
+        tab.finger_down(water, 80.0, 25.0)
+        tab.finger_move(water, 80.0, 10.0)
         tab.finger_up()
       }
-      "aim" => for key in ["up", "e"] { tab.press_in(harbor, key) }
-      "move a piece" => tab.drag(css(".reef"), harbor)
+      "aim" => for key in ["up", "e"] { tab.press_in(water, key) }
+      "move a piece" => tab.drag(css(".reef"), water)
       else => tab.click("Trace C4")
     }
 

@@ -1,14 +1,12 @@
 import test_tabs { BrowserTab, becomes_true, css, role, wait }
-import ../helpers { open_harbor, strokes }
+import ../helpers { open_harbor, placing, reef, strokes, water }
 
 with test_tabs
-
-fn placing(tab: BrowserTab, selector: Str) -> Text? { tab.attribute(css(selector), "transform") }
 
 test "a chord can be played by the keys alone, and the paddle ends where it began" {
   set_time_limit(120s)
   tab = open_harbor()
-  tab.focus(css("#harbor"))
+  tab.focus(water)
   for key in ["left", "left", "left", "up", "up", "e", "e", "q"] { tab.press(key) }
   expect placing(tab, ".paddle") == "translate(71.0 55.5) rotate(5)"
   tab.press("space")
@@ -19,26 +17,26 @@ test "a chord can be played by the keys alone, and the paddle ends where it bega
 
 test "the keys move the piece that has the focus, and then go back to the paddle" {
   tab = open_harbor()
-  tab.focus(css("#harbor"))
+  tab.focus(water)
   for key in ["tab", "right", "down", "q"] { tab.press(key) }
-  expect placing(tab, ".reef") == "translate(29 55) rotate(50)"
+  expect reef(tab) == "translate(29 55) rotate(50)"
   tab.press(each("delete", "backspace"))
-  expect tab.count(css(".reef")) == 0 and tab.is_focused(css("#harbor"))
+  expect tab.count(css(".reef")) == 0 and tab.is_focused(water)
   tab.press("ctrl+z")
   tab.press("right")
-  expect placing(tab, ".reef") == "translate(29 55) rotate(50)"
+  expect reef(tab) == "translate(29 55) rotate(50)"
   expect placing(tab, ".paddle") == "translate(83.0 61.5) rotate(0)"
 }
 
 test "Undo in the middle of a drag takes back the drag, and the pointer then moves nothing" {
   tab = open_harbor()
-  tab.point_at(css("#harbor"), 28.0, 54.0)
+  tab.point_at(water, 28.0, 54.0)
   tab.pointer_down()
-  tab.point_at(css("#harbor"), 60.0, 54.0)
+  tab.point_at(water, 60.0, 54.0)
   tab.press("ctrl+z")
-  tab.point_at(css("#harbor"), 70.0, 54.0)
+  tab.point_at(water, 70.0, 54.0)
   tab.pointer_up()
-  expect placing(tab, ".reef") == "translate(28 54) rotate(55)"
+  expect reef(tab) == "translate(28 54) rotate(55)"
 }
 
 test "a number traces a pipe, Escape lets go of it, and the help opens and closes" {
@@ -67,7 +65,7 @@ test "a number traces a pipe, Escape lets go of it, and the help opens and close
 
 test "a loop is recorded, edited and stopped by the keys alone" {
   tab = open_harbor()
-  tab.focus(css("#harbor"))
+  tab.focus(water)
   for key in ["r", "space"] { tab.press(key) }
   wait(1200ms)
   for key in ["f", "r"] + List.filled(4, "tab") + ["enter", ",", ",", "."] { tab.press(key) }
@@ -79,7 +77,7 @@ test "a loop is recorded, edited and stopped by the keys alone" {
 test "F is a quick flick, and Space a slow push" {
   tab = open_harbor()
   (key, is_slow) = each(("f", false), ("space", true))
-  tab.press_in(css("#harbor"), key)
+  tab.press_in(water, key)
   expect tab.count(css(".paddle.dipped")) == 1
   wait(400ms)
   expect (tab.count(css(".paddle.dipped")) == 1) == is_slow
@@ -87,9 +85,9 @@ test "F is a quick flick, and Space a slow push" {
 
 test "going back from a piece to the harbor gives the keys back to the paddle" {
   tab = open_harbor()
-  tab.focus(css("#harbor"))
+  tab.focus(water)
   for key in ["tab", "shift+tab", "right", "backspace"] { tab.press(key) }
-  expect tab.count(css(".reef")) == 1 and placing(tab, ".reef") == "translate(28 54) rotate(55)"
+  expect tab.count(css(".reef")) == 1 and reef(tab) == "translate(28 54) rotate(55)"
   expect placing(tab, ".paddle") == "translate(83.0 61.5) rotate(0)"
 }
 
@@ -123,7 +121,7 @@ test "wherever Tab leads, the arrows move what has the focus, and nothing else" 
 
 test "a push by the back floats goes the way that the paddle points" {
   tab = open_harbor()
-  tab.focus(css("#harbor"))
+  tab.focus(water)
   for key in List.filled(10, "down") + List.filled(4, "e") + ["space"] { tab.press(key) }
   wait(2s)
   expect placing(tab, ".paddle")?.ends_with("rotate(20)") == true
@@ -133,7 +131,7 @@ test "a push by the keys in water that's walled off says why it does nothing" {
   tab = open_harbor()
   wall = [10, 35, 60, 85, 110, 135, 155].map(x => `{"kind":"reef","y":85,"turn":0,"x":` + "{x}}")
   tab.store(:local, "harbor", `{"pieces":[` + wall.join(",") + "]}")
-  tab.press_in(css("#harbor"), "space")
+  tab.press_in(water, "space")
   wait(2s)
   expect tab.texts(css(".caption")) == ["This water is walled off from the sea, and lies slack."]
 }
@@ -168,5 +166,5 @@ test "an arrow that's held goes on moving" {
   tab.focus(css(".reef"))
   tab.key_down("right")
   for _ in 0..3 { tab.key_repeat("right") }
-  expect placing(tab, ".reef") == "translate(32 54) rotate(55)"
+  expect reef(tab) == "translate(32 54) rotate(55)"
 }

@@ -1,12 +1,10 @@
 import json
 import test_tabs { BrowserTab, becomes_true, css, wait }
-import ../helpers { color_at, drag, open_harbor }
+import ../helpers {
+  click_at, color_at, drag, is_sounding, open_harbor, open_study, placing, reef, water,
+}
 
 with test_tabs
-
-const harbor = css("#harbor")
-
-fn reef(tab: BrowserTab) -> Text? { tab.attribute(css(".piece.reef"), "transform") }
 
 test "a reef is slid by the part that's held, turned by its knob, and put back by Undo" {
   tab = open_harbor()
@@ -34,7 +32,7 @@ test "a pipe is reported as unreachable for just as long as it's walled off" {
   drag(tab, (80.0, 45.0), (89.0, 6.0), 1)
   expect tab.texts(css(".unreachable text")) == ["E4", "unreachable"]
   drag(tab, (89.0, 62.0), (89.0, 42.0), 8)
-  expect becomes_true(3s, () => tab.count(css(".pipe.sounding")) > 0)
+  expect becomes_true(3s, () => is_sounding(tab))
   wait(200ms)
   expect tab.texts(css(".pipe.sounding .note")) == ["C4", "G4"]
   tab.click(css(".boulder"))
@@ -44,12 +42,12 @@ test "a pipe is reported as unreachable for just as long as it's walled off" {
 
 test "a second finger is ignored, and an interrupted drag is put back" {
   tab = open_harbor()
-  tab.finger_down(harbor, 28.0, 54.0)
-  tab.finger_move(harbor, 50.0, 50.0)
-  tab.finger_down(harbor, 90.0, 80.0, finger: 2)
-  tab.finger_move(harbor, 90.0, 60.0, finger: 2)
+  tab.finger_down(water, 28.0, 54.0)
+  tab.finger_move(water, 50.0, 50.0)
+  tab.finger_down(water, 90.0, 80.0, finger: 2)
+  tab.finger_move(water, 90.0, 60.0, finger: 2)
   tab.finger_up(finger: 2)
-  tab.finger_move(harbor, 60.0, 50.0)
+  tab.finger_move(water, 60.0, 50.0)
   expect reef(tab) == "translate(60 50) rotate(55)"
   tab.cancel_touch()
   expect reef(tab) == "translate(28 54) rotate(55)" and tab.is_disabled("Undo")
@@ -66,7 +64,7 @@ test "the harbor holds sixteen pieces, and no two are dropped on one spot" {
 test "the open harbor is kept through a study and a reload" {
   tab = open_harbor()
   drag(tab, (28.0, 54.0), (60.0, 44.0), 1)
-  tab.click(css("[role=tab]:nth-child(5)"))
+  open_study(tab, 4)
   drag(tab, (34.0, 76.0), (72.0, 55.0), 1)
   tab.click("Free play")
   expect reef(tab) == "translate(60 44) rotate(55)"
@@ -76,11 +74,11 @@ test "the open harbor is kept through a study and a reload" {
 
 test "another tab's change ends a drag, even of a piece that it has removed" {
   tab = open_harbor()
-  tab.point_at(harbor, 124.0, 54.0)
+  tab.point_at(water, 124.0, 54.0)
   tab.pointer_down()
-  tab.point_at(harbor, 110.0, 54.0)
+  tab.point_at(water, 110.0, 54.0)
   tab.store(:local, "harbor", `{"pieces":[{"kind":"reef","x":70,"y":70,"turn":10}]}`)
-  tab.point_at(harbor, 100.0, 54.0)
+  tab.point_at(water, 100.0, 54.0)
   tab.pointer_up()
   expect tab.count(css(".piece")) == 1 and reef(tab) == "translate(70 70) rotate(10)"
   expect tab.is_disabled("Undo")
@@ -110,13 +108,13 @@ test "each pipe is reported on the wall, to a screen reader and in its trace, wh
 
 test "a reef stays where it was let go, even if the browser never reports the release" {
   tab = open_harbor()
-  tab.point_at(harbor, 28.0, 54.0)
+  tab.point_at(water, 28.0, 54.0)
   tab.pointer_down()
-  tab.point_at(harbor, 40.0, 54.0)
+  tab.point_at(water, 40.0, 54.0)
 
   // This is all that Chromium says when it finds that the button is no longer down.
-  tab.fire_event(harbor, "lostpointercapture")
-  tab.point_at(harbor, 60.0, 54.0)
+  tab.fire_event(water, "lostpointercapture")
+  tab.point_at(water, 60.0, 54.0)
   expect reef(tab) == "translate(40 54) rotate(55)"
 }
 
@@ -128,13 +126,13 @@ test "however a hold ends, the pointer then changes nothing, and what's shown is
 
   // The reef, its knob, and the water.
   (x, y) = each((28.0, 54.0), (35.0, 45.6), (80.0, 80.0))
-  tab.point_at(harbor, x, y)
+  tab.point_at(water, x, y)
   tab.pointer_down()
-  if x < 80.0 { tab.point_at(harbor, x + 12.0, y) }
-  tab.fire_event(harbor, each("pointerup", "pointercancel", "lostpointercapture"))
+  if x < 80.0 { tab.point_at(water, x + 12.0, y) }
+  tab.fire_event(water, each("pointerup", "pointercancel", "lostpointercapture"))
   left_at = reef(tab)
   for out in [70.0, 62.0, 54.0] {
-    tab.point_at(harbor, 80.0, out)
+    tab.point_at(water, 80.0, out)
     wait(200ms)
     expect reef(tab) == left_at and 60 < color_at(tab, 80.0, out).g < 72
     expect tab.count(css(".paddle.dipped")) == 0
@@ -153,11 +151,11 @@ test "on a phone, a finger on a sandbank's buoy picks it up, and not the reef be
     "harbor",
     `{"pieces":[{"kind":"sandbank","x":60,"y":60,"turn":0},{"kind":"reef","x":60,"y":66,"turn":0}]}`,
   )
-  tab.finger_down(harbor, 60.0, 60.0)
-  tab.finger_move(harbor, 100.0, 40.0)
+  tab.finger_down(water, 60.0, 60.0)
+  tab.finger_move(water, 100.0, 40.0)
   tab.finger_up()
   expect reef(tab) == "translate(60 66) rotate(0)"
-  expect tab.attribute(css(".sandbank"), "transform") == "translate(100 40) rotate(0)"
+  expect placing(tab, ".sandbank") == "translate(100 40) rotate(0)"
 }
 
 fn lay(tab: BrowserTab, pieces: [Piece]) {
@@ -167,7 +165,7 @@ fn lay(tab: BrowserTab, pieces: [Piece]) {
 fn level_reef(y: pieces.Out) -> Piece { Piece { kind: :reef, x: 80, y } }
 
 // Where each piece is, with a star if it's selected.
-fn shown(tab: BrowserTab) -> List<Text> {
+fn starred_placings(tab: BrowserTab) -> List<Text> {
   List.filled_by(tab.count(css(".piece")), at => {
     piece = css(":nth-child({at + 1} of .piece)")
     place = tab.attribute(piece, "transform") else panic("a piece has a place")
@@ -179,26 +177,26 @@ test "a reef that's pressed close beside another is dragged by the mouse" {
   tab = open_harbor()
   lay(tab, [level_reef(50), level_reef(54)])
   drag(tab, (80.0, 51.5), (100.0, 36.5), 2)
-  expect shown(tab) == ["translate(100 35) rotate(0) *", "translate(80 54) rotate(0)"]
+  expect starred_placings(tab) == ["translate(100 35) rotate(0) *", "translate(80 54) rotate(0)"]
   tab.press("delete")
-  expect shown(tab) == ["translate(80 54) rotate(0)"]
+  expect starred_placings(tab) == ["translate(80 54) rotate(0)"]
 }
 
 test "a reef that's tapped close beside another stays selected" {
   tab = open_harbor()
   tab.resize(390, 800)
   lay(tab, [level_reef(50), level_reef(54)])
-  tab.finger_down(harbor, 80.0, 51.5)
+  tab.finger_down(water, 80.0, 51.5)
   tab.finger_up()
-  expect shown(tab) == ["translate(80 50) rotate(0) *", "translate(80 54) rotate(0)"]
+  expect starred_placings(tab) == ["translate(80 50) rotate(0) *", "translate(80 54) rotate(0)"]
 }
 
 test "a knob's rim turns its own reef, even over another" {
   tab = open_harbor()
   lay(tab, [level_reef(60), level_reef(49)])
-  drag(tab, (80.0, 60.0), (80.0, 60.0), 0)
+  click_at(tab, 80.0, 60.0)
   drag(tab, (82.4, 49.0), (110.0, 60.0), 2)
-  expect shown(tab) == ["translate(80 60) rotate(90) *", "translate(80 49) rotate(0)"]
+  expect starred_placings(tab) == ["translate(80 60) rotate(90) *", "translate(80 49) rotate(0)"]
 }
 
 // The pale edge of each piece lies over the stone of the one before it.
@@ -220,20 +218,20 @@ test "all through a heap of pieces, what a press takes hold of keeps the selecti
     (43.0, 0), (44.5, 0), (47.0, 1), (48.5, 1), (51.0, 2), (52.7, 2), (58.0, 3), (63.3, 3),
   ] {
     if way == "mouse" {
-      tab.point_at(harbor, 80.0, y)
+      tab.point_at(water, 80.0, y)
       tab.pointer_down()
     } else {
-      tab.finger_down(harbor, 80.0, y)
+      tab.finger_down(water, 80.0, y)
     }
 
     match way {
-      "mouse" => tab.point_at(harbor, 100.0, y)
-      "finger" => tab.finger_move(harbor, 100.0, y)
+      "mouse" => tab.point_at(water, 100.0, y)
+      "finger" => tab.finger_move(water, 100.0, y)
       else => {}
     }
 
     if way == "mouse" { tab.pointer_up() } else { tab.finger_up() }
-    for at, seen in shown(tab) {
+    for at, seen in starred_placings(tab) {
       x = if at == held and way != "tap" { 100 } else { 80 }
       expect seen.starts_with("translate({x} {heap[at].y})") and seen.ends_with("*") == (at == held)
       expect tab.is_focused(css(":nth-child({at + 1} of .piece)")) == (at == held)
@@ -248,9 +246,9 @@ test "all through a heap of pieces, what a press takes hold of keeps the selecti
 test "a drag keeps its piece if another is given the focus on the way" {
   tab = open_harbor()
   lay(tab, [level_reef(50), level_reef(54)])
-  tab.finger_down(harbor, 80.0, 51.5)
+  tab.finger_down(water, 80.0, 51.5)
   tab.focus(css(":nth-child(2 of .piece)"))
-  tab.finger_move(harbor, 100.0, 36.5)
+  tab.finger_move(water, 100.0, 36.5)
   tab.finger_up()
-  expect shown(tab) == ["translate(100 35) rotate(0) *", "translate(80 54) rotate(0)"]
+  expect starred_placings(tab) == ["translate(100 35) rotate(0) *", "translate(80 54) rotate(0)"]
 }

@@ -1,17 +1,11 @@
 import test_tabs { BrowserTab, becomes_true, css, wait }
 import ../helpers {
-  chord_times, color_at, drag, middle_of, open_harbor, open_study, path_ends, record_a_minor,
-  record_f_and_c, share_of_lap, strokes,
+  book, chord_times, click_at, color_at, drag, ghosts, is_recording, is_sounding, middle_of,
+  open_harbor, open_study, path_ends, placing, record_a_minor, record_f_and_c, sea_switch,
+  share_of_lap, stored_loop_text, strokes, water,
 }
 
 with test_tabs
-
-const water = css("#harbor")
-const sea_switch = "Let the sea play"
-
-fn book(tab: BrowserTab) -> List<Text> { tab.texts(css(".found strong")) }
-fn is_recording(tab: BrowserTab) -> Bool { tab.attribute("Record", "aria-pressed") == "true" }
-fn ghosts(tab: BrowserTab) -> Int { tab.count(css(".ghost-paddle")) }
 
 test "the loop and the sea stop each other, and only the loop's waves earn chords" {
   set_time_limit(3m)
@@ -25,7 +19,7 @@ test "the loop and the sea stop each other, and only the loop's waves earn chord
   wait(5s)
   expect book(tab).is_empty()
   tab.click(each("Play", "Record"))
-  expect not tab.is_checked(sea_switch) and tab.count(css(".pipe.sounding")) == 0
+  expect not tab.is_checked(sea_switch) and not is_sounding(tab)
   wait(500ms)
   expect ghosts(tab) == 1 and middle_of(tab, css(".ghost-paddle")).0.is_near(53.0, 0.1)
   wait(3s)
@@ -54,7 +48,7 @@ test "calming the water removes a swell in any place, and leaves the sea playing
   drag(tab, (89.0, 55.0), (89.0, 35.0), 8)
   wait(500ms)
   tab.press("c")
-  expect not becomes_true(3s, () => tab.count(css(".pipe.sounding")) > 0)
+  expect not becomes_true(3s, () => is_sounding(tab))
   open_study(tab, 0)
   tab.click(sea_switch)
   tab.click("Calm the water")
@@ -144,7 +138,7 @@ test "a loop plays on through a push of my own, and through calming, which takes
   expect tab.count(css(".playhead")) == 0
   wait(5s)
   tab.click("Play")
-  expect not tab.is_checked(sea_switch) and tab.count(css(".pipe.sounding")) == 0
+  expect not tab.is_checked(sea_switch) and not is_sounding(tab)
   wait(1s)
   drag(tab, (140.0, 85.0), (140.0, 84.0), 1)
   wait(6800ms)
@@ -229,15 +223,13 @@ test "however it was made, a push is replayed tick for tick, also after a reload
   expect notes_played(tab) == made
 }
 
-fn saved_loop(tab: BrowserTab) -> Text? { tab.stored(:local, "loop/open_harbor") }
-
 test "strokes that are moved to other pipes play those chords, and Undo brings them back exactly" {
   set_time_limit(5m)
   tab = open_harbor()
   record_f_and_c(tab)
   wait(500ms)
   for button in ["Stop", "Stroke 1, at 0 s"] { tab.click(button) }
-  recorded = saved_loop(tab)
+  recorded = stored_loop_text(tab)
   tab.click("Higher")
   expect path_ends(tab) == "71.00 55.00 to 71.00 35.00" and strokes(tab) == ["1 0 s", "2 4.2 s"]
   expect tab.attribute("Stroke 1, at 0 s", "aria-pressed") == "true"
@@ -252,7 +244,7 @@ test "strokes that are moved to other pipes play those chords, and Undo brings t
   expect names(tab, "Am", 2.5) and names(tab, "F", 6.7)
 
   for _ in 0..3 { tab.click("Undo") }
-  expect saved_loop(tab) == recorded and path_ends(tab) == "89.00 55.00 to 89.00 35.00"
+  expect stored_loop_text(tab) == recorded and path_ends(tab) == "89.00 55.00 to 89.00 35.00"
   for _ in 0..3 { tab.click("Redo") }
   tab.reload()
   tab.click("Stroke 1, at 0 s")
@@ -285,11 +277,11 @@ test "with no stroke selected, Lower and Higher do nothing" {
   drag(tab, (53.0, 55.0), (53.0, 35.0), 8)
   wait(500ms)
   tab.click("Stop")
-  recorded = saved_loop(tab)
+  recorded = stored_loop_text(tab)
   expect tab.is_disabled("Lower") and tab.is_disabled("Higher") and recorded is not none
   for key in ["[", "]"] {
     tab.press(key)
-    expect saved_loop(tab) == recorded
+    expect stored_loop_text(tab) == recorded
   }
 
   tab.click("Undo")
@@ -332,7 +324,7 @@ fn expect_ghost_sets_out_from_71(tab: BrowserTab) {
   tab.set_frame_rate(60)
   expect becomes_true(200ms, () => ghosts(tab) == 1)
   expect share_of_lap(tab, ".playhead") < 0.015
-  place = tab.attribute(css(".ghost-paddle"), "transform") else panic("a ghost has a place")
+  place = placing(tab, ".ghost-paddle") else panic("a ghost has a place")
   expect place.starts_with("translate(71.0 54.")
   tab.set_frame_rate(10)
 }
@@ -386,7 +378,7 @@ test "however it was made, a moved stroke sounds as the same push does from ther
 // How far out from the wall the only ghost is, if there's one.
 fn ghost_row(tab: BrowserTab) -> F64? {
   if ghosts(tab) == 0 { return none }
-  place = tab.attribute(css(".ghost-paddle"), "transform") else panic("a ghost has a place")
+  place = placing(tab, ".ghost-paddle") else panic("a ghost has a place")
   place.cut(')').0.cut(' ').1?.to_float()
 }
 
@@ -415,7 +407,7 @@ test "a ghost finishes through Later, sits that turn out, and sets out at the ne
 test "a stroke that comes back, by Undo or from another tab, doesn't take its twin's ghost" {
   set_time_limit(5m)
   tab = open_harbor()
-  drag(tab, (71.0, 36.0), (71.0, 36.0), 0)
+  click_at(tab, 71.0, 36.0)
   for key in ["r", "space"] { tab.press(key) }
   wait(2s)
   tab.press("space")
@@ -443,7 +435,7 @@ test "a stroke that comes back, by Undo or from another tab, doesn't take its tw
 test "of two strokes that are exactly alike, the one that comes back is the one with no ghost" {
   set_time_limit(3m)
   tab = open_harbor()
-  drag(tab, (71.0, 36.0), (71.0, 36.0), 0)
+  click_at(tab, 71.0, 36.0)
   for key in ["r", "space"] { tab.press(key) }
   wait(8s)
   tab.press("space")

@@ -1,5 +1,5 @@
 import test_tabs { BrowserTab, becomes_true, css, wait }
-import ../helpers { drag, middle_of, open_harbor, open_study }
+import ../helpers { book, drag, is_sounding, middle_of, open_harbor, open_study, placing, reef }
 
 with test_tabs
 
@@ -18,7 +18,7 @@ test "only the chord that's asked for solves a study, and that's remembered" {
   // Leaving calms the water.
   open_study(tab, 0)
   open_study(tab, 1)
-  expect tab.count(css(".pipe.sounding")) == 0
+  expect not is_sounding(tab)
   drag(tab, (89.0, 55.0), (89.0, 35.0), 8)
   expect becomes_true(3s, () => goal(tab) == "You sounded C4 E4 G4")
   tab.click("Next study")
@@ -27,7 +27,7 @@ test "only the chord that's asked for solves a study, and that's remembered" {
   tab.reload()
   expect tab.texts(css(".solved")) == ["1"]
   expect tab.is_visible("Try study 2")
-  expect tab.texts(css(".found strong")) == ["Dm", "C"] and tab.is_visible("2 of 12")
+  expect book(tab) == ["Dm", "C"] and tab.is_visible("2 of 12")
 }
 
 test "following the hint by hand solves the bank shot" {
@@ -35,7 +35,7 @@ test "following the hint by hand solves the bank shot" {
   tab = open_harbor()
   open_study(tab, 4)
   tab.click("Hint")
-  expect tab.attribute(css(".ghost-piece"), "transform") == "translate(72 55) rotate(40)"
+  expect placing(tab, ".ghost-piece") == "translate(72 55) rotate(40)"
   expect middle_of(tab, css(".hint circle")).0.is_near(140.0, 0.1)
   drag(tab, (34.0, 76.0), (72.0, 55.0), 1)
   drag(tab, (72.0, 44.0), (79.0, 46.6), 1)
@@ -53,11 +53,11 @@ test "a study's pieces can't be added to or removed, and its breakwater can't be
     and tab.is_disabled("Undo")
     and tab.is_disabled("Turn left")
   drag(tab, (128.0, 36.0), (100.0, 30.0), 1)
-  expect tab.attribute(css(".breakwater"), "transform") == "translate(128 36) rotate(0)"
+  expect placing(tab, ".breakwater") == "translate(128 36) rotate(0)"
   drag(tab, (34.0, 76.0), (72.0, 55.0), 1)
   expect tab.is_disabled("Remove")
   tab.click("Start over")
-  expect tab.attribute(css(".reef"), "transform") == "translate(34 76) rotate(0)"
+  expect reef(tab) == "translate(34 76) rotate(0)"
 }
 
 test "a study's pipes don't solve it while another sounds with them" {
@@ -77,7 +77,7 @@ test "study 3 isn't solved by a C4 that dies away first, but only once its mouth
   open_study(tab, 3)
   drag(tab, (71.0, 55.0), (71.0, 35.0), 8)
   wait(5s)
-  expect tab.texts(css(".found strong")) == ["Am"] and tab.count(css(".goal.met, .solved")) == 0
+  expect book(tab) == ["Am"] and tab.count(css(".goal.met, .solved")) == 0
   tab.reload()
   tab.set_frame_rate(10)
   open_study(tab, 3)
@@ -103,7 +103,7 @@ test "six laps of a swell don't solve study 3, and the first lap with C4 stopped
   for button in ["Lap of 4 s", "Record"] { tab.click(button) }
   drag(tab, (71.0, 58.0), (71.0, 38.0), 8)
   wait(24s)
-  expect tab.texts(css(".found strong")).has("Am") and tab.count(css(".goal.met, .solved")) == 0
+  expect book(tab).has("Am") and tab.count(css(".goal.met, .solved")) == 0
   tab.click("Stop")
   drag(tab, (115.0, 50.0), (71.0, 6.0), 1)
   tab.click("Play")
@@ -119,5 +119,5 @@ test "study 3 stays solved if it was saved so, whatever happens there next" {
   wait(4s)
   expect tab.count(css(".goal.met")) == 0
   tab.reload()
-  expect tab.texts(css(".solved")) == ["3"] and tab.texts(css(".found strong")) == ["Am"]
+  expect tab.texts(css(".solved")) == ["3"] and book(tab) == ["Am"]
 }

@@ -1,11 +1,10 @@
 import test_tabs { BrowserTab, css, wait }
-import ../helpers { drag, open_harbor, open_study, path_ends, record_f_and_c, strokes }
+import ../helpers {
+  book, drag, ghosts, open_harbor, open_study, path_ends, record_f_and_c, reef, stored_loop_text,
+  strokes, water,
+}
 
 with test_tabs
-
-const water = css("#harbor")
-
-fn reef(tab: BrowserTab) -> Text? { tab.attribute(css(".piece.reef"), "transform") }
 
 test "a loop stays in its own place, is found stopped, and can't be stored for another's floats" {
   set_time_limit(3m)
@@ -19,11 +18,7 @@ test "a loop stays in its own place, is found stopped, and can't be stored for a
   tab.reload()
   expect strokes(tab) == ["1 0 s", "2 4.2 s"] and tab.is_enabled("Play")
 
-  tab.store(
-    :local,
-    "loop/bank_shot",
-    tab.stored(:local, "loop/open_harbor") else panic("it's saved"),
-  )
+  tab.store(:local, "loop/bank_shot", stored_loop_text(tab) else panic("it's saved"))
   for _ in 0..2 {
     open_study(tab, 4)
     expect strokes(tab).is_empty() and reef(tab) == "translate(72 55) rotate(0)"
@@ -78,7 +73,7 @@ test "a stored loop opens at the limits, and one that's past any of them costs n
   }
 
   open_study(tab, 0)
-  expect strokes(tab) == ["1 0 s"] and tab.texts(css(".found strong")) == ["Am"]
+  expect strokes(tab) == ["1 0 s"] and book(tab) == ["Am"]
 }
 
 test "a stroke in any place shows there in another tab, stopped, and in no other place" {
@@ -133,10 +128,10 @@ test "a move in the largest stored loop shows in another tab, and lifts just tha
 
   tab.click("Play")
   wait(200ms)
-  expect tab.count(css(".ghost-paddle")) == 8
+  expect ghosts(tab) == 8
   other.click("Higher")
   expect path_ends(tab) == "157.00 62.00 to 122.00 42.00" and tab.is_visible("Stop")
-  expect tab.count(css(".ghost-paddle")) == 7
+  expect ghosts(tab) == 7
   tab.click("Stroke 7, at 0 s")
   expect path_ends(tab) == "139.00 62.00 to 104.00 42.00"
 }

@@ -1,15 +1,13 @@
 import json
 import test_tabs { BrowserTab, css, wait }
 import ../helpers {
-  drag, middle_of, open_harbor, path_ends, record_a_minor, record_f_and_c, share_of_lap, strokes,
+  click_at, drag, middle_of, open_harbor, path_ends, record_a_minor, record_f_and_c, reef,
+  share_of_lap, stored_loop_text, strokes, water,
 }
 import ./keys
 
 with test_tabs
 
-const water = css("#harbor")
-
-fn reef(tab: BrowserTab) -> Text? { tab.attribute(css(".piece.reef"), "transform") }
 fn seen(tab: BrowserTab) -> (Text?, List<Text>) { (reef(tab), strokes(tab)) }
 
 test "strokes are moved, the lap is changed and the loop is cleared, and Undo takes each back" {
@@ -100,13 +98,13 @@ test "Undo in the middle of a drag takes back its stroke, and the rest of it isn
 }
 
 fn saved_loop(tab: BrowserTab) -> Loop {
-  text = tab.stored(:local, "loop/open_harbor") else return Loop {}
+  text = stored_loop_text(tab) else return Loop {}
   json.try_decode<Loop>(text) else panic("a saved loop can be read")
 }
 
 test "undoing a reef that was added during a push leaves the stroke as Stop cut it" {
   tab = open_harbor()
-  drag(tab, (71.0, 36.0), (71.0, 36.0), 0)
+  click_at(tab, 71.0, 36.0)
   for key in ["r", "space"] { tab.press(key) }
   wait(200ms)
   tab.click("Add a reef")
@@ -153,7 +151,7 @@ test "whatever step is taken in a push that's then cut short, Undo and Redo chan
   set_time_limit(5m)
   (tab, (selected, button)) = (open_harbor(), each(steps_in_a_push))
   tab.press_in("Reef", "right")
-  drag(tab, (71.0, 36.0), (71.0, 36.0), 0)
+  click_at(tab, 71.0, 36.0)
   for key in ["r", "f"] { tab.press(key) }
   wait(500ms)
   tab.press("space")
@@ -168,7 +166,7 @@ test "whatever step is taken in a push that's then cut short, Undo and Redo chan
   is_undone = each(false, true)
   if is_undone {
     tab.click("Undo")
-    drag(tab, (140.0, 85.0), (140.0, 85.0), 0)
+    click_at(tab, 140.0, 85.0)
   } else {
     tab.click("Stop")
   }
@@ -230,7 +228,7 @@ test "a hold of the key for Later, or of Enter on its button, is one step" {
 fn ready_to_move() -> BrowserTab {
   tab = open_harbor()
   tab.press_in("Reef", "right")
-  drag(tab, (17.0, 80.0), (17.0, 80.0), 0)
+  click_at(tab, 17.0, 80.0)
   for key in ["r", "f"] { tab.press(key) }
   wait(400ms)
   tab.reload()

@@ -1,5 +1,5 @@
 import test_tabs { BrowserTab, becomes_true, css, wait }
-import ../helpers { color_at, drag, middle_of, open_harbor }
+import ../helpers { color_at, drag, middle_of, open_harbor, open_study, placing }
 import ../rules/paddle { Mooring }
 import ../rules/pieces { Piece }
 
@@ -36,7 +36,7 @@ test "selecting a pipe lights the water in front of it, and a push from there so
   for at, spot in spots_for_c4() {
     (x, y) = middle_of(tab, css(".spot:nth-child({at + 1} of .spot) circle"))
     expect x.is_near(spot.stroke.middle.x, 0.1) and y.is_near(spot.stroke.middle.y, 0.1)
-    turn = tab.attribute(css(".spot:nth-child({at + 1} of .spot) g"), "transform")
+    turn = placing(tab, ".spot:nth-child({at + 1} of .spot) g")
     expect turn == "rotate({spot.stroke.degrees.to_fixed(0)})"
     expect tab.texts(css(".spots button"))[at] == "Push from {at + 1} {spot.percent}%"
   }
@@ -90,7 +90,7 @@ test "choosing another pipe partway through shows only that pipe's spots" {
 test "when its strokes are too faint, the trace doesn't say that the pipe can't be sounded" {
   set_time_limit(120s)
   tab = open_harbor()
-  tab.click(css("[role=tab]:nth-child(5)"))
+  open_study(tab, 4)
   drag(tab, (34.0, 76.0), (72.0, 55.0), 1)
   drag(tab, (72.0, 44.0), (79.0, 46.6), 1)
   tab.click("Trace B4")

@@ -1,6 +1,6 @@
 import test_tabs { BrowserTab, css, wait }
 import ../helpers {
-  chord_times, drag, middle_of, open_harbor, record_f_and_c, share_of_lap, strokes,
+  book, chord_times, drag, middle_of, open_harbor, record_f_and_c, share_of_lap, strokes,
 }
 
 with test_tabs
@@ -33,7 +33,7 @@ test "the strip shows two strokes, the playhead, and the F and C that they play"
   expect tab.is_visible("Press Record, and your pushes will repeat.")
   record_f_and_c(tab)
   wait(3s)
-  expect strokes(tab) == ["1 0 s", "2 4.2 s"] and tab.texts(css(".found strong")) == ["F", "C"]
+  expect strokes(tab) == ["1 0 s", "2 4.2 s"] and book(tab) == ["F", "C"]
   expect share_of_lap(tab, ".playhead").is_near(7.9 / 8.0, 0.003)
   expect share_of_lap(tab, ".strokes path:nth-child(2)").is_near(4.2 / 8.0, 0.003)
   expect chord_times(tab, "F")[0].is_near(2.5, 0.2) and chord_times(tab, "C")[0].is_near(6.7, 0.2)
