@@ -1,5 +1,8 @@
-import test_tabs { BoundingBox, BrowserTab, becomes_true, css, open_tab, open_tab, wait }
-import ./helpers { color_at, drag, is_sounding, middle_of, open_harbor, open_study, water }
+import test_tabs { BoundingBox, BrowserTab, becomes_true, css, open_tab, wait }
+import ./helpers {
+  color_at, drag, is_sounding, lay, middle_of, open_harbor, open_study, trace_c4, water,
+}
+import ./rules/pieces { Piece }
 
 with test_tabs
 
@@ -93,6 +96,8 @@ test "the sea plays at first, earns no chords, and gives way to a push" {
   expect not tab.is_checked("Let the sea play") and not tab.has_text(css(".stage"), "Drag")
 }
 
+const wall_across = [30, 80, 130].map(x => Piece { kind: :breakwater, x, y: 60 })
+
 test "a stroke that can do nothing says why" {
   tab = open_harbor()
   tab.point_at(water, 80.0, 15.0)
@@ -100,8 +105,7 @@ test "a stroke that can do nothing says why" {
   expect tab.texts(css(".caption")) == ["The paddle stays inside the floats."]
   tab.pointer_up()
 
-  wall = [30, 80, 130].map(x => `{"kind":"breakwater","x":` + "{x}" + `,"y":60,"turn":0}`)
-  tab.store(:local, "harbor", `{"pieces":[` + wall.join(",") + "]}")
+  lay(tab, wall_across)
   tab.point_at(water, 80.0, 45.0)
   tab.pointer_down()
   expect tab.texts(css(".caption")) == ["This water is walled off from the sea, and lies slack."]
@@ -111,8 +115,7 @@ test "a stroke that can do nothing says why" {
 test "however it's pushed, slack water is explained, and open water isn't" {
   set_time_limit(120s)
   tab = open_harbor()
-  wall = [30, 80, 130].map(x => `{"kind":"breakwater","x":` + "{x}" + `,"y":60,"turn":0}`)
-  tab.store(:local, "harbor", `{"pieces":[` + wall.join(",") + "]}")
+  lay(tab, wall_across)
   way = each("mouse", "finger", "space", "f")
   for (y, is_slack) in [(45.0, true), (70.0, false)] {
     tab.point_at(water, 80.0, y)
@@ -172,8 +175,7 @@ test "on a phone, the notes can be read, and the trace's and the loop's buttons 
   expect tab.bounding_boxes(css(".pipe .note")).all(note => note.height >= 15.0)
   tab.click("Record")
   tab.press_in(water, "f")
-  tab.click("Trace C4")
-  wait(2500ms)
+  trace_c4(tab)
   (picture, panel) = (tab.bounding_box(water), tab.bounding_box(css(".trace")))
   for button in tab.bounding_boxes(css(".strokes button, .controls button")) {
     expect bottom(picture) <= button.y and bottom(button) <= panel.y

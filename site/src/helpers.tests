@@ -1,4 +1,6 @@
+import json
 import test_tabs { BrowserTab, TestColor, css, open_blank_tab, wait }
+import ./rules/pieces { Piece }
 
 // The harbor's picture. The name `harbor` is taken, by the module.
 pub const water = css("#harbor")
@@ -36,6 +38,52 @@ pub fn click_at(tab: BrowserTab, x: F64, y: F64) {
   tab.point_at(water, x, y)
   tab.pointer_down()
   tab.pointer_up()
+}
+
+// Selects C4, and waits until its trace has finished.
+pub fn trace_c4(tab: BrowserTab) {
+  tab.click("Trace C4")
+  wait(2500ms)
+}
+
+pub type Way = straight | slant | curve | flick | swell_key | chop_key | trace_button
+
+// Returns how long that took, from the first movement. A drag goes toward C4, or `across` cells to
+// the right of it, and a key pushes wherever the paddle is. The button needs a finished trace.
+pub fn push(tab: BrowserTab, way: Way, across: F64 = 0.0) -> ignorable Duration {
+  match way {
+    :straight => {
+      drag(tab, (71.0 + across, 55.0), (71.0 + across, 35.0), 8)
+      return 700ms
+    }
+    :slant => {
+      drag(tab, (50.0 + across, 60.0), (70.0 + across, 38.0), 10)
+      return 900ms
+    }
+    :curve => {
+      tab.point_at(water, 60.0 + across, 62.0)
+      tab.pointer_down()
+      for (x, y) in [
+        (60.0, 58.5), (60.7, 55.0), (62.0, 51.0), (64.2, 47.5), (67.0, 45.0), (71.0, 42.0),
+      ] {
+        tab.point_at(water, x + across, y)
+        wait(if x == 62.0 { 600ms } else { 100ms })
+      }
+
+      tab.pointer_up()
+      return 1100ms
+    }
+    :flick => {
+      tab.finger_down(water, 71.0 + across, 52.0)
+      tab.finger_move(water, 71.0 + across, 31.0)
+      tab.finger_up()
+    }
+    :swell_key => tab.press_in(water, "space")
+    :chop_key => tab.press_in(water, "f")
+    :trace_button => tab.click(css(".spots button:first-child"))
+  }
+
+  0s
 }
 
 // Where something is drawn in the harbor, and how far it's turned.
@@ -105,3 +153,8 @@ pub fn path_ends(tab: BrowserTab) -> Text {
 
 // The open harbor's loop, as the browser has it.
 pub fn stored_loop_text(tab: BrowserTab) -> Text? { tab.stored(:local, "loop/open_harbor") }
+
+pub fn pieces_text(pieces: [Piece]) -> Text { `{"pieces":` + json.encode(pieces.list()) + "}" }
+
+// Stores these as the open harbor's pieces, as another tab would.
+pub fn lay(tab: BrowserTab, pieces: [Piece]) { tab.store(:local, "harbor", pieces_text(pieces)) }

@@ -1,5 +1,5 @@
 import test_tabs { BrowserTab, css }
-import ../helpers { book, drag, open_harbor, open_study, placing, reef, water }
+import ../helpers { book, drag, open_harbor, open_study, pieces_text, placing, reef, water }
 
 with test_tabs
 
@@ -45,6 +45,7 @@ test "Start over can be undone, and that's kept too" {
   expect reef(tab) == "translate(72 55) rotate(15)"
 }
 
+// This text is written out, since it has to stay as an earlier version of the page saved it.
 test "what was saved before studies kept their pieces still opens, and a solved one keeps them" {
   tab = open_harbor()
   tab.store(:local, "harbor", `{"pieces":[{"kind":"crescent","x":70,"y":70,"turn":10}]}`)
@@ -63,19 +64,22 @@ test "a study whose stored pieces are damaged or not its own starts afresh, and 
   tab = open_harbor()
   open_study(tab, 3)
   drag(tab, (115.0, 50.0), (71.0, 6.0), 1)
-  (wall, moved) = (`{"kind":"breakwater","x":128,"y":36}`, `{"kind":"reef","x":72,"y":55}`)
+  (wall, moved) = (Piece { kind: :breakwater, x: 128, y: 36 }, Piece { kind: :reef, x: 72, y: 55 })
+
+  // A piece that hasn't been turned may leave its turn out.
+  intact = `{"pieces":[{"kind":"breakwater","x":128,"y":36},{"kind":"reef","x":72,"y":55}]}`
   is_reloaded = each(false, true)
-  for stored in [
-    moved,
-    "{wall},{moved},{moved}",
-    "{wall.replace("36", "37")},{moved}",
-    "{wall},{moved.replace("72", "9000")}",
-    "{wall},",
+  for damaged in [
+    pieces_text([moved]),
+    pieces_text([wall, moved, moved]),
+    pieces_text([Piece { ..wall, y: 37 }, moved]),
+    intact.replace("72", "9000"),
+    pieces_text([wall]).replace("]", ",]"),
   ] {
     open_study(tab, 4)
-    tab.store(:local, "study/bank_shot", `{"pieces":[` + "{wall},{moved}]}")
+    tab.store(:local, "study/bank_shot", intact)
     expect reef(tab) == "translate(72 55) rotate(0)"
-    tab.store(:local, "study/bank_shot", `{"pieces":[` + "{stored}]}", is_heard: not is_reloaded)
+    tab.store(:local, "study/bank_shot", damaged, is_heard: not is_reloaded)
     if is_reloaded {
       tab.reload()
       open_study(tab, 4)

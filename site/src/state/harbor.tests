@@ -1,5 +1,5 @@
 import test_tabs { BrowserTab, becomes_true, css, open_tab, wait }
-import ../helpers { book, drag, is_sounding, open_harbor, sea_switch, water }
+import ../helpers { Way, book, drag, is_sounding, open_harbor, push, sea_switch, trace_c4, water }
 
 with test_tabs
 
@@ -75,37 +75,15 @@ fn watch_pipes(tab: BrowserTab) -> List<List<Text?>> {
   seen
 }
 
-fn trace_c4(tab: BrowserTab) {
-  tab.click("Trace C4")
-  wait(2500ms)
-}
-
-type Way = mouse | finger | swell_key | chop_key | trace_button
-
-// For its button, a trace has to have finished.
-fn push(tab: BrowserTab, way: Way) {
-  match way {
-    :mouse => drag(tab, (89.0, 55.0), (89.0, 35.0), 8)
-    :finger => {
-      tab.finger_down(water, 89.0, 55.0)
-      tab.finger_move(water, 89.0, 35.0)
-      tab.finger_up()
-    }
-    :swell_key => tab.press_in(water, "space")
-    :chop_key => tab.press_in(water, "f")
-    :trace_button => tab.click(css(".spots button:first-child"))
-  }
-}
-
 type SeaState = playing | turned_off | back_after_a_push
 
 test "however and whenever it's made, a push after the sea does just what it does on calm water" {
   set_time_limit(10m)
   (way, sea, time) = each(
-    (Way.mouse, SeaState.playing, 2200ms),
-    (Way.mouse, SeaState.back_after_a_push, 300ms),
-    (Way.finger, SeaState.playing, 300ms),
-    (Way.finger, SeaState.turned_off, 1s),
+    (Way.straight, SeaState.playing, 2200ms),
+    (Way.straight, SeaState.back_after_a_push, 300ms),
+    (Way.flick, SeaState.playing, 300ms),
+    (Way.flick, SeaState.turned_off, 1s),
     (Way.swell_key, SeaState.back_after_a_push, 3s),
     (Way.swell_key, SeaState.turned_off, 4s),
     (Way.chop_key, SeaState.playing, 4s),
@@ -114,7 +92,7 @@ test "however and whenever it's made, a push after the sea does just what it doe
 
   calm = open_harbor()
   if way == :trace_button { trace_c4(calm) }
-  push(calm, way)
+  push(calm, way, across: 18.0)
   (expected, earned) = (watch_pipes(calm), book(calm))
   expect expected.any(heights => heights != expected[0])
   calm.close()
@@ -124,7 +102,7 @@ test "however and whenever it's made, a push after the sea does just what it doe
   if sea == :back_after_a_push { drag(tab, (80.0, 62.5), (80.0, 61.5), 1) }
   if sea != :playing { tab.click(sea_switch) }
   wait(time)
-  push(tab, way)
+  push(tab, way, across: 18.0)
   expect watch_pipes(tab) == expected
   expect book(tab) == earned and not tab.is_checked(sea_switch)
 }

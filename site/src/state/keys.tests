@@ -1,5 +1,6 @@
 import test_tabs { BrowserTab, becomes_true, css, role, wait }
-import ../helpers { open_harbor, placing, reef, strokes, water }
+import ../helpers { lay, open_harbor, placing, reef, strokes, water }
+import ../rules/pieces { Piece }
 
 with test_tabs
 
@@ -129,8 +130,7 @@ test "a push by the back floats goes the way that the paddle points" {
 
 test "a push by the keys in water that's walled off says why it does nothing" {
   tab = open_harbor()
-  wall = [10, 35, 60, 85, 110, 135, 155].map(x => `{"kind":"reef","y":85,"turn":0,"x":` + "{x}}")
-  tab.store(:local, "harbor", `{"pieces":[` + wall.join(",") + "]}")
+  lay(tab, [10, 35, 60, 85, 110, 135, 155].map(x => Piece { kind: :reef, x, y: 85 }))
   tab.press_in(water, "space")
   wait(2s)
   expect tab.texts(css(".caption")) == ["This water is walled off from the sea, and lies slack."]

@@ -1,7 +1,6 @@
-import json
 import test_tabs { BrowserTab, becomes_true, css, wait }
 import ../helpers {
-  click_at, color_at, drag, is_sounding, open_harbor, open_study, placing, reef, water,
+  click_at, color_at, drag, is_sounding, lay, open_harbor, open_study, placing, reef, water,
 }
 
 with test_tabs
@@ -77,7 +76,7 @@ test "another tab's change ends a drag, even of a piece that it has removed" {
   tab.point_at(water, 124.0, 54.0)
   tab.pointer_down()
   tab.point_at(water, 110.0, 54.0)
-  tab.store(:local, "harbor", `{"pieces":[{"kind":"reef","x":70,"y":70,"turn":10}]}`)
+  lay(tab, [Piece { kind: :reef, x: 70, y: 70, turn: 10 }])
   tab.point_at(water, 100.0, 54.0)
   tab.pointer_up()
   expect tab.count(css(".piece")) == 1 and reef(tab) == "translate(70 70) rotate(10)"
@@ -95,11 +94,7 @@ test "each pipe is reported on the wall, to a screen reader and in its trace, wh
   set_time_limit(120s)
   tab = open_harbor()
   for at, note in ["D3", "F3", "A3", "C4", "E4", "G4", "B4", "D5"] {
-    tab.store(
-      :local,
-      "harbor",
-      `{"pieces":[{"kind":"boulder","y":6,"turn":0,"x":` + "{17 + 18 * at}}]}",
-    )
+    lay(tab, [Piece { kind: :boulder, x: 17 + 18 * at, y: 6 }])
     expect tab.texts(css(".unreachable text")) == [note, "unreachable"]
     tab.click("Trace {note}, unreachable")
     expect tab.texts(css(".trace p"))[0].starts_with("{note} is unreachable.")
@@ -146,20 +141,12 @@ test "however a hold ends, the pointer then changes nothing, and what's shown is
 test "on a phone, a finger on a sandbank's buoy picks it up, and not the reef beside it" {
   tab = open_harbor()
   tab.resize(390, 800)
-  tab.store(
-    :local,
-    "harbor",
-    `{"pieces":[{"kind":"sandbank","x":60,"y":60,"turn":0},{"kind":"reef","x":60,"y":66,"turn":0}]}`,
-  )
+  lay(tab, [Piece { kind: :sandbank, x: 60, y: 60 }, Piece { kind: :reef, x: 60, y: 66 }])
   tab.finger_down(water, 60.0, 60.0)
   tab.finger_move(water, 100.0, 40.0)
   tab.finger_up()
   expect reef(tab) == "translate(60 66) rotate(0)"
   expect placing(tab, ".sandbank") == "translate(100 40) rotate(0)"
-}
-
-fn lay(tab: BrowserTab, pieces: [Piece]) {
-  tab.store(:local, "harbor", `{"pieces":` + json.encode(pieces.list()) + "}")
 }
 
 fn level_reef(y: pieces.Out) -> Piece { Piece { kind: :reef, x: 80, y } }

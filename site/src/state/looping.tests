@@ -1,8 +1,8 @@
 import test_tabs { BrowserTab, becomes_true, css, wait }
 import ../helpers {
-  book, chord_times, click_at, color_at, drag, ghosts, is_recording, is_sounding, middle_of,
-  open_harbor, open_study, path_ends, placing, record_a_minor, record_f_and_c, sea_switch,
-  share_of_lap, stored_loop_text, strokes, water,
+  Way, book, chord_times, click_at, color_at, drag, ghosts, is_recording, is_sounding, middle_of,
+  open_harbor, open_study, path_ends, placing, push, record_a_minor, record_f_and_c, sea_switch,
+  share_of_lap, stored_loop_text, strokes, trace_c4, water,
 }
 
 with test_tabs
@@ -164,53 +164,18 @@ fn notes_played(tab: BrowserTab) -> List<(Pipe, Int, Int)> {
   notes
 }
 
-type Way = slant | curve | flick | swell_key | chop_key | trace_button
-
-// Returns how long that took, from the first movement. A push by hand or key is made `across`
-// cells further to the right.
-fn push(tab: BrowserTab, way: Way, across: F64 = 0.0) -> Duration {
+// Pushes with a paddle that's near the wall, so that even a flick by the keys sounds a pipe.
+fn push_near_wall(tab: BrowserTab, way: Way, across: F64 = 0.0) -> Duration {
   tab.point_at(water, 71.0 + across, 36.0)
-  match way {
-    :slant => {
-      drag(tab, (50.0 + across, 60.0), (70.0 + across, 38.0), 10)
-      return 900ms
-    }
-    :curve => {
-      tab.point_at(water, 60.0 + across, 62.0)
-      tab.pointer_down()
-      for (x, y) in [
-        (60.0, 58.5), (60.7, 55.0), (62.0, 51.0), (64.2, 47.5), (67.0, 45.0), (71.0, 42.0),
-      ] {
-        tab.point_at(water, x + across, y)
-        wait(if x == 62.0 { 600ms } else { 100ms })
-      }
-
-      tab.pointer_up()
-      return 1100ms
-    }
-    :flick => {
-      tab.finger_down(water, 71.0 + across, 52.0)
-      tab.finger_move(water, 71.0 + across, 31.0)
-      tab.finger_up()
-    }
-    :swell_key => tab.press_in(water, "space")
-    :chop_key => tab.press_in(water, "f")
-    :trace_button => tab.click(css(".spots button:first-child"))
-  }
-
-  0s
+  push(tab, way, across: across)
 }
 
 test "however it was made, a push is replayed tick for tick, also after a reload at 60 frames" {
   set_time_limit(10m)
   (tab, way) = (open_harbor(), each(Way.all))
-  if way == :trace_button {
-    tab.click("Trace C4")
-    wait(2500ms)
-  }
-
+  if way == :trace_button { trace_c4(tab) }
   tab.click("Record")
-  wait(7100ms - push(tab, way))
+  wait(7100ms - push_near_wall(tab, way))
   made = notes_played(tab)
   expect not made.is_empty() and strokes(tab) == ["1 0 s"]
   for button in ["Stop", "Play"] { tab.click(button) }
@@ -362,10 +327,10 @@ test "however it was made, a moved stroke sounds as the same push does from ther
   set_time_limit(10m)
   (tab, way) = (open_harbor(), each(Way.slant, Way.curve, Way.flick, Way.swell_key))
   tab.click("Record")
-  wait(7100ms - push(tab, way, across: 18.0))
+  wait(7100ms - push_near_wall(tab, way, across: 18.0))
   made = notes_played(tab)
   for button in ["Clear the loop", "Record"] { tab.click(button) }
-  wait(1500ms - push(tab, way))
+  wait(1500ms - push_near_wall(tab, way))
   for button in ["Stop", "Stroke 1, at 0 s", "Higher", "Play"] { tab.click(button) }
   wait(7100ms)
   played = notes_played(tab)

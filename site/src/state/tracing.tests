@@ -1,5 +1,5 @@
 import test_tabs { BrowserTab, becomes_true, css, wait }
-import ../helpers { color_at, drag, middle_of, open_harbor, open_study, placing }
+import ../helpers { color_at, drag, middle_of, open_harbor, open_study, placing, trace_c4 }
 import ../rules/paddle { Mooring }
 import ../rules/pieces { Piece }
 
@@ -54,8 +54,7 @@ test "walling off the traced pipe puts out its light, and opening it traces it a
   set_time_limit(120s)
   tab = open_harbor()
   tab.click("Add a boulder")
-  tab.click("Trace C4")
-  wait(2500ms)
+  trace_c4(tab)
   expect tab.count(css(".spot")) == 3
   drag(tab, (80.0, 45.0), (71.0, 6.0), 1)
   wait(200ms)

@@ -1,6 +1,5 @@
-import json
 import test_tabs { BrowserTab, css }
-import ../helpers { open_harbor, open_study }
+import ../helpers { lay, open_harbor, open_study }
 import ../rules/chart { Chart }
 import ../rules/grid
 
@@ -39,7 +38,7 @@ test "water is stopped just where stone is drawn, in the inlets and at the edges
   for kind in Kind.all.filter(it => it.is_solid()) {
     for (x, y, turn) in [(80, 50, 0), (35, 6, 90), (70, 6, 200), (2, 94, 45), (158, 40, 305)] {
       piece = Piece { kind, x, y, turn }
-      tab.store(:local, "harbor", `{"pieces":[` + json.encode(piece) + "]}")
+      lay(tab, [piece])
       (stone, chart) = (drawn_stone(tab), Chart([piece]))
       for cell in 0..grid.shown_rows * grid.width {
         if bare.solid[cell] { continue }
