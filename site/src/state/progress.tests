@@ -63,6 +63,18 @@ test "a study's pieces can't be added to or removed, and its breakwater can't be
 test "a study's pipes don't solve it while another sounds with them" {
   set_time_limit(120s)
   tab = open_harbor()
+  open_study(tab, 1)
+  drag(tab, (98.0, 65.0), (98.0, 45.0), 8)
+  wait(10s)
+
+  // C4, E4 and G4 never counted without B4.
+  expect book(tab) == ["Cmaj7"] and tab.count(css(".goal.met, .solved")) == 0
+  expect goal(tab) == "Sound C4 E4 G4 together, and no others."
+}
+
+test "A minor doesn't solve study 3, whose goal says that C4 has to be unreachable" {
+  set_time_limit(120s)
+  tab = open_harbor()
   open_study(tab, 3)
   drag(tab, (71.0, 75.0), (71.0, 55.0), 8)
   expect becomes_true(4s, () => tab.texts(css(".heard")) == ["A minor A3 C4 E4"])
