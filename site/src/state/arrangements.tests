@@ -91,6 +91,47 @@ test "a study whose stored pieces are damaged or not its own starts afresh, and 
   }
 }
 
+test "another tab's damaged text resets a study at once, but the open harbor only at a reload" {
+  tab = open_harbor()
+  cut_short = `{"pieces":[{"kind":"reef","x":6`
+  drag(tab, (28.0, 54.0), (60.0, 44.0), 8)
+  tab.store(:local, "harbor", cut_short)
+  expect reef(tab) == "translate(60 44) rotate(55)"
+  tab.reload()
+  expect reef(tab) == "translate(28 54) rotate(55)"
+
+  open_study(tab, 4)
+  drag(tab, (34.0, 76.0), (72.0, 55.0), 8)
+  expect reef(tab) == "translate(72 55) rotate(0)"
+  tab.store(:local, "study/bank_shot", cut_short)
+  expect reef(tab) == "translate(34 76) rotate(0)"
+}
+
+// Browsers have pieces under these keys, so none may change. Study 1 has no piece to store.
+const stored_keys: List<(Place, Text)> = [
+  (:open_harbor, "harbor"),
+  (:unstopped, "study/unstopped"),
+  (:missing_third, "study/missing_third"),
+  (:bank_shot, "study/bank_shot"),
+  (:burning_glass, "study/burning_glass"),
+  (:octave, "study/octave"),
+]
+
+test "each place's pieces are stored under its own key" {
+  set_time_limit(120s)
+  tab = open_harbor()
+  for (place, key) in stored_keys {
+    var moved = place.setting().pieces
+    at = moved.find_where(it => it.kind.is_movable()) else panic("it has a piece to move")
+    open_study(tab, Int(place))
+    tab.press_in(css(":nth-child({at + 1} of .piece)"), "right")
+    moved[at].x += 1
+    expect tab.stored(:local, key) == pieces_text(moved)
+  }
+
+  expect tab.stored_keys(:local).size == stored_keys.size
+}
+
 test "no study takes up the open harbor's pieces, even if they're stored for it" {
   set_time_limit(120s)
   tab = open_harbor()

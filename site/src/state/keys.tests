@@ -1,5 +1,5 @@
 import test_tabs { BrowserTab, becomes_true, css, role, wait }
-import ../helpers { lay, open_harbor, placing, reef, strokes, water }
+import ../helpers { lay, open_harbor, placing, record_a_minor, reef, strokes, water }
 import ../rules/pieces { Piece }
 
 with test_tabs
@@ -62,6 +62,22 @@ test "a number traces a pipe, Escape lets go of it, and the help opens and close
 
   tab.press("escape")
   expect tab.count(role(:dialog)) == 0
+}
+
+// Whether the reef, the stroke and the pipe are each selected.
+fn selections(tab: BrowserTab) -> List<Bool> {
+  ["Reef", "Stroke 1, at 0 s", "Trace C4"].map(it => tab.attribute(it, "aria-pressed") == "true")
+}
+
+test "Escape lets go of the piece, then the stroke, and then the trace" {
+  tab = open_harbor()
+  record_a_minor(tab)
+  for target in ["Stroke 1, at 0 s", "Trace C4", "Reef"] { tab.click(target) }
+  expect selections(tab) == [true, true, true]
+  for left in [[false, true, true], [false, false, true], [false, false, false]] {
+    tab.press("escape")
+    expect selections(tab) == left
+  }
 }
 
 test "a loop is recorded, edited and stopped by the keys alone" {

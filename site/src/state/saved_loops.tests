@@ -1,7 +1,7 @@
 import test_tabs { BrowserTab, css, wait }
 import ../helpers {
-  book, drag, ghosts, open_harbor, open_study, path_ends, record_f_and_c, reef, stored_loop_text,
-  strokes, water,
+  book, drag, ghosts, is_recording, open_harbor, open_study, path_ends, record_f_and_c, reef,
+  stored_loop_text, strokes, water,
 }
 
 with test_tabs
@@ -149,6 +149,45 @@ test "a stroke that's half made on leaving is kept where it was made, as far as 
   tab.reload()
   tab.click("Stroke 1, at 0 s")
   expect tab.attribute(css(".stroke-path .outline"), "d")?.ends_with("80.00 70.00") == true
+}
+
+test "a touch that the browser cancels keeps its stroke, and the next drag is another" {
+  tab = open_harbor()
+  tab.click("Record")
+  tab.finger_down(water, 80.0, 80.0)
+  tab.finger_move(water, 80.0, 70.0)
+  wait(300ms)
+  tab.cancel_touch()
+  expect strokes(tab) == ["1 0 s"] and is_recording(tab)
+  wait(500ms)
+  drag(tab, (100.0, 80.0), (100.0, 70.0), 8)
+  tab.reload()
+  expect strokes(tab) == ["1 0 s", "2 0.9 s"]
+  tab.click("Stroke 1, at 0 s")
+  expect path_ends(tab) == "80.00 80.00 to 80.00 70.00"
+  tab.click("Stroke 2, at 0.9 s")
+  expect path_ends(tab) == "100.00 80.00 to 100.00 70.00"
+}
+
+// Browsers have loops under these keys, so none may change.
+const stored_keys: List<Text> = [
+  "loop/open_harbor", "loop/first_breath", "loop/unstopped", "loop/missing_third", "loop/bank_shot",
+  "loop/burning_glass", "loop/octave",
+]
+
+test "each place's loop is stored under its own key" {
+  set_time_limit(120s)
+  tab = open_harbor()
+  for number, key in stored_keys {
+    open_study(tab, number)
+    expect tab.stored(:local, key) is none
+    tab.click("Record")
+    tab.press_in(water, "f")
+    text = tab.stored(:local, key) else panic("nothing is under {key}")
+    expect json.decode<Loop>(text).strokes.size == 1
+  }
+
+  expect tab.stored_keys(:local).sorted() == stored_keys.sorted()
 }
 
 test "with no room to save, a place's loop lasts for the visit" {

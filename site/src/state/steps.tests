@@ -1,8 +1,8 @@
 import json
 import test_tabs { BrowserTab, css, wait }
 import ../helpers {
-  click_at, drag, middle_of, open_harbor, path_ends, record_a_minor, record_f_and_c, reef,
-  share_of_lap, stored_loop_text, strokes, water,
+  click_at, drag, is_recording, middle_of, open_harbor, path_ends, record_a_minor, record_f_and_c,
+  reef, share_of_lap, stored_loop_text, strokes, water,
 }
 import ./keys
 
@@ -95,6 +95,16 @@ test "Undo in the middle of a drag takes back its stroke, and the rest of it isn
   tab.point_at(water, 80.0, 60.0)
   tab.pointer_up()
   expect strokes(tab) == ["1 0 s"]
+}
+
+test "Record goes off when Undo fills an empty loop, which stays stopped" {
+  tab = open_harbor()
+  record_a_minor(tab)
+  for button in ["Clear the loop", "Record"] { tab.click(button) }
+  expect is_recording(tab)
+  tab.click("Undo")
+  expect strokes(tab) == ["1 0 s"] and not is_recording(tab)
+  expect tab.is_enabled("Play") and tab.count(css(".playhead")) == 0
 }
 
 fn saved_loop(tab: BrowserTab) -> Loop {
@@ -224,6 +234,51 @@ test "a hold of the key for Later, or of Enter on its button, is one step" {
   expect strokes(tab) == ["1 0 s"]
 }
 
+test "a Turn button turns 15 degrees by Enter, Space or a click, and a hold of Enter is one step" {
+  tab = open_harbor()
+  tab.click("Reef")
+  tab.focus("Turn right")
+  hold(tab, "enter", 3)
+  expect reef(tab) == "translate(28 54) rotate(115)"
+  tab.press("space")
+  expect reef(tab) == "translate(28 54) rotate(130)"
+  tab.click("Turn right")
+  expect reef(tab) == "translate(28 54) rotate(145)"
+  for turn in [130, 115, 55] {
+    tab.click("Undo")
+    expect reef(tab) == "translate(28 54) rotate({turn})"
+  }
+
+  expect tab.is_disabled("Undo")
+}
+
+test "a drag that's ended by a held key is one step, and the hold is another" {
+  tab = open_harbor()
+  tab.point_at(water, 28.0, 54.0)
+  tab.pointer_down()
+  tab.point_at(water, 40.0, 54.0)
+  hold(tab, "right", 2)
+  tab.pointer_up()
+  for x in [43, 40] {
+    expect reef(tab) == "translate({x} 54) rotate(55)"
+    tab.click("Undo")
+  }
+
+  expect reef(tab) == "translate(28 54) rotate(55)" and tab.is_disabled("Undo")
+}
+
+test "each stroke that a held key records is a step of its own" {
+  tab = open_harbor()
+  tab.press_in(water, "r")
+  tab.key_down("f")
+  wait(500ms)
+  tab.key_repeat("f")
+  tab.key_up("f")
+  expect strokes(tab) == ["1 0 s", "2 0.5 s"]
+  tab.click("Undo")
+  expect strokes(tab) == ["1 0 s"]
+}
+
 // Leaves a stroke and the reef selected, with the focus on the reef, and nothing to undo.
 fn ready_to_move() -> BrowserTab {
   tab = open_harbor()
@@ -341,6 +396,18 @@ test "like a drag, a hold that ends where it began is no step" {
 
   expect strokes(tab) == ["1 1.5 s"]
   expect_steps(tab, states)
+}
+
+test "a hold that turns a piece right round leaves Redo as it was" {
+  set_time_limit(120s)
+  tab = open_harbor()
+  tab.click("Reef")
+  for _ in 0..2 { tab.press("right") }
+  for target in ["Undo", "Reef"] { tab.click(target) }
+  hold(tab, "e", 71)
+  expect reef(tab) == "translate(29 54) rotate(55)" and tab.is_enabled("Redo")
+  tab.press("ctrl+shift+z")
+  expect reef(tab) == "translate(30 54) rotate(55)"
 }
 
 test "Undo keeps a hundred steps" {

@@ -99,3 +99,22 @@ test "when its strokes are too faint, the trace doesn't say that the pipe can't 
   expect finding(tab)
     == "These strokes are too faint, though another may do better. B4 sounds above 100%."
 }
+
+// How many of the trace's arrows, the hint's arrows and the hint's pieces show.
+fn marks(tab: BrowserTab) -> List<Int> {
+  [".spot", ".hint", ".ghost-piece"].map(selector => tab.count(css(selector)))
+}
+
+test "a hint lets go of the trace, a trace leaves the hint, and leaving the study ends both" {
+  set_time_limit(120s)
+  tab = open_harbor()
+  open_study(tab, 4)
+  trace_c4(tab)
+  expect marks(tab) == [3, 0, 0]
+  tab.click("Hint")
+  expect marks(tab) == [0, 1, 1] and tab.is_visible("Trace a pipe")
+  trace_c4(tab)
+  expect marks(tab) == [3, 1, 1]
+  for number in [5, 4] { open_study(tab, number) }
+  expect marks(tab) == [0, 0, 0] and tab.is_visible("Trace a pipe")
+}
