@@ -116,96 +116,114 @@ pub fn Looper.lift_paddle(edit self) {
   newest.gesture = newest.gesture.cut_short(making.ticks)
 }
 
-// Goes on with a loop that was changed by an edit, by Undo or in another tab. A ghost that's in the
-// water finishes its stroke, unless that has gone or has a new path. Another tab can't say which
-// `detail` it changed.
-pub fn Looper.revise(edit self, revised: Loop, detail: Detail? = none) {
+// Goes on with a loop in which an edit, Undo or Redo has changed this detail.
+pub fn Looper.revise(edit self, revised: Loop, detail: Detail) {
   require revised.is_inside(@mooring)
+  require if detail is :added(_) { revised.strokes.size == @kept.strokes.size + 1 }
+  require if detail is :removed(_) { revised.strokes.size == @kept.strokes.size - 1 }
 
-  claim identical(@kept, revised)
-  claim if not revised.is_empty() { @playhead == old @playhead }
-
-  // A stroke with a new path has no ghost in the water, and the other ghosts go on as they were.
-  claim if revised.strokes.size == old @kept.strokes.size {
-    every at, stroke in revised.strokes {
-      if stroke.gesture == (old @kept).strokes[at].gesture {
-        identical(@turns[at], (old @turns)[at])
-      } else {
-        @ghost(at) is none
-      }
-    }
-  }
+  claim @has_gone_on_with(revised, old self)
 
   // A stroke takes its own ghost away, and comes back with none, whatever the others are like.
-  claim if detail is some(:stroke(changed)) and not revised.is_empty() {
-    spec was = old @turns
-    if revised.strokes.size == was.size - 1 {
-      every at, turn in @turns {
-        identical(turn, was[if at < changed { at } else { at + 1 }])
-      }
-    } else if revised.strokes.size == was.size + 1 and changed <= was.size {
-      @ghost(changed) is none and every at, turn in was {
-        identical(turn, @turns[if at < changed { at } else { at + 1 }])
-      }
-    } else {
-      true
+  claim if detail is :removed(gone) {
+    every at, turn in @turns {
+      identical(turn, (old @turns)[if at < gone { at } else { at + 1 }])
     }
   }
 
+  claim if detail is :added(came) and came <= old @turns.size {
+    @ghost(came) is none and every at, turn in old @turns {
+      identical(turn, @turns[if at < came { at } else { at + 1 }])
+    }
+  }
+
+  origins = List<Origin>.filled_by(revised.strokes.size, at => match detail {
+    :added(came) if at == came => :new
+    :added(came) => :same_path(if at < came { at } else { at - 1 })
+    :removed(gone) => :same_path(if at < gone { at } else { at + 1 })
+    else => origin_by_number(revised.strokes, @kept.strokes, at)
+  })
+
+  @go_on_with(revised, origins)
+}
+
+// Another tab sends only its loop, so this has to guess which stroke is which. If there are as many
+// as before, each is taken to have kept its number, even if it's now just like another.
+pub fn Looper.follow_other_tab(edit self, revised: Loop) {
+  require revised.is_inside(@mooring)
+
+  claim @has_gone_on_with(revised, old self)
+
+  origins = if revised.strokes.size == @kept.strokes.size {
+    List.filled_by(revised.strokes.size, at => origin_by_number(revised.strokes, @kept.strokes, at))
+  } else {
+    origins_by_looks(revised.strokes, @kept.strokes)
+  }
+
+  @go_on_with(revised, origins)
+}
+
+// It has the revised loop, and its playhead hasn't moved unless that's empty. If no stroke came or
+// went, one with a new path has no ghost in the water, and the other ghosts go on as they were.
+spec fn Looper.has_gone_on_with(self, revised: Loop, before: Looper) -> Bool {
+  identical(@kept, revised)
+    and (revised.is_empty() or @playhead == before.playhead)
+    and if revised.strokes.size == before.kept.strokes.size {
+      every at, stroke in revised.strokes {
+        if stroke.gesture == before.kept.strokes[at].gesture {
+          identical(@turns[at], before.turns[at])
+        } else {
+          @ghost(at) is none
+        }
+      }
+    }
+}
+
+// Where a stroke of a revised loop came from, with the number that it had before.
+type Origin = same_path(Int) | changed_path(Int) | new
+
+// A ghost that's in the water finishes its stroke, unless that has gone or has a new path.
+fn Looper.go_on_with(edit self, revised: Loop, origins: [Origin]) {
+  proved require revised.is_inside(@mooring) and origins.size == revised.strokes.size
+
+  // A loop that's emptied stops, and one that's filled doesn't start, so Record goes off for both.
   if revised.is_empty() != @kept.is_empty() {
     self = Looper.stopped(@mooring, revised)
     return
   }
 
-  // If no stroke has come or gone, each has kept its number, even if it's now just like another.
-  if revised.strokes.size == @kept.strokes.size {
-    for at, stroke in revised.strokes {
-      if stroke.gesture == @kept.strokes[at].gesture { continue }
-      if @turns[at] is :pushing(_) { @turns[at] = :waiting }
-      if at == revised.strokes.size - 1 { @making = none }
-    }
-
-    @kept = revised
-    return
-  }
-
-  origins = if detail is some(:stroke(changed)) {
-    has_gone = revised.strokes.size < @kept.strokes.size
-    List.filled_by(revised.strokes.size, at => origin_beside(changed, has_gone, at))
-  } else {
-    likely_origins(revised.strokes, @kept.strokes)
-  }
-
-  keeps_newest = origins.last() == some(some(@kept.strokes.size - 1))
+  keeps_newest = origins.last() == Origin.same_path(@kept.strokes.size - 1)
   self = Looper {
     ..self,
     kept: revised,
     has_refused: @has_refused and revised.is_full(),
-    turns: origins.map(origin => if origin is some(at) { @turns[at] } else { :waiting }),
+    turns: origins.map(origin => match origin {
+      :same_path(at) => @turns[at]
+      :changed_path(at) => if @turns[at] is :pushing(_) { :waiting } else { @turns[at] }
+      :new => :waiting
+    }),
     making: if keeps_newest { @making } else { none },
   }
 }
 
-// The number that a stroke had before another came or went, or none for the one that came.
-fn origin_beside(changed: Int, has_gone: Bool, at: Int) -> Int? {
-  if at < changed { return at }
-  if has_gone { return at + 1 }
-  if at == changed { none } else { at - 1 }
+fn origin_by_number(strokes: [KeptStroke], before: [KeptStroke], at: Int) -> Origin {
+  was = before.get(at) else return :new
+  if strokes[at].gesture == was.gesture { :same_path(at) } else { :changed_path(at) }
 }
 
-// The same for each stroke, going by looks alone. None of the earlier strokes is used twice, and
-// one that has kept its moment is matched before one that has only kept its path.
-fn likely_origins(strokes: [KeptStroke], before: [KeptStroke]) -> List<Int?> {
+// None of the earlier strokes is used twice, and one that has kept its moment is matched before one
+// that has only kept its path.
+fn origins_by_looks(strokes: [KeptStroke], before: [KeptStroke]) -> List<Origin> {
   claim result.size == strokes.size
 
-  var origins = List<Int?>.filled(strokes.size, none)
+  var origins = List.filled(strokes.size, Origin.new)
   for may_be_moved in [false, true] {
     for was_at, was in before {
-      if origins.has(was_at) { continue }
+      if origins.has(:same_path(was_at)) { continue }
       for at, stroke in strokes {
         is_alike = stroke.gesture == was.gesture and (may_be_moved or stroke.moment == was.moment)
-        if is_alike and origins[at] is none {
-          origins[at] = was_at
+        if is_alike and origins[at] is :new {
+          origins[at] = :same_path(was_at)
           break
         }
       }

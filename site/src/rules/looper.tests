@@ -37,6 +37,20 @@ fn Rig.replay(edit self) {
   (@paddle, @organ) = (Paddle(anywhere), Organ.calm(Chart([])))
 }
 
+// This tab says what it changed, and another doesn't, so the tests of an edit try both.
+type Editor = this_tab | other_tab
+
+fn Editor.hand_over(self, edit looper: Looper, revised: Loop, detail: Detail) {
+  match self {
+    :this_tab => looper.revise(revised, detail)
+    :other_tab => looper.follow_other_tab(revised)
+  }
+}
+
+fn Rig.change(edit self, editor: Editor, change: loops.Edit) {
+  editor.hand_over(edit @looper, @looper.kept.edited(change), change.detail())
+}
+
 fn Rig.ghosts(self) -> List<Int> { [0, 1, 2].filter(at => @looper.ghost(at) is not none) }
 fn Rig.moments(self) -> List<Int> { @looper.kept.strokes.map(stroke => Int(stroke.moment)) }
 
@@ -125,7 +139,7 @@ test "a ninth push isn't kept, until there's room" {
   var rig = recording()
   for _ in 0..8 { expect rig.push(53.0) and not rig.looper.has_refused }
   expect not rig.push(89.0) and rig.looper.has_refused and rig.moments().size == 8
-  rig.looper.revise(rig.looper.kept.edited(:remove(2)))
+  rig.change(each(Editor.all), :remove(2))
   expect not rig.looper.has_refused and rig.push(89.0)
 }
 
@@ -148,7 +162,7 @@ test "an edit takes away only the ghost of a stroke that has gone, or gone to an
     (loops.Edit.clear, List<Int>()),
   )
 
-  rig.looper.revise(rig.looper.kept.edited(change))
+  rig.change(each(Editor.all), change)
   rig.wait(1)
   expect rig.ghosts() == ghosts and ghosts.all(at => rig.looper.ghost(at)?.position.x == 80.0)
   expect rig.looper.is_playing() == (change != :clear)
@@ -158,11 +172,13 @@ test "a stroke that's moved onto its twin loses its ghost, and doesn't take the 
   var rig = recording(seconds: 4)
   rig.push(53.0)
   first = copy rig.looper.kept.strokes[0]
-  rig.looper.revise(Loop { seconds: 4, strokes: [first, first] }.edited(:shift(1, :higher)))
+  rig.looper.follow_other_tab(
+    Loop { seconds: 4, strokes: [first, first] }.edited(:shift(1, :higher))
+  )
   rig.replay()
   rig.wait(10)
   (moved, way, x) = each((0, loops.Shift.higher, 71.0), (1, loops.Shift.lower, 53.0))
-  rig.looper.revise(rig.looper.kept.edited(:shift(moved, way)))
+  rig.change(each(Editor.all), :shift(moved, way))
   expect rig.looper.kept.strokes[0] == rig.looper.kept.strokes[1]
   for _ in 10..240 {
     expect rig.looper.ghost(moved) is none
@@ -179,7 +195,7 @@ test "a stroke that's moved while it's being made stays whole, and first repeats
   ticks = each(0, 20)
   rig.wait(ticks)
   moved = rig.looper.kept.edited(:shift(0, :higher))
-  rig.looper.revise(moved)
+  each(Editor.all).hand_over(edit rig.looper, moved, :path(0))
   rig.looper.lift_paddle()
   for _ in ticks..240 {
     rig.wait(1)
@@ -197,7 +213,7 @@ test "a drag whose stroke was undone changes no other" {
   before = copy rig.looper.kept
   rig.drag_to(46.0)
   expect rig.looper.begin_push(rig.paddle, true)
-  rig.looper.revise(before)
+  each(Editor.all).hand_over(edit rig.looper, before, :removed(1))
   rig.drag_to(30.0)
   rig.looper.stop()
   expect rig.looper.kept == before
@@ -307,10 +323,10 @@ const near_twins: List<Named> = List.filled_by(4, name => {
 
 test "through any edits, a ghost sets out at its own stroke's moment, and goes to the end" (
   session: Session,
-  is_from_another_tab: Bool,
+  editor: Editor,
 ) {
   set_time_limit(5m)
-  var model = Model { strokes: near_twins }, past = List<(List<Named>, loops.Edit)>()
+  var model = Model { strokes: near_twins }, past = List<(List<Named>, Detail)>()
   var looper = Looper.stopped(anywhere, model.kept()), organ = Organ.calm(Chart([]))
   looper.play()
   for (pause, deed) in session + [(30, Deed.undo)] {
@@ -329,29 +345,29 @@ test "through any edits, a ghost sets out at its own stroke's moment, and goes t
       else => none
     }
 
-    (revised, made) = if change is some(chosen) {
+    (revised, detail) = if change is some(chosen) {
       edited = model.kept().edited_inside(chosen, anywhere) else continue
       var strokes = model.strokes
       if chosen is :remove(at) { _ = strokes.remove(at) }
       for at, stroke in edited.strokes { strokes[at].stroke = stroke }
 
       // A loop by itself doesn't say which of two strokes that are exactly alike has come or gone.
-      if is_from_another_tab and has_twins(strokes) { continue }
-      past.push((model.strokes, chosen))
-      (strokes, chosen)
+      if editor == :other_tab and has_twins(strokes) { continue }
+      past.push((model.strokes, chosen.detail().undone()))
+      (strokes, chosen.detail())
     } else {
       past.pop() else continue
     }
 
     model.go_on_with(revised)
-    looper.revise(model.kept(), detail: if is_from_another_tab { none } else { made.detail() })
+    editor.hand_over(edit looper, model.kept(), detail)
   }
 }
 
 test "another tab's strokes share out no ghost, even if they're exactly alike or several changed" {
   (first, later, other) = (near_twins[0].stroke, near_twins[1].stroke, near_twins[2].stroke)
   var rig = recording()
-  rig.looper.revise(Loop { strokes: [first, other] })
+  rig.looper.follow_other_tab(Loop { strokes: [first, other] })
   rig.replay()
   rig.wait(10)
   (strokes, ghosts) = each(
@@ -361,6 +377,6 @@ test "another tab's strokes share out no ghost, even if they're exactly alike or
     ([other].list(), List<Int>()),
   )
 
-  rig.looper.revise(Loop { strokes })
+  rig.looper.follow_other_tab(Loop { strokes })
   expect rig.ghosts() == ghosts
 }

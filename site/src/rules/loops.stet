@@ -184,15 +184,24 @@ pub fn Loop.edited_inside(self, change: Edit, mooring: Mooring) -> Loop? {
   if changed.is_inside(mooring) { changed } else { none }
 }
 
-// What one step changes: a stroke's moment or its path, whether one stroke or all of them are
-// there, or the lap.
-pub type Detail = moment(Size) | path(Size) | stroke(Size) | strokes | lap
+// What one step changes: a stroke's moment or its path, a stroke that comes or goes, all the
+// strokes at once, or the lap.
+pub type Detail = moment(Size) | path(Size) | added(Size) | removed(Size) | strokes | lap
+
+// What changes when that step is taken back.
+pub fn Detail.undone(self) -> Detail {
+  match self {
+    :added(at) => :removed(at)
+    :removed(at) => :added(at)
+    else => self
+  }
+}
 
 pub fn Edit.detail(self) -> Detail {
   match self {
     :nudge(at, _) => :moment(at)
     :shift(at, _) => :path(at)
-    :remove(at) => :stroke(at)
+    :remove(at) => :removed(at)
     :clear => :strokes
     :set_lap(_) => :lap
   }
@@ -205,11 +214,8 @@ pub fn Loop.with_detail_of(self, other: Loop, detail: Detail) -> Loop {
   claim every at, stroke in @strokes {
     match detail {
       :strokes => true
-      :stroke(other_at) if at >= other_at => if other.strokes.size < @strokes.size {
-        at == other_at or identical(result.strokes[at - 1], stroke)
-      } else {
-        identical(result.strokes[at + 1], stroke)
-      }
+      :removed(gone) if at >= gone => at == gone or identical(result.strokes[at - 1], stroke)
+      :added(came) if at >= came => identical(result.strokes[at + 1], stroke)
       else => detail == :path(at) or identical(result.strokes[at].gesture, stroke.gesture)
     }
   }
@@ -218,8 +224,8 @@ pub fn Loop.with_detail_of(self, other: Loop, detail: Detail) -> Loop {
   match detail {
     :moment(at) => changed.strokes[at].moment = other.strokes[at].moment
     :path(at) => changed.strokes[at].gesture = other.strokes[at].gesture
-    :stroke(at) if other.strokes.size < @strokes.size => _ = changed.strokes.remove(at)
-    :stroke(at) => changed.strokes.insert(at, other.strokes[at])
+    :added(at) => changed.strokes.insert(at, other.strokes[at])
+    :removed(at) => _ = changed.strokes.remove(at)
     :strokes => changed.strokes = other.strokes
     :lap => changed.seconds = other.seconds
   }
@@ -234,7 +240,7 @@ pub proof fn is_taken_back(before: Loop, change: Edit) {
     else => true
   }
 
-  claim identical(before.edited(change).with_detail_of(before, change.detail()), before)
+  claim identical(before.edited(change).with_detail_of(before, change.detail().undone()), before)
   claim identical(
     before.with_detail_of(before.edited(change), change.detail()),
     before.edited(change),

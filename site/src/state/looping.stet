@@ -41,7 +41,8 @@ fn follow_other_tab() {
   changed = @saved.get(progress.place)
   if changed == @looper.kept { return }
   steps.forget()
-  restore(changed, none)
+  make_ready_for(changed)
+  @looper.follow_other_tab(changed)
 }
 
 // Choosing the stroke that's already selected lets go of it.
@@ -96,7 +97,7 @@ fn begin_push(paddle: Paddle, is_drag: Bool) {
   @refused_shift = none
   if not @looper.begin_push(paddle, is_drag) { return }
   newest = @looper.kept.strokes.size - 1
-  steps.note_loop(@looper.kept.edited(:remove(newest)), :stroke(newest))
+  steps.note_loop(@looper.kept.edited(:remove(newest)), :added(newest))
 }
 
 pub fn end_drag() {
@@ -128,17 +129,22 @@ pub fn remove_selected() {
   if @selected is some(at) { change(:remove(at)) }
 }
 
-// This is also for Undo, Redo and another tab's changes, so it isn't a step.
-pub fn restore(restored: Loop, detail: Detail?) {
+// This is also for Undo and Redo, so it isn't a step.
+pub fn restore(restored: Loop, detail: Detail) {
   if restored == @looper.kept { return }
-  if restored.strokes.size != @looper.kept.strokes.size { @selected = none }
+  make_ready_for(restored)
+  @looper.revise(restored, detail)
+  save()
+}
+
+// Lets go of whatever won't fit the loop once it has changed.
+fn make_ready_for(changed: Loop) {
+  if changed.strokes.size != @looper.kept.strokes.size { @selected = none }
   @refused_shift = none
 
   // What was heard on another length of lap would now be shown at the wrong times.
-  if restored.is_empty() or restored.seconds != @looper.kept.seconds { @roll = Roll.blank() }
+  if changed.is_empty() or changed.seconds != @looper.kept.seconds { @roll = Roll.blank() }
   @looper.end_drag()
-  @looper.revise(restored, detail: detail)
-  save()
 }
 
 pub fn tick(edit organ: Organ) {

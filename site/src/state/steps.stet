@@ -93,6 +93,9 @@ fn travel(is_back: Bool) {
   @latest = work.latest
   match subject else panic("a step has a subject") {
     :pieces(_) => layout.restore(work.pieces)
-    :kept(detail) => looping.restore(looping.looper.kept.with_detail_of(work.kept, detail), detail)
+    :kept(made) => {
+      detail = if is_back { made.undone() } else { made }
+      looping.restore(looping.looper.kept.with_detail_of(work.kept, detail), detail)
+    }
   }
 }
