@@ -81,7 +81,7 @@ pub fn press_anywhere(event: KeyEvent) {
   run(action, event)
 }
 
-pub fn lift_anywhere(event: KeyEvent) { steps.end_hold(event.key) }
+pub fn lift_anywhere(event: KeyEvent) { steps.release_key(event.key) }
 
 // Enter repeats on a button too, and the clicks that it would make don't say that it's held.
 pub fn press_on_button(event: KeyEvent, action: Action) {
@@ -93,7 +93,7 @@ pub fn press_on_button(event: KeyEvent, action: Action) {
 // Moves and turns are for the selected piece, or for the paddle if there's none.
 fn run(action: Action, event: KeyEvent) {
   // A key that's let go in another window is never reported.
-  if not event.repeat { steps.end_hold(event.key) }
+  if not event.repeat { steps.release_key(event.key) }
 
   has_piece = layout.selected is not none
   match action {

@@ -7,95 +7,103 @@ import ./looping
 
 pub const most_steps = 100
 
-// What a step changed. Undo and Redo bring back this, and leave the rest as it is.
-type Subject = pieces(selected: Size?) | kept(Detail)
+// What a step changed, as it is on the step's other side. Undo and Redo bring back just that, and
+// leave the rest as it is.
+type Step = pieces(other: List<Piece>, selected: Size?) | kept(other: Loop, detail: Detail)
 
-// `latest` is the subject of the step that led here.
-data Work { pieces: List<Piece>, kept: Loop, latest: Subject? }
+// The step that Undo would take back. The history has those before it, and those that were undone.
+var latest: Step? = none
+var history = undo.History<Step?>.new(max_steps: most_steps)
 
-var history = undo.History<Work>.new(max_steps: most_steps)
-var latest: Subject? = none
+// A key's step stays out of the history for as long as that key may repeat. It may yet come to
+// nothing, and Redo is then as it was.
+data Hold { key_name: Text, step: Step }
 
-// The newest step stays out of the history for as long as the key that made it may repeat.
-data Step { before: Work, subject: Subject, held_key: Text? }
+var hold: Hold? = none
 
-var unfinished: Step? = none
-
-pub live can_undo = @unfinished is not none or @history.can_undo()
-pub live can_redo = @unfinished is none and @history.can_redo()
-
-fn present() -> Work {
-  Work { pieces: layout.pieces, kept: looping.looper.kept, latest: @latest }
-}
+pub live can_undo = @hold is not none or @history.can_undo()
+pub live can_redo = @hold is none and @history.can_redo()
 
 // Call these two just after a change. Like any edit, a piece's ends the stroke of a drag.
 pub fn note_pieces(before: [Piece], held_key: Text? = none) {
   looping.end_drag()
-  note(Step {
-    before: Work { ..present(), pieces: before },
-    subject: :pieces(layout.selected),
-    held_key,
-  })
+  note(:pieces(before, layout.selected), held_key)
 }
 
 pub fn note_loop(take before: Loop, detail: Detail, held_key: Text? = none) {
-  note(Step { before: Work { ..present(), kept: before }, subject: :kept(detail), held_key })
+  note(:kept(before, detail.undone()), held_key)
 }
 
-fn note(take step: Step) {
-  if @unfinished is some(begun)
-      and begun.held_key == step.held_key
-      and begun.subject == step.subject {
-    if begun.is_back_at_start() { @unfinished = none }
+fn note(take step: Step, key_name: Text?) {
+  if @hold is some(hold) and hold.key_name == key_name and hold.step.has_subject_of(step) {
+    if hold.step.changes_nothing() { @hold = none }
     return
   }
 
-  finish()
-  is_held = step.held_key is not none
-  @unfinished = step
-  if not is_held { finish() }
+  end_hold()
+  if key_name is some(name) { @hold = Hold { key_name: name, step } } else { record(step) }
+}
+
+fn Step.has_subject_of(self, next: Step) -> Bool {
+  match self {
+    :pieces(_, selected) => next is :pieces(_, next_selected) and selected == next_selected
+    :kept(_, detail) => next is :kept(_, next_detail) and detail == next_detail
+  }
 }
 
 // A hold can turn a piece right round, or take a stroke round the lap. Like a drag that ends where
 // it began, that's no step.
-fn Step.is_back_at_start(self) -> Bool {
-  match @subject {
-    :pieces(_) => layout.pieces == @before.pieces
-    :kept(detail) => looping.looper.kept == looping.looper.kept.with_detail_of(@before.kept, detail)
+fn Step.changes_nothing(self) -> Bool {
+  match self {
+    :pieces(other, _) => layout.pieces == other
+    :kept(other, detail) => looping.looper.kept == looping.looper.kept.with_detail_of(other, detail)
   }
 }
 
-fn finish() {
-  step = @unfinished.take() else return
-  @history.record(Work { ..step.before, latest: @latest })
-  @latest = step.subject
+fn record(take step: Step) { @history.record(replace(edit @latest, step)) }
+
+fn end_hold() {
+  if @hold.take() is some(ended) { record(ended.step) }
 }
 
-pub fn end_hold(key: Str) {
-  if @unfinished?.held_key == key { finish() }
+pub fn release_key(name: Str) {
+  if @hold?.key_name == name { end_hold() }
 }
 
 pub fn forget() {
   @history.clear()
-  (@latest, @unfinished) = (none, none)
+  (@latest, @hold) = (none, none)
 }
 
-pub fn undo_change() { travel(is_back: true) }
-pub fn redo_change() { travel(is_back: false) }
+pub fn undo_change() {
+  end_drag_and_hold()
+  if not @history.can_undo() { return }
+  cross_latest()
+  @history.undo(edit @latest)
+}
 
-fn travel(is_back: Bool) {
+pub fn redo_change() {
+  end_drag_and_hold()
+  if @history.redo(edit @latest) { cross_latest() }
+}
+
+// Letting go of the piece ends its drag, and no piece is then selected that a step could remove.
+fn end_drag_and_hold() {
   layout.select(none)
-  finish()
-  var work = present()
-  has_moved = if is_back { @history.undo(edit work) } else { @history.redo(edit work) }
-  if not has_moved { return }
-  subject = if is_back { @latest } else { work.latest }
-  @latest = work.latest
-  match subject else panic("a step has a subject") {
-    :pieces(_) => layout.restore(work.pieces)
-    :kept(made) => {
-      detail = if is_back { made.undone() } else { made }
-      looping.restore(looping.looper.kept.with_detail_of(work.kept, detail), detail)
+  end_hold()
+}
+
+// Goes to the step's other side, and leaves in it the way back. That's taken from how things are
+// now, since a stroke goes on being made after the step that adds it.
+fn cross_latest() {
+  match @latest.take() else panic("there's a step to cross") {
+    :pieces(other, selected) => {
+      @latest = :pieces(layout.pieces, selected)
+      layout.restore(other)
+    }
+    :kept(other, detail) => {
+      @latest = :kept(looping.looper.kept, detail.undone())
+      looping.restore(looping.looper.kept.with_detail_of(other, detail), detail)
     }
   }
 }

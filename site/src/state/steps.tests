@@ -192,7 +192,7 @@ test "whatever step is taken in a push that's then cut short, Undo and Redo chan
   }
 }
 
-fn hold(tab: BrowserTab, key: Str, repeats: Int) {
+fn hold_key(tab: BrowserTab, key: Str, repeats: Int) {
   tab.key_down(key)
   for _ in 0..repeats { tab.key_repeat(key) }
   tab.key_up(key)
@@ -204,7 +204,7 @@ test "a long hold of an arrow is one step, so a loop that was cleared before it 
   record_a_minor(tab)
   tab.click("Clear the loop")
   tab.click("Reef")
-  hold(tab, "right", 109)
+  hold_key(tab, "right", 109)
   moved = (some("translate(138 54) rotate(55)"), List<Text>())
   expect seen(tab) == moved
   tab.click("Undo")
@@ -228,7 +228,7 @@ test "a hold of the key for Later, or of Enter on its button, is one step" {
   record_a_minor(tab)
   tab.click("Stroke 1, at 0 s")
   tab.focus("Later")
-  hold(tab, each(".", "enter"), 4)
+  hold_key(tab, each(".", "enter"), 4)
   expect strokes(tab) == ["1 2.5 s"]
   tab.click("Undo")
   expect strokes(tab) == ["1 0 s"]
@@ -238,7 +238,7 @@ test "a Turn button turns 15 degrees by Enter, Space or a click, and a hold of E
   tab = open_harbor()
   tab.click("Reef")
   tab.focus("Turn right")
-  hold(tab, "enter", 3)
+  hold_key(tab, "enter", 3)
   expect reef(tab) == "translate(28 54) rotate(115)"
   tab.press("space")
   expect reef(tab) == "translate(28 54) rotate(130)"
@@ -257,7 +257,7 @@ test "a drag that's ended by a held key is one step, and the hold is another" {
   tab.point_at(water, 28.0, 54.0)
   tab.pointer_down()
   tab.point_at(water, 40.0, 54.0)
-  hold(tab, "right", 2)
+  hold_key(tab, "right", 2)
   tab.pointer_up()
   for x in [43, 40] {
     expect reef(tab) == "translate({x} 54) rotate(55)"
@@ -327,7 +327,7 @@ test "each hold of any key that moves something is one step, and so is each of E
   for (focused, key) in by_key + buttons.map(button => (button, "enter")) {
     tab.focus(focused)
     for repeats in [2, 1] {
-      hold(tab, key, repeats)
+      hold_key(tab, key, repeats)
       states.push(saved(tab))
     }
   }
@@ -390,7 +390,7 @@ test "like a drag, a hold that ends where it began is no step" {
   tab = ready_to_move()
   var states = [saved(tab)].list()
   for repeats in [0, 15, 17] {
-    hold(tab, ".", repeats)
+    hold_key(tab, ".", repeats)
     if repeats != 15 { states.push(saved(tab)) }
   }
 
@@ -404,7 +404,7 @@ test "a hold that turns a piece right round leaves Redo as it was" {
   tab.click("Reef")
   for _ in 0..2 { tab.press("right") }
   for target in ["Undo", "Reef"] { tab.click(target) }
-  hold(tab, "e", 71)
+  hold_key(tab, "e", 71)
   expect reef(tab) == "translate(29 54) rotate(55)" and tab.is_enabled("Redo")
   tab.press("ctrl+shift+z")
   expect reef(tab) == "translate(30 54) rotate(55)"
