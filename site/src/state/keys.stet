@@ -64,7 +64,7 @@ const backspace: Command<Action> = Command { id: :remove, label: "Remove", keys:
 var listener = Listener()
 
 pub fn press_in_harbor(event: KeyEvent) {
-  if @listener.press(event, in_harbor + [backspace]) is some(action) { run(action, event) }
+  if @listener.press(event, in_harbor + [backspace]) is some(action) { run_by_key(action, event) }
 }
 
 // Tabbing to the harbor itself takes up the paddle. Its focus wouldn't show that, since a press on
@@ -78,7 +78,7 @@ pub fn press_anywhere(event: KeyEvent) {
 
   // These switch something on or off, so a held key would flutter it.
   if event.repeat and action is :trace(_) | :record | :play | :mute { return }
-  run(action, event)
+  run_by_key(action, event)
 }
 
 pub fn lift_anywhere(event: KeyEvent) { steps.release_key(event.key) }
@@ -87,27 +87,36 @@ pub fn lift_anywhere(event: KeyEvent) { steps.release_key(event.key) }
 pub fn press_on_button(event: KeyEvent, action: Action) {
   if event.key != "Enter" { return }
   event.prevent_default()
-  run(action, event)
+  run_by_key(action, event)
 }
 
-// Moves and turns are for the selected piece, or for the paddle if there's none.
-fn run(action: Action, event: KeyEvent) {
+fn run_by_key(action: Action, event: KeyEvent) {
   // A key that's let go in another window is never reported.
   if not event.repeat { steps.release_key(event.key) }
 
+  // A key that's held to move something is one step of Undo.
+  if action is :move(_) | :turn(_) | :nudge(_) | :shift(_) {
+    steps.within_hold(event.key, () => run(action))
+  } else {
+    run(action)
+  }
+}
+
+// Moves and turns are for the selected piece, or for the paddle if there's none.
+fn run(action: Action) {
   has_piece = layout.selected is not none
   match action {
-    :move(step) if has_piece => layout.move_selected(step, event.key)
+    :move(step) if has_piece => layout.move_selected(step)
     :move(step) => harbor.carry_paddle(harbor.paddle.position + step * 3.0)
-    :turn(degrees) if has_piece => layout.turn_selected(degrees, held_key: event.key)
+    :turn(degrees) if has_piece => layout.turn_selected(degrees)
     :turn(degrees) => harbor.turn_paddle(degrees)
     :push(manner) => push(manner)
     :remove => layout.remove_selected()
     :trace(pipe) => tracing.choose(pipe)
     :record => looping.toggle_recording()
     :play => looping.toggle_playing()
-    :nudge(way) => looping.nudge_selected(way, held_key: event.key)
-    :shift(way) => looping.shift_selected(way, held_key: event.key)
+    :nudge(way) => looping.nudge_selected(way)
+    :shift(way) => looping.shift_selected(way)
     :calm => harbor.calm()
     :let_go if has_piece => layout.select(none)
     :let_go if looping.selected is not none => looping.choose(none)

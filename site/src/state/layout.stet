@@ -69,7 +69,7 @@ pub fn drag_to(place: Point) {
 pub fn drop() {
   ended = @drag.take() else return
   if ended.before == @pieces { return }
-  steps.note_pieces(ended.before)
+  steps.note_dropped_piece(ended.before)
   save()
 }
 
@@ -78,12 +78,12 @@ pub fn cancel_drag() {
 }
 
 // Any other change ends a drag first, so that a drag never holds a piece that has gone.
-fn change(make_change: fn(edit List<Piece>), held_key: Text? = none) {
+fn change(make_change: fn(edit List<Piece>)) {
   drop()
   var changed = @pieces
   make_change(edit changed)
   before = replace(edit @pieces, changed)
-  if before != @pieces { steps.note_pieces(before, held_key: held_key) }
+  if before != @pieces { steps.note_pieces(before) }
   save()
 }
 
@@ -100,14 +100,14 @@ pub fn remove_selected() {
   change((edit all) => all.remove(at))
 }
 
-pub fn move_selected(step: Point, held_key: Text?) {
+pub fn move_selected(step: Point) {
   at = @selected else return
-  change((edit all) => all[at] = all[at].moved_to(all[at].position() + step), held_key: held_key)
+  change((edit all) => all[at] = all[at].moved_to(all[at].position() + step))
 }
 
-pub fn turn_selected(degrees: Int, held_key: Text? = none) {
+pub fn turn_selected(degrees: Int) {
   at = @selected else return
-  change((edit all) => all[at] = all[at].turned_to(all[at].turn + degrees), held_key: held_key)
+  change((edit all) => all[at] = all[at].turned_to(all[at].turn + degrees))
 }
 
 pub fn start_over() {

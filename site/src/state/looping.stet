@@ -105,7 +105,7 @@ pub fn end_drag() {
   save()
 }
 
-pub fn change(chosen: Edit, held_key: Text? = none) {
+pub fn change(chosen: Edit) {
   changed = @looper.kept.edited_inside(chosen, @looper.mooring) else {
     if chosen is :shift(_, way) { @refused_shift = way }
     return
@@ -114,15 +114,15 @@ pub fn change(chosen: Edit, held_key: Text? = none) {
   if changed == @looper.kept { return }
   before = copy @looper.kept
   restore(changed, chosen.detail())
-  steps.note_loop(before, chosen.detail(), held_key: held_key)
+  steps.note_loop(before, chosen.detail())
 }
 
-pub fn nudge_selected(way: Nudge, held_key: Text? = none) {
-  if @selected is some(at) { change(:nudge(at, way), held_key: held_key) }
+pub fn nudge_selected(way: Nudge) {
+  if @selected is some(at) { change(:nudge(at, way)) }
 }
 
-pub fn shift_selected(way: Shift, held_key: Text? = none) {
-  if @selected is some(at) { change(:shift(at, way), held_key: held_key) }
+pub fn shift_selected(way: Shift) {
+  if @selected is some(at) { change(:shift(at, way)) }
 }
 
 pub fn remove_selected() {

@@ -21,17 +21,33 @@ data Hold { key_name: Text, step: Step }
 
 var hold: Hold? = none
 
+// This is set only while `within_hold` runs.
+var held_key: Text? = none
+
 pub live can_undo = @hold is not none or @history.can_undo()
 pub live can_redo = @hold is none and @history.can_redo()
 
-// Call these two just after a change. Like any edit, a piece's ends the stroke of a drag.
-pub fn note_pieces(before: [Piece], held_key: Text? = none) {
-  looping.end_drag()
-  note(:pieces(before, layout.selected), held_key)
+// The step that `act` makes is one with those that the key's repeats go on to make.
+pub fn within_hold(key_name: Str, act: fn()) {
+  @held_key = key_name
+  act()
+  @held_key = none
 }
 
-pub fn note_loop(take before: Loop, detail: Detail, held_key: Text? = none) {
-  note(:kept(before, detail.undone()), held_key)
+// Call these three just after a change. Like any edit, a piece's ends the stroke of a drag.
+pub fn note_pieces(before: [Piece]) {
+  looping.end_drag()
+  note(:pieces(before, layout.selected), @held_key)
+}
+
+// A piece's drag is a step of its own, even if it's a held key that ends it.
+pub fn note_dropped_piece(before: [Piece]) {
+  looping.end_drag()
+  note(:pieces(before, layout.selected), none)
+}
+
+pub fn note_loop(take before: Loop, detail: Detail) {
+  note(:kept(before, detail.undone()), @held_key)
 }
 
 fn note(take step: Step, key_name: Text?) {
