@@ -103,7 +103,7 @@ fn run_by_key(action: Action, event: KeyEvent) {
 }
 
 // Moves and turns are for the selected piece, or for the paddle if there's none.
-fn run(action: Action) {
+pub fn run(action: Action) {
   has_piece = layout.selected is not none
   match action {
     :move(step) if has_piece => layout.move_selected(step)

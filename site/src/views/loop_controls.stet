@@ -2,8 +2,8 @@
 import icons { Icon }
 import ../rules/loops
 import ../state/harbor
-import ../state/keys
 import ../state/looping
+import ./hold_button { HoldButton }
 
 pub view LoopControls() {
   <div class="controls">
@@ -51,24 +51,10 @@ view Edits() {
 
   <div role="group" aria-label="Change the strokes">
     for (way, label) in [(loops.Nudge.earlier, "Earlier"), (loops.Nudge.later, "Later")] key label {
-      <button
-        class="small"
-        disabled={@has_none}
-        on.click={looping.nudge_selected(way)}
-        on.keydown={keys.press_on_button(event, :nudge(way))}
-      >
-        {label}
-      </button>
+      <HoldButton class="small" disabled={@has_none} does={:nudge(way)}>{label}</HoldButton>
     }
     for (way, label) in [(loops.Shift.lower, "Lower"), (loops.Shift.higher, "Higher")] key label {
-      <button
-        class="small"
-        disabled={@has_none}
-        on.click={looping.shift_selected(way)}
-        on.keydown={keys.press_on_button(event, :shift(way))}
-      >
-        {label}
-      </button>
+      <HoldButton class="small" disabled={@has_none} does={:shift(way)}>{label}</HoldButton>
     }
     <button
       class="small icon"

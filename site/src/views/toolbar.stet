@@ -1,14 +1,14 @@
 // The buttons that add, turn and remove pieces.
 import icons { Icon }
 import ../rules/pieces { Kind }
-import ../state/keys
 import ../state/layout
 import ../state/progress
 import ../state/steps
+import ./hold_button { HoldButton }
+
+const degrees_a_turn = 15
 
 pub view Toolbar() {
-  live can_turn = layout.selected_piece?.kind.has_knob() else false
-
   <div class="toolbar">
     <div role="group" aria-label="Add a piece">
       for kind in Kind.all if kind.is_movable() and layout.is_free {
@@ -23,20 +23,8 @@ pub view Toolbar() {
       }
     </div>
     <div role="group" aria-label="Change the pieces">
-      <Tool
-        label="Turn left"
-        icon={icons.rotate_ccw}
-        is_on={@can_turn}
-        on.use={layout.turn_selected(-15)}
-        on.keydown={keys.press_on_button(event, :turn(-15))}
-      />
-      <Tool
-        label="Turn right"
-        icon={icons.rotate_cw}
-        is_on={@can_turn}
-        on.use={layout.turn_selected(15)}
-        on.keydown={keys.press_on_button(event, :turn(15))}
-      />
+      <Turn label="Turn left" icon={icons.rotate_ccw} degrees={-degrees_a_turn}/>
+      <Turn label="Turn right" icon={icons.rotate_cw} degrees={degrees_a_turn}/>
       <Tool
         label="Remove"
         icon={icons.trash_2}
@@ -53,6 +41,20 @@ pub view Toolbar() {
       />
     </div>
   </div>
+}
+
+view Turn(label: Str, icon: icons.Drawing, degrees: Int) {
+  live can_turn = layout.selected_piece?.kind.has_knob() else false
+
+  <HoldButton
+    class="ghost icon"
+    aria-label={label}
+    data-tip={label}
+    disabled={not @can_turn}
+    does={:turn(degrees)}
+  >
+    <Icon name={icon}/>
+  </HoldButton>
 }
 
 view Tool(label: Str, icon: icons.Drawing, is_on: Bool, on.use, ...button) {
