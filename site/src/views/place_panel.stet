@@ -4,21 +4,10 @@ import widgets/tabs
 import ../rules/chords { notes_of }
 import ../rules/places { Place }
 import ../state/harbor
-import ../state/layout
-import ../state/looping
+import ../state/navigation { go_to }
 import ../state/progress
 import ../state/speaker
 import ../state/tracing
-
-fn go_to(place: Place) {
-  if place == progress.place { return }
-  looping.stop()
-  progress.arrive_at(place)
-  layout.start_afresh()
-  looping.start_afresh()
-  harbor.start_afresh()
-  tracing.choose(none)
-}
 
 // A trace's arrows would be mixed up with the hint's.
 fn toggle_hint() {

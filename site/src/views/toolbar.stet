@@ -1,10 +1,11 @@
-// The buttons that add, turn and remove pieces.
+// The buttons that add, turn, remove and put back pieces, in a row that Undo and Redo share.
 import icons { Icon }
 import ../rules/pieces { Kind }
 import ../state/layout
 import ../state/progress
-import ../state/steps
 import ./hold_button { HoldButton }
+import ./tool { Tool }
+import ./undo_buttons { UndoButtons }
 
 const degrees_a_turn = 15
 
@@ -31,8 +32,7 @@ pub view Toolbar() {
         is_on={layout.can_remove}
         on.use={layout.remove_selected()}
       />
-      <Tool label="Undo" icon={icons.undo_2} is_on={steps.can_undo} on.use={steps.undo_change()}/>
-      <Tool label="Redo" icon={icons.redo_2} is_on={steps.can_redo} on.use={steps.redo_change()}/>
+      <UndoButtons/>
       <Tool
         label="Start over"
         icon={icons.eraser}
@@ -55,17 +55,4 @@ view Turn(label: Str, icon: icons.Drawing, degrees: Int) {
   >
     <Icon name={icon}/>
   </HoldButton>
-}
-
-view Tool(label: Str, icon: icons.Drawing, is_on: Bool, on.use, ...button) {
-  <button
-    class="ghost icon"
-    aria-label={label}
-    data-tip={label}
-    disabled={not is_on}
-    on.click={on.use()}
-    ...
-  >
-    <Icon name={icon}/>
-  </button>
 }
