@@ -1,15 +1,19 @@
 // Where the reefs and sandbanks lie, and the changes that a player makes to that.
 import ../rules/pieces { Kind, Piece }
 import ../rules/point { Point }
-import ./arrangements
+import ./arrangements { Arrangement }
+import ./place_slots
 import ./progress
 import ./steps
 
 const most_pieces = 16
 
-live saved = arrangements.slots(on.outside_change: if value == progress.place { start_afresh() })
+live saved = place_slots.slots(
+  arrangements.form,
+  on.outside_change: if value == progress.place { start_afresh() },
+)
 
-pub var pieces = @saved.get(progress.place)
+pub var pieces = @saved.get(progress.place).pieces
 pub var selected: Size? = none
 
 // A piece is slid by any part of it, which is this far from its middle, or turned by its knob.
@@ -32,11 +36,11 @@ pub live can_remove = @is_free and @selected is not none
 // Call this on coming to another place, or when another tab has changed this one.
 pub fn start_afresh() {
   (@drag, @selected) = (none, none)
-  @pieces = @saved.get(progress.place)
+  @pieces = @saved.get(progress.place).pieces
   steps.forget()
 }
 
-fn save() { @saved.set(progress.place, @pieces) }
+fn save() { @saved.set(progress.place, Arrangement { pieces: @pieces }) }
 
 pub fn select(at: Size?) {
   if at == @selected { return }

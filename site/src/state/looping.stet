@@ -7,12 +7,16 @@ import ../rules/paddle { Paddle }
 import ../rules/pipes { Pipe }
 import ../rules/roll { Roll }
 import ./harbor
+import ./place_slots
 import ./progress
 import ./saved_loops
 import ./speaker
 import ./steps
 
-live saved = saved_loops.slots(on.outside_change: if value == progress.place { follow_other_tab() })
+live saved = place_slots.slots(
+  saved_loops.form,
+  on.outside_change: if value == progress.place { follow_other_tab() },
+)
 
 pub var looper = Looper.stopped(progress.setting.mooring, @saved.get(progress.place))
 pub var roll = Roll.blank()
