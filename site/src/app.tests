@@ -162,7 +162,7 @@ test "in every place, the opening caption is in the water, and clear of the floa
     expect tab.texts(css(".caption")) == ["Drag through the water, toward the pipes"]
     (caption, picture) = (tab.bounding_box(css(".caption")), tab.bounding_box(water))
     expect caption.y > picture.y + picture.height * 4.0 / 96.0
-    for other in [".mooring", ".paddle"] {
+    for other in [".floats", ".paddle"] {
       expect bottom(caption) < tab.bounding_box(css(other)).y - 1.0
     }
   }

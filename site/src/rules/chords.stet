@@ -30,10 +30,10 @@ pub fn Chord.made_by(pipes: [Pipe]) -> Chord? {
 pub fn notes_of(pipes: [Pipe]) -> Text { pipes.map(pipe => pipe.note()).join(" ") }
 
 // Pipes that only overlap in passing aren't a chord. This is a little over an eighth of a second.
-const ticks_to_hold = 8
+const ticks_to_count = 8
 
 // Listens to the organ, one tick after another.
-pub type Ear { sounding: List<Pipe> = [], ticks_held: Int = 0 }
+pub type Ear { sounding: List<Pipe> = [], ticks_together: Int = 0 }
 
 pub fn Ear.new() -> Ear { Ear {} }
 
@@ -41,10 +41,10 @@ pub fn Ear.new() -> Ear { Ear {} }
 // enough.
 pub fn Ear.hear(edit self, sounding: [Pipe]) -> Bool {
   claim @sounding == sounding
-  claim @ticks_held == if sounding == old @sounding { old @ticks_held + 1 } else { 1 }
-  claim result == (@ticks_held == 8 and sounding.size > 0)
+  claim @ticks_together == if sounding == old @sounding { old @ticks_together + 1 } else { 1 }
+  claim result == (@ticks_together == 8 and sounding.size > 0)
 
   if sounding != @sounding { self = Ear { sounding } }
-  @ticks_held += 1
-  @ticks_held == ticks_to_hold and not sounding.is_empty()
+  @ticks_together += 1
+  @ticks_together == ticks_to_count and not sounding.is_empty()
 }

@@ -42,7 +42,7 @@ fn times_heard(edit ear: Ear, sounding: [Pipe], ticks: Int) -> Int {
   times
 }
 
-test "a chord is heard once, and only if it's held without a break" {
+test "a chord is heard once, and only if it lasts without a break" {
   var ear = Ear()
   expect times_heard(edit ear, [], 30) == 0
   expect times_heard(edit ear, [:c4, :e4], 7) == 0

@@ -1,11 +1,11 @@
 import math { tau }
 import ./chart { Chart }
 import ./organ { Organ }
-import ./paddle { Manner, Mooring, Paddle }
+import ./paddle { Floats, Manner, Paddle }
 import ./pieces { Piece }
 import ./point { Point }
 
-pub const anywhere = Mooring { left: 2.0, top: 6.0, right: 158.0, bottom: 94.0 }
+pub const anywhere = Floats { left: 2.0, top: 6.0, right: 158.0, bottom: 94.0 }
 
 // Makes one stroke on calm water, and lets `listen` see the organ after each tick.
 pub fn play_stroke(

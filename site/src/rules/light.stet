@@ -1,7 +1,7 @@
 // Turns a finished trace into light on the water, which says where to push and which way.
 import ./chart { Chart }
 import ./grid { Cell, Layer, cell_count, width }
-import ./paddle { Mooring }
+import ./paddle { Floats }
 import ./point { Point }
 import ./trace { Trace }
 
@@ -14,12 +14,12 @@ const barely_sounding = 0.22
 // `brightness` is from 0 to 1, and `bearing` is the way to push, in degrees.
 pub data Light { brightness: Layer<F64>, bearing: Layer<F64> }
 
-// The best place in the mooring is fully lit, unless even that's too weak.
-pub fn Light.new(trace: Trace, mooring: Mooring) -> Light {
+// The best place inside the floats is fully lit, unless even that's too weak.
+pub fn Light.new(trace: Trace, floats: Floats) -> Light {
   // Stone is never lit, and nor is water that's walled off or that the paddle can't go to.
   claim every cell in 0..cell_count {
     result.brightness[cell] == 0.0
-      or (trace.sea.chart.reached[cell] and mooring.has(grid.center_of(cell)))
+      or (trace.sea.chart.reached[cell] and floats.has(grid.center_of(cell)))
   }
 
   chart = trace.sea.chart
@@ -29,19 +29,19 @@ pub fn Light.new(trace: Trace, mooring: Mooring) -> Light {
 
   var best = barely_sounding
   for cell, push in pushes {
-    if can_push_at(chart, mooring, cell) { best = max(best, push.length()) }
+    if can_push_at(chart, floats, cell) { best = max(best, push.length()) }
   }
 
   Light {
     brightness: List.filled_by(cell_count, cell => {
-      if can_push_at(chart, mooring, cell) { (pushes[cell].length() / best).powi(3) } else { 0.0 }
+      if can_push_at(chart, floats, cell) { (pushes[cell].length() / best).powi(3) } else { 0.0 }
     }),
     bearing: pushes.map(push => push.degrees()),
   }
 }
 
-fn can_push_at(chart: Chart, mooring: Mooring, cell: Cell) -> Bool {
-  chart.reached[cell] and mooring.has(grid.center_of(cell))
+fn can_push_at(chart: Chart, floats: Floats, cell: Cell) -> Bool {
+  chart.reached[cell] and floats.has(grid.center_of(cell))
 }
 
 // Averages along rows or columns, and stops at stone, as the paddle's pull does. Pushes that

@@ -1,4 +1,4 @@
-// Sets the trace beside a plain search, which makes real strokes all over the mooring.
+// Sets the trace beside a plain search, which makes real strokes everywhere inside the floats.
 import ./organ { Organ }
 import ./paddle { Manner, Paddle, Stroke }
 import ./pieces { Piece }
@@ -10,8 +10,8 @@ import ./spots
 // A stroke, and the fastest rise that it makes in each pipe, where 100 is that pipe's threshold.
 data Trial { stroke: Stroke, percents: List<F64> }
 
-fn trial(chart: Chart, mooring: Mooring, stroke: Stroke, manner: Manner) -> Trial {
-  var organ = Organ.calm(chart), paddle = Paddle(mooring), percents = Pipe.all.map(_ => 0.0)
+fn trial(chart: Chart, floats: Floats, stroke: Stroke, manner: Manner) -> Trial {
+  var organ = Organ.calm(chart), paddle = Paddle(floats), percents = Pipe.all.map(_ => 0.0)
   paddle.stroke(stroke.end(), stroke.degrees, manner)
   for _ in 0..660 {
     paddle.tick(edit organ)
@@ -25,9 +25,9 @@ fn trial(chart: Chart, mooring: Mooring, stroke: Stroke, manner: Manner) -> Tria
 }
 
 // The best strokes are mostly just inside the floats, so more ways to push are tried there.
-fn strokes_all_over(chart: Chart, mooring: Mooring) -> List<Stroke> {
-  (left, right) = (mooring.left + 9.5, mooring.right - 8.5)
-  (front, back) = (mooring.top + 9.5, mooring.bottom - 9.5)
+fn strokes_all_over(chart: Chart, floats: Floats) -> List<Stroke> {
+  (left, right) = (floats.left + 9.5, floats.right - 8.5)
+  (front, back) = (floats.top + 9.5, floats.bottom - 9.5)
   gaps = ((right - left) / 17.0).ceil().to_int_clamped(3, 8)
   var strokes = List<Stroke>()
   for at in 0..=gaps {
@@ -59,18 +59,18 @@ fn rankings(light: Light, trials: [Trial], pipe: Pipe) -> List<Bool> {
   along.flat_map(one => along.filter(other => one.0 > 2.2 * other.0).map(other => one.1 > other.1))
 }
 
-fn compare_with_search(pieces: [Piece], mooring: Mooring, manner: Manner) {
+fn compare_with_search(pieces: [Piece], floats: Floats, manner: Manner) {
   chart = Chart(pieces)
-  trials = strokes_all_over(chart, mooring).map(it => trial(chart, mooring, it, manner))
+  trials = strokes_all_over(chart, floats).map(it => trial(chart, floats, it, manner))
   expect trials.size >= 28
 
   var shares = List<F64>(), ranked = List<Bool>()
   for at, pipe in Pipe.all {
     var trace = Trace(chart, pipe, manner)
     trace.advance(1000)
-    light = Light(trace, mooring)
-    first = spots.best(pieces, light, mooring, pipe, manner)[0]
-    real = trial(chart, mooring, first.stroke, manner).percents[at]
+    light = Light(trace, floats)
+    first = spots.best(pieces, light, floats, pipe, manner)[0]
+    real = trial(chart, floats, first.stroke, manner).percents[at]
     expect F64(first.percent) == real.ceil()
 
     rival = trials.map(it => it.percents[at]).max() else panic("there are trials")
@@ -86,7 +86,7 @@ fn compare_with_search(pieces: [Piece], mooring: Mooring, manner: Manner) {
 }
 
 fn compare_in_open_harbor(pieces: [Piece], manner: Manner) {
-  compare_with_search(pieces, Place.open_harbor.setting().mooring, manner)
+  compare_with_search(pieces, Place.open_harbor.setting().floats, manner)
 }
 
 // The pieces are where the study's hint puts them.
@@ -94,7 +94,7 @@ fn compare_in_study(study: Place, manner: Manner) {
   setting = study.setting()
   hint = setting.hint else panic("a study has a hint")
   pieces = setting.pieces.filter(it => not it.kind.is_movable()) + hint.pieces
-  compare_with_search(pieces, setting.mooring, manner)
+  compare_with_search(pieces, setting.floats, manner)
 }
 
 // Each harbor has a test of its own, so that they run side by side.

@@ -2,7 +2,7 @@
 import ./gesture { Gesture, Ghost, longest_ticks }
 import ./loops { Detail, KeptStroke, Lap, Loop, Part }
 import ./organ { Organ }
-import ./paddle { Mooring, Paddle }
+import ./paddle { Floats, Paddle }
 import ./sea { ticks_a_second }
 
 // What a stroke's ghost is doing. It sits out the tick in which a person begins that stroke.
@@ -13,13 +13,13 @@ claim every seconds: Lap { longest_ticks < seconds * ticks_a_second }
 
 // The newest stroke, while a person's paddle is still making it. The loop has it from the start, as
 // it will be if the hand does no more, so it can be shown, edited and undone at any time.
-data Making { ticks: Size = 0, stage: Stage }
+data Making { ticks: Size = 0, status: MakingStatus }
 
 // Once a stroke is recorded, the paddle may still be gliding to its end.
-type Stage = dragging | stroking | recorded
+type MakingStatus = dragging | stroking | recorded
 
 pub type Looper {
-  pub readonly mooring: Mooring,
+  pub readonly floats: Floats,
   pub readonly kept: Loop,
   // This is none while the loop is stopped.
   pub readonly playhead: Part? = none,
@@ -29,10 +29,10 @@ pub type Looper {
   turns: List<Turn>,
   making: Making? = none,
 }
-  claim @kept.is_inside(@mooring)
+  claim @kept.is_inside(@floats)
   claim @turns.size == @kept.strokes.size
   claim every turn in @turns {
-    if turn is :pushing(ghost) { ghost.paddle.mooring == @mooring }
+    if turn is :pushing(ghost) { ghost.paddle.floats == @floats }
   }
   // An empty loop never plays, and any other does while it's recording.
   claim if @kept.is_empty() {
@@ -42,12 +42,12 @@ pub type Looper {
   }
   claim @making is none or @playhead is not none
 
-pub fn Looper.stopped(mooring: Mooring, take kept: Loop) -> Looper {
-  require kept.is_inside(mooring)
+pub fn Looper.stopped(floats: Floats, take kept: Loop) -> Looper {
+  require kept.is_inside(floats)
 
   claim result.playhead is none and not result.is_recording and identical(result.kept, kept)
 
-  Looper { mooring, kept, turns: List.filled(kept.strokes.size, Turn.waiting) }
+  Looper { floats, kept, turns: List.filled(kept.strokes.size, Turn.waiting) }
 }
 
 pub fn Looper.is_playing(self) -> Bool { @playhead is not none }
@@ -66,19 +66,19 @@ pub fn Looper.play(edit self) {
 pub fn Looper.stop(edit self) {
   claim @playhead is none and not @is_recording
 
-  if @making?.stage != :recorded { @lift_paddle() }
-  self = Looper.stopped(@mooring, @kept)
+  if @making?.status != :recorded { @lift_paddle() }
+  self = Looper.stopped(@floats, @kept)
 }
 
 pub fn Looper.set_recording(edit self, is_on: Bool) {
   if is_on and not @is_playing() { @play() }
   @is_recording = is_on
-  if edit @making is some(making) { making.stage = :recorded }
+  if edit @making is some(making) { making.status = :recorded }
 }
 
 // Call this as a person's paddle sets out on a push. Returns whether that's kept.
 pub fn Looper.begin_push(edit self, paddle: Paddle, is_drag: Bool) -> Bool {
-  require paddle.mooring == @mooring
+  require paddle.floats == @floats
 
   claim result == (old @is_recording and old @kept.strokes.size < 8)
   claim @kept.strokes.size == old @kept.strokes.size + if result { 1 } else { 0 }
@@ -90,23 +90,23 @@ pub fn Looper.begin_push(edit self, paddle: Paddle, is_drag: Bool) -> Bool {
   moment = @playhead else 0
   @kept.strokes.push(KeptStroke { moment, gesture: Gesture.ahead_of(paddle) })
   @turns.push(:sitting_out)
-  (@playhead, @making) = (moment, Making { stage: if is_drag { :dragging } else { :stroking } })
+  (@playhead, @making) = (moment, Making { status: if is_drag { :dragging } else { :stroking } })
   true
 }
 
 // Call this at each later move of a drag.
 pub fn Looper.follow_drag(edit self, paddle: Paddle) {
-  require paddle.mooring == @mooring
+  require paddle.floats == @floats
 
   making = @making else return
-  if making.stage != :dragging { return }
+  if making.status != :dragging { return }
   edit newest = @kept.strokes[@kept.strokes.size - 1]
   newest.gesture = newest.gesture.redirected(making.ticks, paddle)
 }
 
 // No more of the drag is kept, though the paddle still glides up to where the hand was.
 pub fn Looper.end_drag(edit self) {
-  if edit @making is some(making) and making.stage == :dragging { making.stage = :recorded }
+  if edit @making is some(making) and making.status == :dragging { making.status = :recorded }
 }
 
 // Keeps a stroke that's being made just as far as it has got.
@@ -118,7 +118,7 @@ pub fn Looper.lift_paddle(edit self) {
 
 // Goes on with a loop in which an edit, Undo or Redo has changed this detail.
 pub fn Looper.revise(edit self, revised: Loop, detail: Detail) {
-  require revised.is_inside(@mooring)
+  require revised.is_inside(@floats)
   require if detail is :added(_) { revised.strokes.size == @kept.strokes.size + 1 }
   require if detail is :removed(_) { revised.strokes.size == @kept.strokes.size - 1 }
 
@@ -150,7 +150,7 @@ pub fn Looper.revise(edit self, revised: Loop, detail: Detail) {
 // Another tab sends only its loop, so this has to guess which stroke is which. If there are as many
 // as before, each is taken to have kept its number, even if it's now just like another.
 pub fn Looper.follow_other_tab(edit self, revised: Loop) {
-  require revised.is_inside(@mooring)
+  require revised.is_inside(@floats)
 
   claim @has_gone_on_with(revised, old self)
 
@@ -184,11 +184,11 @@ type Origin = same_path(Int) | changed_path(Int) | new
 
 // A ghost that's in the water finishes its stroke, unless that has gone or has a new path.
 fn Looper.go_on_with(edit self, revised: Loop, origins: [Origin]) {
-  proved require revised.is_inside(@mooring) and origins.size == revised.strokes.size
+  proved require revised.is_inside(@floats) and origins.size == revised.strokes.size
 
   // A loop that's emptied stops, and one that's filled doesn't start, so Record goes off for both.
   if revised.is_empty() != @kept.is_empty() {
-    self = Looper.stopped(@mooring, revised)
+    self = Looper.stopped(@floats, revised)
     return
   }
 
@@ -264,12 +264,12 @@ pub fn Looper.tick(edit self, edit organ: Organ) {
   playhead = @playhead else return
   for at, stroke in @kept.strokes {
     is_due = @kept.is_due(stroke.moment, playhead)
-    @turns[at] = next_turn(@turns[at], stroke.gesture, is_due, @mooring, edit organ)
+    @turns[at] = next_turn(@turns[at], stroke.gesture, is_due, @floats, edit organ)
   }
 
   @playhead = @kept.after(playhead)
   making = @making else return
-  length = if making.stage == :dragging {
+  length = if making.status == :dragging {
     longest_ticks
   } else {
     @kept.strokes[@kept.strokes.size - 1].gesture.hands.size
@@ -286,12 +286,12 @@ fn next_turn(
   turn: Turn,
   gesture: Gesture,
   is_due: Bool,
-  mooring: Mooring,
+  floats: Floats,
   edit organ: Organ,
 ) -> Turn {
   var ghost = match turn {
     :sitting_out => return :waiting
-    :waiting if is_due => Ghost(gesture, mooring)
+    :waiting if is_due => Ghost(gesture, floats)
     :waiting => return :waiting
     :pushing(under_way) => under_way
   }

@@ -1,7 +1,7 @@
 // A loop of strokes, the edits that can be made to it, and when each of its strokes is due.
 import json { Json }
 import ./gesture { Gesture }
-import ./paddle { Mooring }
+import ./paddle { Floats }
 import ./pipes
 import ./point { Point }
 import ./sea { ticks_a_second }
@@ -30,24 +30,24 @@ pub Loop is Json
 pub fn Loop.is_empty(self) -> Bool { @strokes.is_empty() }
 pub fn Loop.is_full(self) -> Bool { @strokes.size == most_strokes }
 
-pub fn Loop.is_inside(self, mooring: Mooring) -> Bool {
-  @strokes.all(stroke => stroke.gesture.is_inside(mooring))
+pub fn Loop.is_inside(self, floats: Floats) -> Bool {
+  @strokes.all(stroke => stroke.gesture.is_inside(floats))
 }
 
 // The loop that a place opens with. `stored` is none if it couldn't be read, or broke a limit.
-pub fn Loop.restored(stored: Loop?, mooring: Mooring) -> Loop {
+pub fn Loop.restored(stored: Loop?, floats: Floats) -> Loop {
   claim every stroke in result.strokes {
-    mooring.has(stroke.gesture.start.position)
-      and every hand in stroke.gesture.hands { mooring.has(hand) }
+    floats.has(stroke.gesture.start.position)
+      and every hand in stroke.gesture.hands { floats.has(hand) }
   }
 
-  claim if stored is some(kept) and kept.is_inside(mooring) {
+  claim if stored is some(kept) and kept.is_inside(floats) {
     identical(result, kept)
   } else {
     result.is_empty() and result.seconds == 8
   }
 
-  if stored is some(kept) and kept.is_inside(mooring) { kept } else { Loop {} }
+  if stored is some(kept) and kept.is_inside(floats) { kept } else { Loop {} }
 }
 
 pub fn Loop.seconds_at(self, moment: Part) -> F64 { F64(moment * @seconds) / F64(parts) }
@@ -164,24 +164,24 @@ spec fn is_shifted(stroke: KeptStroke, was: KeptStroke, way: Shift) -> Bool {
 }
 
 // Returns none if the edit would take a stroke past the floats. Squeezing it in would bend it.
-pub fn Loop.edited_inside(self, change: Edit, mooring: Mooring) -> Loop? {
+pub fn Loop.edited_inside(self, change: Edit, floats: Floats) -> Loop? {
   claim if result is some(fitted) {
-    identical(fitted, @edited(change)) and fitted.is_inside(mooring)
+    identical(fitted, @edited(change)) and fitted.is_inside(floats)
   }
 
   // Nothing is refused but a move for which there's no room.
-  claim if @is_inside(mooring) {
+  claim if @is_inside(floats) {
     (result is not none)
       == if change is :shift(at, way) {
-        mooring.has(one_pipe_along(@strokes[at].gesture.start.position, way))
-          and every hand in @strokes[at].gesture.hands { mooring.has(one_pipe_along(hand, way)) }
+        floats.has(one_pipe_along(@strokes[at].gesture.start.position, way))
+          and every hand in @strokes[at].gesture.hands { floats.has(one_pipe_along(hand, way)) }
       } else {
         true
       }
   }
 
   changed = @edited(change)
-  if changed.is_inside(mooring) { changed } else { none }
+  if changed.is_inside(floats) { changed } else { none }
 }
 
 // What one step changes: a stroke's moment or its path, a stroke that comes or goes, all the

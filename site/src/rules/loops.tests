@@ -52,7 +52,7 @@ test "Lower and Higher move the whole of one stroke by 18 cells, and nothing els
 
 fn can_shift(across: [F64], way: Shift) -> Bool {
   kept = Loop { strokes: [stroke_through(across)] }
-  kept.edited_inside(:shift(0, way), Place.bank_shot.setting().mooring) is not none
+  kept.edited_inside(:shift(0, way), Place.bank_shot.setting().floats) is not none
 }
 
 // Study 4's floats run from 104 to 157.

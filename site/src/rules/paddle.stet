@@ -37,11 +37,10 @@ pub data Stroke { middle: Point, degrees: F64 }
 pub fn Stroke.start(self) -> Point { @middle - Point.toward(@degrees) * (stroke_length / 2.0) }
 pub fn Stroke.end(self) -> Point { @middle + Point.toward(@degrees) * (stroke_length / 2.0) }
 
-// The part of the harbor that the paddle is kept in.
-pub data Mooring { left: F64, top: F64, right: F64, bottom: F64 }
-  where left < right and top < bottom
+// The floats rope off the part of the harbor that the paddle is kept in.
+pub data Floats { left: F64, top: F64, right: F64, bottom: F64 } where left < right and top < bottom
 
-pub fn Mooring.nearest(self, point: Point) -> Point {
+pub fn Floats.nearest(self, point: Point) -> Point {
   claim @left <= result.x <= @right and @top <= result.y <= @bottom
 
   Point {
@@ -50,16 +49,16 @@ pub fn Mooring.nearest(self, point: Point) -> Point {
   }
 }
 
-pub fn Mooring.has(self, point: Point) -> Bool {
+pub fn Floats.has(self, point: Point) -> Bool {
   claim result == (@left <= point.x <= @right and @top <= point.y <= @bottom)
 
   @nearest(point) == point
 }
 
-pub fn Mooring.middle(self) -> Point { Point { x: @left + @right, y: @top + @bottom } / 2.0 }
+pub fn Floats.middle(self) -> Point { Point { x: @left + @right, y: @top + @bottom } / 2.0 }
 
 pub type Paddle {
-  pub readonly mooring: Mooring,
+  pub readonly floats: Floats,
   pub readonly position: Point,
   pub readonly heading: Point = Point { y: -1.0 },
   // From 0 for a swell to 1 for chop.
@@ -70,20 +69,20 @@ pub type Paddle {
   phase: F64 = 0.0,
 }
   // Not even rounding takes it past the floats, or a loop that kept that would be refused later.
-  claim @mooring.has(@position)
-  claim every hand in @route { @mooring.has(hand) }
+  claim @floats.has(@position)
+  claim every hand in @route { @floats.has(hand) }
 
 // All that a paddle brings to its next stroke. The rest of the wave is the hand's doing.
 pub data Stance { position: Point, choppiness: F64 = 0.0, phase: F64 = 0.0 }
 pub Stance is Json
 
-pub fn Paddle.new(mooring: Mooring) -> Paddle {
-  Paddle.in_stance(mooring, Stance { position: mooring.middle() })
+pub fn Paddle.new(floats: Floats) -> Paddle {
+  Paddle.in_stance(floats, Stance { position: floats.middle() })
 }
 
-pub fn Paddle.in_stance(mooring: Mooring, stance: Stance) -> Paddle {
+pub fn Paddle.in_stance(floats: Floats, stance: Stance) -> Paddle {
   Stance { position, choppiness, phase } = stance
-  Paddle { mooring, position: mooring.nearest(position), choppiness, phase }
+  Paddle { floats, position: floats.nearest(position), choppiness, phase }
 }
 
 pub fn Paddle.stance(self) -> Stance {
@@ -92,7 +91,7 @@ pub fn Paddle.stance(self) -> Stance {
 
 // Where the hand will be at each coming tick, if it's left alone until the paddle is at rest.
 pub fn Paddle.way_ahead(self) -> List<Point> {
-  claim every hand in result { @mooring.has(hand) }
+  claim every hand in result { @floats.has(hand) }
 
   @route.reversed() + List.filled(ticks_to_settle, @route.first() else @position)
 }
@@ -100,11 +99,11 @@ pub fn Paddle.way_ahead(self) -> List<Point> {
 pub fn Paddle.is_moving(self) -> Bool { not @route.is_empty() }
 
 // Whether a hand at this place would draw the paddle through the water, however slightly.
-pub fn Paddle.is_pulled_by(self, hand: Point) -> Bool { @mooring.nearest(hand) != @position }
+pub fn Paddle.is_pulled_by(self, hand: Point) -> Bool { @floats.nearest(hand) != @position }
 
 // Moves the paddle above the water, which ends any stroke and makes no wave.
 pub fn Paddle.carry_to(edit self, place: Point) {
-  self = Paddle { mooring: @mooring, position: @mooring.nearest(place), heading: @heading }
+  self = Paddle { floats: @floats, position: @floats.nearest(place), heading: @heading }
 }
 
 pub fn Paddle.aim(edit self, degrees: F64) { @heading = Point.toward(degrees) }
@@ -113,9 +112,9 @@ pub fn Paddle.aim(edit self, degrees: F64) { @heading = Point.toward(degrees) }
 pub fn Paddle.drag_to(edit self, place: Point, ticks: Int) {
   require ticks >= 1
 
-  end = @mooring.nearest(place)
+  end = @floats.nearest(place)
   step = (end - (@route.first() else @position)) / F64(ticks)
-  @route = List.filled_by(ticks, before => @mooring.nearest(end - step * F64(before)))
+  @route = List.filled_by(ticks, before => @floats.nearest(end - step * F64(before)))
 }
 
 // Starts a straight stroke that ends at `end`, as a steady hand would make it. If the floats leave
@@ -130,7 +129,7 @@ pub fn Paddle.stroke(edit self, end: Point, degrees: F64, manner: Manner) {
 pub fn Paddle.tick(edit self, edit organ: Organ) {
   claim if not old @is_moving() { identical(organ, old organ) }
   claim never uses Organ.stir except [Paddle.push]
-  claim @mooring == old @mooring
+  claim @floats == old @floats
 
   hand = @route.pop() else return
   gap = hand - @position
@@ -152,7 +151,7 @@ pub fn Paddle.tick(edit self, edit organ: Organ) {
   hops = (speed / 1.5).ceil().to_int_clamped(1, 60)
   for _ in 0..hops {
     distance = speed / F64(hops)
-    @position = @mooring.nearest(@position + @heading * distance)
+    @position = @floats.nearest(@position + @heading * distance)
 
     // The wave runs on at its own speed, and the blade keeps in step with it. Over shallows, both
     // the speed and the wavelength are less.

@@ -70,7 +70,7 @@ test "over the same distance, a gentle drag makes one long swell and a flick mak
   expect crests_after_drag(5.0) == 4
 }
 
-test "carrying the paddle makes no wave, and it stays in its mooring" {
+test "carrying the paddle makes no wave, and it stays inside its floats" {
   var organ = Organ.calm(Chart([]))
   var paddle = Paddle(anywhere)
   paddle.drag_to(Point { x: 20.0, y: 20.0 }, 1)
@@ -90,11 +90,11 @@ test "anywhere inside the floats, a stroke is whole, goes where it's aimed, and 
   manner: Manner,
 ) {
   set_time_limit(120s)
-  mooring = place.setting().mooring
-  var organ = Organ.calm(Chart([])), paddle = Paddle(mooring), ends = List<Point>()
+  floats = place.setting().floats
+  var organ = Organ.calm(Chart([])), paddle = Paddle(floats), ends = List<Point>()
   paddle.carry_to(Point {
-    x: mooring.left + (mooring.right - mooring.left) * F64(across) / 10.0,
-    y: mooring.top + (mooring.bottom - mooring.top) * F64(out) / 10.0,
+    x: floats.left + (floats.right - floats.left) * F64(across) / 10.0,
+    y: floats.top + (floats.bottom - floats.top) * F64(out) / 10.0,
   })
 
   paddle.aim(F64(degrees))
@@ -103,7 +103,7 @@ test "anywhere inside the floats, a stroke is whole, goes where it's aimed, and 
     start = paddle.position
     while paddle.is_moving() { paddle.tick(edit organ) }
     expect (paddle.position - start - Point.toward(F64(degrees)) * 18.0).length() < 1e-6
-    expect mooring.has(start) and mooring.has(paddle.position)
+    expect floats.has(start) and floats.has(paddle.position)
     ends.push(paddle.position)
   }
 

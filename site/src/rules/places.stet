@@ -2,7 +2,7 @@
 // sound together, with no others.
 import json { Json }
 import ./chart { Chart }
-import ./paddle { Mooring, Stroke }
+import ./paddle { Floats, Stroke }
 import ./pieces { Kind, Piece }
 import ./pipes { Pipe }
 import ./point { Point }
@@ -26,7 +26,7 @@ pub data Setting {
   goal: List<Pipe> = [],
   // This pipe has to be unreachable, since merely falling silent first isn't the puzzle.
   stopped: Pipe? = none,
-  mooring: Mooring = past_the_floats,
+  floats: Floats = usual_floats,
   pieces: List<Piece> = [],
   hint: Hint? = none,
 }
@@ -34,7 +34,7 @@ pub data Setting {
 // One way to solve a study: where its movable pieces go, and then a swell to push.
 pub data Hint { pieces: List<Piece> = [], stroke: Stroke }
 
-const past_the_floats = Mooring { left: 3.0, top: 30.0, right: 157.0, bottom: 93.0 }
+const usual_floats = Floats { left: 3.0, top: 30.0, right: 157.0, bottom: 93.0 }
 
 pub fn Place.setting(self) -> Setting {
   match self {
@@ -63,14 +63,14 @@ pub fn Place.setting(self) -> Setting {
     :bank_shot => Setting {
       brief: "The paddle is moored behind a breakwater. Set the reef as a mirror, and push a swell at it.",
       goal: [:a3, :c4, :e4],
-      mooring: Mooring { left: 104.0, top: 42.0, right: 157.0, bottom: 62.0 },
+      floats: Floats { left: 104.0, top: 42.0, right: 157.0, bottom: 62.0 },
       pieces: [piece(:breakwater, 128, 36, 0), piece(:reef, 34, 76, 0)],
       hint: Hint { pieces: [piece(:reef, 72, 55, 40)], stroke: stroke(140, 53, 270) },
     }
     :burning_glass => Setting {
       brief: "Too little gets through the gap. Waves bend over shallows, so use the sandbank as a lens.",
       goal: [:a3, :c4],
-      mooring: Mooring { left: 62.0, top: 70.0, right: 100.0, bottom: 94.0 },
+      floats: Floats { left: 62.0, top: 70.0, right: 100.0, bottom: 94.0 },
       pieces: [28, 102, 150].map(x => piece(:breakwater, x, 22, 0))
         + [piece(:sandbank, 132, 62, 0)],
       hint: Hint { pieces: [piece(:sandbank, 66, 42, 90)], stroke: stroke(70, 82, 0) },
@@ -78,7 +78,7 @@ pub fn Place.setting(self) -> Setting {
     :octave => Setting {
       brief: "Make one swell reach both ends of the wall at the same moment, and nothing in between.",
       goal: [:d3, :d5],
-      mooring: Mooring { left: 58.0, top: 56.0, right: 102.0, bottom: 93.0 },
+      floats: Floats { left: 58.0, top: 56.0, right: 102.0, bottom: 93.0 },
       pieces: [
         piece(:breakwater, 80, 16, 0),
         piece(:sandbank, 28, 72, 0),

@@ -3,7 +3,7 @@ import ./organ { Organ }
 import ./paddle { Paddle }
 
 fn swell_solves(study: Place, pieces: [Piece], push: Stroke) -> Bool {
-  var organ = Organ.calm(Chart(pieces)), paddle = Paddle(study.setting().mooring), ear = Ear()
+  var organ = Organ.calm(Chart(pieces)), paddle = Paddle(study.setting().floats), ear = Ear()
   paddle.stroke(push.end(), push.degrees, :swell)
   for _ in 0..600 {
     paddle.tick(edit organ)
@@ -22,7 +22,7 @@ test "each study's hint solves it, even for a hand that's a cell or two off" {
   hint = setting.hint else panic("a study has a hint")
   fixed = setting.pieces.filter(it => not it.kind.is_movable())
   expect hint.pieces.map(it => it.kind) == setting.pieces[fixed.size..].map(it => it.kind)
-  expect setting.mooring.has(hint.stroke.start()) and setting.mooring.has(hint.stroke.end())
+  expect setting.floats.has(hint.stroke.start()) and setting.floats.has(hint.stroke.end())
 
   slip = each(Point {}, Point { x: 1.5, y: 1.0 }, Point { x: -1.5, y: -1.0 })
   push = Stroke { ..hint.stroke, middle: hint.stroke.middle + slip }

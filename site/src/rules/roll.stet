@@ -3,7 +3,7 @@ import ./chords { Chord }
 import ./loops { Loop, Part, parts }
 import ./pipes { Pipe }
 
-// `chord` is named at the part in which these pipes had been held for long enough to count.
+// `chord` is named at the part in which these pipes had sounded for long enough to count.
 data Heard { pipes: List<Pipe> = [], chord: Chord? = none }
 
 pub type Roll { heard: List<Heard> } where heard.size == parts

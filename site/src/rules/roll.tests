@@ -21,8 +21,8 @@ test "a lap is written over the last one, and no further than the playhead" {
 test "the fortieth lap has F and C just where the first has them, and no other chord" {
   set_time_limit(120s)
   setting = Place.open_harbor.setting()
-  var organ = Organ.calm(Chart(setting.pieces)), paddle = Paddle(setting.mooring), ear = Ear()
-  var looper = Looper.stopped(setting.mooring, Loop {}), roll = Roll.blank()
+  var organ = Organ.calm(Chart(setting.pieces)), paddle = Paddle(setting.floats), ear = Ear()
+  var looper = Looper.stopped(setting.floats, Loop {}), roll = Roll.blank()
   looper.set_recording(true)
   for tick in 0..40 * 480 {
     for (x, began) in [(53.0, 0), (89.0, 252)] {

@@ -4,7 +4,7 @@ import ./chart { Chart }
 import ./grid
 import ./light { Light }
 import ./organ { Organ }
-import ./paddle { Manner, Mooring, Paddle, Stroke }
+import ./paddle { Floats, Manner, Paddle, Stroke }
 import ./pieces { Piece }
 import ./pipes { Pipe }
 import ./sight { is_clear }
@@ -22,17 +22,17 @@ pub data Spot { stroke: Stroke, percent: Int }
 export fn best(
   pieces: [Piece],
   light: Light,
-  mooring: Mooring,
+  floats: Floats,
   pipe: Pipe,
   manner: Manner,
 ) -> List<Spot> {
   claim result.size <= 3
   claim every at in 1..result.size { result[at - 1].percent >= result[at].percent }
-  claim every spot in result { is_moored(spot.stroke, mooring) }
+  claim every spot in result { has_ends_inside(spot.stroke, floats) }
 
   chart = Chart(pieces)
-  var spots = shortlist(chart, light, mooring).map(stroke => {
-    Spot { stroke, percent: try_out(chart, mooring, stroke, manner, pipe) }
+  var spots = shortlist(chart, light, floats).map(stroke => {
+    Spot { stroke, percent: try_out(chart, floats, stroke, manner, pipe) }
   })
 
   spots.sort_by(spot => -spot.percent)
@@ -40,8 +40,8 @@ export fn best(
   spots
 }
 
-fn try_out(chart: Chart, mooring: Mooring, stroke: Stroke, manner: Manner, pipe: Pipe) -> Int {
-  var organ = Organ.calm(chart), paddle = Paddle(mooring), fastest = 0.0
+fn try_out(chart: Chart, floats: Floats, stroke: Stroke, manner: Manner, pipe: Pipe) -> Int {
+  var organ = Organ.calm(chart), paddle = Paddle(floats), fastest = 0.0
   paddle.stroke(stroke.end(), stroke.degrees, manner)
   for _ in 0..ticks_to_trace {
     paddle.tick(edit organ)
@@ -54,33 +54,33 @@ fn try_out(chart: Chart, mooring: Mooring, stroke: Stroke, manner: Manner, pipe:
 }
 
 // The most brightly lit strokes that are well apart, and that the paddle has room to make.
-fn shortlist(chart: Chart, light: Light, mooring: Mooring) -> List<Stroke> {
-  claim every stroke in result { is_moored(stroke, mooring) }
+fn shortlist(chart: Chart, light: Light, floats: Floats) -> List<Stroke> {
+  claim every stroke in result { has_ends_inside(stroke, floats) }
 
   lit = List.filled_by(grid.cell_count, cell => cell).filter(cell => light.brightness[cell] > 0.0)
   var chosen = List<Stroke>()
   for cell in lit.sorted_by(cell => (-light.brightness[cell]).ordered_bits()) {
     // Only a stroke that has room is ever chosen.
-    invariant every stroke in chosen { is_moored(stroke, mooring) }
+    invariant every stroke in chosen { has_ends_inside(stroke, floats) }
 
     if chosen.size == most_trials { break }
     stroke = Stroke { middle: grid.center_of(cell), degrees: light.bearing[cell] }
     is_apart = chosen.all(other => (other.middle - stroke.middle).length() >= least_gap)
-    if is_apart and has_room(chart, mooring, stroke) { chosen.push(stroke) }
+    if is_apart and has_room(chart, floats, stroke) { chosen.push(stroke) }
   }
 
   chosen
 }
 
-spec fn is_moored(stroke: Stroke, mooring: Mooring) -> Bool {
-  mooring.has(stroke.start()) and mooring.has(stroke.end())
+spec fn has_ends_inside(stroke: Stroke, floats: Floats) -> Bool {
+  floats.has(stroke.start()) and floats.has(stroke.end())
 }
 
-fn has_room(chart: Chart, mooring: Mooring, stroke: Stroke) -> Bool {
-  claim if result { is_moored(stroke, mooring) }
+fn has_room(chart: Chart, floats: Floats, stroke: Stroke) -> Bool {
+  claim if result { has_ends_inside(stroke, floats) }
 
   (start, end) = (stroke.start(), stroke.end())
-  mooring.has(start)
-    and mooring.has(end)
+  floats.has(start)
+    and floats.has(end)
     and is_clear(chart.reached, grid.cell_under(start), grid.cell_under(end))
 }

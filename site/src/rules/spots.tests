@@ -2,16 +2,16 @@ import ./helpers { play_stroke }
 import ./point { Point }
 import ./trace { Trace }
 
-const past_the_buoys = Mooring { left: 3.0, top: 30.0, right: 157.0, bottom: 93.0 }
+const usual_floats = Floats { left: 3.0, top: 30.0, right: 157.0, bottom: 93.0 }
 
 fn light_for(pieces: [Piece], pipe: Pipe, manner: Manner) -> Light {
   var trace = Trace(Chart(pieces), pipe, manner)
   trace.advance(ticks_to_trace)
-  Light(trace, past_the_buoys)
+  Light(trace, usual_floats)
 }
 
 fn swell_spots(pieces: [Piece], pipe: Pipe) -> List<Spot> {
-  best(pieces, light_for(pieces, pipe, :swell), past_the_buoys, pipe, :swell)
+  best(pieces, light_for(pieces, pipe, :swell), usual_floats, pipe, :swell)
 }
 
 // These leave one way to the pipes, through a gap on the right.
@@ -27,7 +27,7 @@ test "in open water, the best spot is near, faces the pipe, and does as well as 
   expect stroke.middle.y < 42.0
   expect (stroke.degrees - (Point { x: 71.0, y: 3.0 } - stroke.middle).degrees()).abs() < 6.0
   straight = Stroke { middle: Point { x: 71.0, y: 39.5 }, degrees: 0.0 }
-  expect spots[0].percent >= try_out(Chart([]), past_the_buoys, straight, :swell, :c4) - 3
+  expect spots[0].percent >= try_out(Chart([]), usual_floats, straight, :swell, :c4) - 3
 }
 
 test "a spot's figure is over 100 just when its push sounds the pipe" {
@@ -60,11 +60,11 @@ test "a push does best from the first spot, and far worse from a dark place" {
   places = [(40, 60), (90, 45), (100, 80), (130, 75), (140, 42), (131, 54)].map(((column, row)) => {
     cell = grid.cell_at(column, row)
     stroke = Stroke { middle: grid.center_of(cell), degrees: light.bearing[cell] }
-    (light.brightness[cell], try_out(Chart(pieces), past_the_buoys, stroke, manner, :g4))
+    (light.brightness[cell], try_out(Chart(pieces), usual_floats, stroke, manner, :g4))
   })
 
   // The light follows only the strongest of a wave's paths, so it may misjudge two middling places.
-  first = best(pieces, light, past_the_buoys, :g4, manner)[0]
+  first = best(pieces, light, usual_floats, :g4, manner)[0]
   expect places.all(place => place.1 <= first.percent)
 
   // An eighth of the brightness stands for half the strength.

@@ -20,7 +20,7 @@ const head_start = 220
 const ticks_to_read = 3 * ticks_a_second
 
 pub var organ = Organ.calm(Chart(layout.pieces))
-pub var paddle = Paddle(progress.setting.mooring)
+pub var paddle = Paddle(progress.setting.floats)
 pub var ticks = 0
 
 // The latest pipes to have sounded together.
@@ -68,7 +68,7 @@ pub fn make_way_for_loop() {
 // Call this on coming to another place, so that no wave is carried over to it.
 pub fn start_afresh() {
   @organ = Organ.calm(Chart(layout.pieces))
-  @paddle = Paddle(progress.setting.mooring)
+  @paddle = Paddle(progress.setting.floats)
   @player = :nobody
   (@ear, @last_heard, @last_chord_tick) = (Ear(), [], -ticks_to_read)
 }
@@ -132,9 +132,9 @@ fn tick() {
   @organ.tick()
   @ticks += 1
   sounding = @organ.sounding()
-  is_held = @ear.hear(sounding)
-  looping.note_heard(sounding, is_held)
-  if is_held {
+  has_just_counted = @ear.hear(sounding)
+  looping.note_heard(sounding, has_just_counted)
+  if has_just_counted {
     show_heard(sounding)
     if @player == :person { progress.note_heard(sounding, @organ.sea.chart) }
   }

@@ -106,8 +106,8 @@ fn run_by_key(action: Action, event: KeyEvent) {
 pub fn run(action: Action) {
   has_piece = layout.selected is not none
   match action {
-    :move(step) if has_piece => layout.move_selected(step)
-    :move(step) => harbor.carry_paddle(harbor.paddle.position + step * 3.0)
+    :move(offset) if has_piece => layout.move_selected(offset)
+    :move(offset) => harbor.carry_paddle(harbor.paddle.position + offset * 3.0)
     :turn(degrees) if has_piece => layout.turn_selected(degrees)
     :turn(degrees) => harbor.turn_paddle(degrees)
     :push(manner) => push(manner)

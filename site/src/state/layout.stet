@@ -17,10 +17,10 @@ pub var pieces = @saved.get(progress.place).pieces
 pub var selected: Size? = none
 
 // A piece is slid by any part of it, which is this far from its middle, or turned by its knob.
-type Hold = slide(Point) | turn
+type Motion = slide(Point) | turn
 
 // A drag of the selected piece. It's one step to undo, however long it goes on.
-data Drag { hold: Hold, before: List<Piece> }
+data Drag { motion: Motion, before: List<Piece> }
 
 var drag: Drag? = none
 
@@ -51,20 +51,20 @@ pub fn select(at: Size?) {
 // Takes hold of what's at this place. Returns false if that's only water.
 pub fn grab(place: Point, slack: F64) -> Bool {
   if @selected_piece is some(piece) and piece.has_knob_at(place, slack) {
-    @drag = Drag { hold: :turn, before: @pieces }
+    @drag = Drag { motion: :turn, before: @pieces }
     return true
   }
 
   select(pieces.topmost_at(@pieces, place, slack))
   piece = @selected_piece else return false
-  @drag = Drag { hold: :slide(place - piece.position()), before: @pieces }
+  @drag = Drag { motion: :slide(place - piece.position()), before: @pieces }
   true
 }
 
 pub fn drag_to(place: Point) {
-  (some(at), some(hold)) = (@selected, @drag?.hold) else return
+  (some(at), some(motion)) = (@selected, @drag?.motion) else return
   piece = @pieces[at]
-  @pieces[at] = match hold {
+  @pieces[at] = match motion {
     :slide(offset) => piece.moved_to(place - offset)
     :turn => piece.with_knob_toward(place)
   }
@@ -104,9 +104,9 @@ pub fn remove_selected() {
   change((edit all) => all.remove(at))
 }
 
-pub fn move_selected(step: Point) {
+pub fn move_selected(offset: Point) {
   at = @selected else return
-  change((edit all) => all[at] = all[at].moved_to(all[at].position() + step))
+  change((edit all) => all[at] = all[at].moved_to(all[at].position() + offset))
 }
 
 pub fn turn_selected(degrees: Int) {

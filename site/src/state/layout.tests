@@ -113,7 +113,7 @@ test "a reef stays where it was let go, even if the browser never reports the re
   expect reef(tab) == "translate(40 54) rotate(55)"
 }
 
-test "however a hold ends, the pointer then changes nothing, and what's shown is saved" {
+test "however a drag ends, the pointer then changes nothing, and what's shown is saved" {
   set_time_limit(5m)
   tab = open_harbor()
   tab.click(css(".reef"))
@@ -201,7 +201,7 @@ test "all through a heap of pieces, what a press takes hold of keeps the selecti
   lay(tab, heap)
 
   // The presses go down through the heap, and the last one just misses it.
-  for (y, held) in [
+  for (y, taken) in [
     (43.0, 0), (44.5, 0), (47.0, 1), (48.5, 1), (51.0, 2), (52.7, 2), (58.0, 3), (63.3, 3),
   ] {
     if way == "mouse" {
@@ -219,9 +219,10 @@ test "all through a heap of pieces, what a press takes hold of keeps the selecti
 
     if way == "mouse" { tab.pointer_up() } else { tab.finger_up() }
     for at, seen in starred_placings(tab) {
-      x = if at == held and way != "tap" { 100 } else { 80 }
-      expect seen.starts_with("translate({x} {heap[at].y})") and seen.ends_with("*") == (at == held)
-      expect tab.is_focused(css(":nth-child({at + 1} of .piece)")) == (at == held)
+      x = if at == taken and way != "tap" { 100 } else { 80 }
+      expect seen.starts_with("translate({x} {heap[at].y})")
+        and seen.ends_with("*") == (at == taken)
+      expect tab.is_focused(css(":nth-child({at + 1} of .piece)")) == (at == taken)
     }
 
     tab.press("escape")

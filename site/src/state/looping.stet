@@ -18,7 +18,7 @@ live saved = place_slots.slots(
   on.outside_change: if value == progress.place { follow_other_tab() },
 )
 
-pub var looper = Looper.stopped(progress.setting.mooring, @saved.get(progress.place))
+pub var looper = Looper.stopped(progress.setting.floats, @saved.get(progress.place))
 pub var roll = Roll.blank()
 pub var selected: Size? = none
 
@@ -32,7 +32,7 @@ pub live can_stop = @looper.is_playing() or @looper.is_recording
 
 // Call this on coming to another place, after stopping the loop in the one before.
 pub fn start_afresh() {
-  @looper = Looper.stopped(progress.setting.mooring, @saved.get(progress.place))
+  @looper = Looper.stopped(progress.setting.floats, @saved.get(progress.place))
   (@roll, @selected, @refused_shift) = (Roll.blank(), none, none)
 }
 
@@ -110,7 +110,7 @@ pub fn end_drag() {
 }
 
 pub fn change(chosen: Edit) {
-  changed = @looper.kept.edited_inside(chosen, @looper.mooring) else {
+  changed = @looper.kept.edited_inside(chosen, @looper.floats) else {
     if chosen is :shift(_, way) { @refused_shift = way }
     return
   }
@@ -155,13 +155,13 @@ pub fn tick(edit organ: Organ) {
   if @looper.is_playing() { @looper.tick(edit organ) }
 }
 
-// Call this after each tick. `is_held` says that these pipes have just lasted long enough to count.
-pub fn note_heard(sounding: [Pipe], is_held: Bool) {
+// Call this after each tick. Pipes count once they have sounded together for long enough.
+pub fn note_heard(sounding: [Pipe], has_just_counted: Bool) {
   playhead = @looper.playhead else return
   @roll.write(
     @looper.kept,
     playhead,
     sounding,
-    if is_held { Chord.made_by(sounding) } else { none },
+    if has_just_counted { Chord.made_by(sounding) } else { none },
   )
 }

@@ -35,7 +35,7 @@ test "following the hint by hand solves the bank shot" {
   tab = open_harbor()
   open_study(tab, 4)
   tab.click("Hint")
-  expect placing(tab, ".ghost-piece") == "translate(72 55) rotate(40)"
+  expect placing(tab, ".hint-piece") == "translate(72 55) rotate(40)"
   expect middle_of(tab, css(".hint circle")).0.is_near(140.0, 0.1)
   drag(tab, (34.0, 76.0), (72.0, 55.0), 1)
   drag(tab, (72.0, 44.0), (79.0, 46.6), 1)

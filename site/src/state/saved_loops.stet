@@ -11,5 +11,5 @@ fn empty_loop(_: Place) -> Loop { Loop {} }
 
 // This never gives none, since a slot would then go on showing the last loop that it could read.
 fn read_loop(place: Place, text: Str) -> Loop? {
-  Loop.restored(json.try_decode<Loop>(text), place.setting().mooring)
+  Loop.restored(json.try_decode<Loop>(text), place.setting().floats)
 }

@@ -25,7 +25,7 @@ pub var light: Light? = none
 // This is none until the trace has finished.
 pub var best_spots: List<Spot>? = none
 
-live mooring = progress.setting.mooring
+live floats = progress.setting.floats
 
 // Choosing the pipe that's already selected lets go of it.
 pub fn choose(chosen: Pipe?) {
@@ -40,10 +40,10 @@ pub fn push_from(spot: Spot) {
 }
 
 task follow_pipe {
-  restart on @pipe, @manner, @mooring, layout.pieces
+  restart on @pipe, @manner, @floats, layout.pieces
 
   (@spreading, @light, @best_spots) = (none, none, none)
-  (traced_pipe, traced_manner, waters) = (@pipe else return, @manner, @mooring)
+  (traced_pipe, traced_manner, traced_floats) = (@pipe else return, @manner, @floats)
   pieces = layout.pieces
   var trace = Trace(Chart(pieces), traced_pipe, traced_manner)
   while not trace.is_finished() {
@@ -53,10 +53,10 @@ task follow_pipe {
     @spreading = trace.sea.level
   }
 
-  lit = Light(trace, waters)
+  lit = Light(trace, traced_floats)
   (@spreading, @light) = (none, lit)
 
   // Trying the strokes takes a moment, so it's kept off this thread if it can be.
-  found = await worker.run(() => spots.best(pieces, lit, waters, traced_pipe, traced_manner))
-  @best_spots = found else spots.best(pieces, lit, waters, traced_pipe, traced_manner)
+  found = await worker.run(() => spots.best(pieces, lit, traced_floats, traced_pipe, traced_manner))
+  @best_spots = found else spots.best(pieces, lit, traced_floats, traced_pipe, traced_manner)
 }

@@ -1,6 +1,6 @@
 import test_tabs { BrowserTab, becomes_true, css, wait }
 import ../helpers { color_at, drag, middle_of, open_harbor, open_study, placing, trace_c4 }
-import ../rules/paddle { Mooring }
+import ../rules/paddle { Floats }
 import ../rules/pieces { Piece }
 
 with test_tabs
@@ -9,10 +9,10 @@ fn finding(tab: BrowserTab) -> Text { tab.texts(css(".trace p")).join("") }
 
 fn spots_for_c4() -> List<Spot> {
   pieces = [Piece { kind: :reef, x: 28, y: 54, turn: 55 }, Piece { kind: :sandbank, x: 124, y: 54 }]
-  waters = Mooring { left: 3.0, top: 30.0, right: 157.0, bottom: 93.0 }
+  usual_floats = Floats { left: 3.0, top: 30.0, right: 157.0, bottom: 93.0 }
   var trace = Trace(Chart(pieces), :c4, :swell)
   trace.advance(1000)
-  spots.best(pieces, Light(trace, waters), waters, :c4, :swell)
+  spots.best(pieces, Light(trace, usual_floats), usual_floats, :c4, :swell)
 }
 
 // Each chevron is three points, with its tip in the middle.
@@ -85,7 +85,7 @@ test "choosing another pipe partway through shows only that pipe's spots" {
   expect tab.count(css(".paddle.dipped")) == 0
 }
 
-// A flick at 330 degrees from the left end of this mooring does just sound B4.
+// A flick at 330 degrees from the left end of these floats does just sound B4.
 test "when its strokes are too faint, the trace doesn't say that the pipe can't be sounded" {
   set_time_limit(120s)
   tab = open_harbor()
@@ -102,7 +102,7 @@ test "when its strokes are too faint, the trace doesn't say that the pipe can't 
 
 // How many of the trace's arrows, the hint's arrows and the hint's pieces show.
 fn marks(tab: BrowserTab) -> List<Int> {
-  [".spot", ".hint", ".ghost-piece"].map(selector => tab.count(css(selector)))
+  [".spot", ".hint", ".hint-piece"].map(selector => tab.count(css(selector)))
 }
 
 test "a hint lets go of the trace, a trace leaves the hint, and leaving the study ends both" {

@@ -21,7 +21,7 @@ path { fill: none; stroke-linecap: round; stroke-linejoin: round }
 .paving { stroke: #bda67f }
 .joints { stroke: #8d7855; stroke-linecap: butt; stroke-dasharray: 0.2 3.8 }
 
-.ghost-piece { opacity: 0.65; pointer-events: none }
-.ghost-piece .surf { stroke: #fff8e8; opacity: 1 }
-.ghost-piece .sand-edge { stroke: #fff8e8; stroke-width: 0.45; opacity: 1 }
+.hint-piece { opacity: 0.65; pointer-events: none }
+.hint-piece .surf { stroke: #fff8e8; opacity: 1 }
+.hint-piece .sand-edge { stroke: #fff8e8; stroke-width: 0.45; opacity: 1 }
 .sand { stroke: #68b0a0; filter: blur(3px) }

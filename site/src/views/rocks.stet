@@ -58,20 +58,20 @@ pub view Pieces(is_pressed: Bool) {
 }
 
 // Where a hint says that the pieces should go. They end at the wall, and stay out of its inlets.
-pub view Ghosts(pieces: [Piece]) {
+pub view HintPieces(pieces: [Piece]) {
   <clipPath id="water">
     <rect x="1" y={grid.wall_rows} width={grid.width - 2} height={grid.shown_rows}/>
   </clipPath>
-  <g class="ghosts" clip-path="url(#water)">
+  <g class="hint-pieces" clip-path="url(#water)">
     for at, piece in pieces key at {
-      <g class="ghost-piece" transform={placement(piece)}>
+      <g class="hint-piece" transform={placement(piece)}>
         if piece.kind.is_solid() { <Stones kind={piece.kind}/> } else { <Sand kind={piece.kind}/> }
       </g>
     }
   </g>
 }
 
-// A ghost's sand has to be drawn, since it isn't in the water.
+// A hint's sand has to be drawn, since it isn't in the water.
 view Sand(kind: Kind) {
   <path class="sand" d={path_through(kind.spine())} stroke-width={1.5 * kind.radius}/>
   <Buoy kind={kind}/>

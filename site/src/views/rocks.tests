@@ -51,12 +51,12 @@ test "water is stopped just where stone is drawn, in the inlets and at the edges
   }
 }
 
-test "a hint's ghosts have their pieces' stones, sand and buoy, and are cut off at the wall" {
+test "a hint's pieces have the real ones' stones, sand and buoy, and are cut off at the wall" {
   tab = open_harbor()
   open_study(tab, 6)
   tab.click("Hint")
-  expect tab.count(css(".ghost-piece .stone")) == tab.count(css(".piece .stone"))
-  expect tab.count(css(".ghost-piece .sand")) == 1 and tab.count(css(".ghost-piece .buoy")) == 1
-  expect tab.attribute(css(".ghosts"), "clip-path") == "url(#water)"
+  expect tab.count(css(".hint-piece .stone")) == tab.count(css(".piece .stone"))
+  expect tab.count(css(".hint-piece .sand")) == 1 and tab.count(css(".hint-piece .buoy")) == 1
+  expect tab.attribute(css(".hint-pieces"), "clip-path") == "url(#water)"
   expect tab.attribute(css("#water rect"), "y") == "4"
 }

@@ -13,5 +13,5 @@ svg:focus:not(:focus-visible) { outline: none }
 .ghost-paddle .shaft { stroke: var(--foam) }
 .ghost-paddle .blade { fill: var(--foam); stroke: var(--line) }
 
-.mooring { fill: none; stroke: #f3ead2; stroke-width: 0.6; stroke-dasharray: 0 2.5; stroke-linecap: round; opacity: 0.55 }
+.floats { fill: none; stroke: #f3ead2; stroke-width: 0.6; stroke-dasharray: 0 2.5; stroke-linecap: round; opacity: 0.55 }
 svg:has(:global(.movable:hover), :global(.knob:hover)) .paddle:not(.dipped) { opacity: 0 }

@@ -9,7 +9,7 @@ import ../state/looping
 import ../state/progress
 import ./arrow { Arrow }
 import ./caption { Caption }
-import ./rocks { Ghosts, Pieces }
+import ./rocks { HintPieces, Pieces }
 import ./strip { StrokePath }
 import ./trace_panel { TraceMarks }
 import ./wall { Shore }
@@ -20,7 +20,7 @@ data Grip { pointer: Int, has_paddle: Bool, began_outside: Bool }
 
 var grip: Grip? = none
 
-live holds_paddle = @grip?.has_paddle else false
+live grips_paddle = @grip?.has_paddle else false
 
 fn cells_a_pixel(event: PointerEvent) -> F64 { F64(grid.width) / event.width }
 
@@ -35,7 +35,7 @@ fn press(event: PointerEvent) {
   slack = cells_a_pixel(event) * if event.touch { 10.0 } else { 3.0 }
   was_selected = layout.selected
   has_piece = layout.grab(place_of(event), slack)
-  began_outside = not progress.setting.mooring.has(place_of(event))
+  began_outside = not progress.setting.floats.has(place_of(event))
   @grip = Grip { pointer: event.id, has_paddle: not has_piece, began_outside }
   if not has_piece { harbor.carry_paddle(place_of(event)) }
 
@@ -46,8 +46,8 @@ fn press(event: PointerEvent) {
 fn move(event: PointerEvent) {
   match @grip {
     none => if not harbor.paddle.is_moving() { harbor.carry_paddle(place_of(event)) }
-    some(held) if held.pointer != event.id => {}
-    some(held) if held.has_paddle => harbor.drag_paddle(place_of(event))
+    some(grip) if grip.pointer != event.id => {}
+    some(grip) if grip.has_paddle => harbor.drag_paddle(place_of(event))
     some(_) => layout.drag_to(place_of(event))
   }
 }
@@ -86,8 +86,8 @@ pub view Stage() {
       on.pointercancel={interrupt(event)}
       on.lostpointercapture={if event.target_is_self { release(event) }}
     >
-      <Buoys/>
-      if @hint is some(hint) { <Ghosts pieces={hint.pieces}/> }
+      <FloatRope/>
+      if @hint is some(hint) { <HintPieces pieces={hint.pieces}/> }
       <Pieces is_pressed={@grip is not none}/>
       <Shore/>
       <TraceMarks/>
@@ -98,24 +98,24 @@ pub view Stage() {
       }
       <Paddle
         class="paddle"
-        class.dipped={@holds_paddle or harbor.paddle.is_moving()}
+        class.dipped={@grips_paddle or harbor.paddle.is_moving()}
         shown={harbor.paddle}
       />
     </svg>
-    <Caption is_paddling={@holds_paddle} is_outside_floats={@grip?.began_outside else false}/>
+    <Caption is_paddling={@grips_paddle} is_outside_floats={@grip?.began_outside else false}/>
   </div>
 }
 
 // A rope of floats marks the water that the paddle is kept in.
-view Buoys() {
-  mooring = progress.setting.mooring
+view FloatRope() {
+  floats = progress.setting.floats
 
   <rect
-    class="mooring"
-    x={mooring.left}
-    y={mooring.top}
-    width={mooring.right - mooring.left}
-    height={mooring.bottom - mooring.top}
+    class="floats"
+    x={floats.left}
+    y={floats.top}
+    width={floats.right - floats.left}
+    height={floats.bottom - floats.top}
     rx="1.5"
   />
 }
