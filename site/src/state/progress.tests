@@ -1,4 +1,4 @@
-import test_tabs { BrowserTab, becomes_true, css, wait }
+import test_tabs { BrowserTab, becomes_true, css, open_tab, wait }
 import ../helpers { book, drag, is_sounding, middle_of, open_harbor, open_study, placing, reef }
 
 with test_tabs
@@ -28,6 +28,20 @@ test "only the chord that's asked for solves a study, and that's remembered" {
   expect tab.texts(css(".solved")) == ["1"]
   expect tab.is_visible("Try study 2")
   expect book(tab) == ["Dm", "C"] and tab.is_visible("2 of 12")
+}
+
+test "README.md's first chord plays as it's told, for a quicker hand or a slower" {
+  set_time_limit(120s)
+  tab = open_tab("/")
+  tab.set_frame_rate(10)
+  for target in ["Study 1", "Hint"] { tab.click(target) }
+
+  // The arrow is 18 cells long.
+  (x, y) = middle_of(tab, css(".hint circle"))
+  drag(tab, (x, y + 9.0), (x, y - 9.0), each(7, 10, 13))
+  wait(3s)
+  expect goal(tab) == "You sounded C4 E4 G4" and tab.texts(css(".heard")) == ["C major C4 E4 G4"]
+  expect tab.is_visible("Mute")
 }
 
 test "following the hint by hand solves the bank shot" {
